@@ -1,0 +1,94 @@
+// Reads a folder into an inventory. It's all or nothing: a folder that can't be fully read, or that
+// won't hold still, gives no inventory.
+import file_trees
+import io
+import sha256
+import system
+import ./inventory { Digest, File, Inventory }
+
+pub type Survey = complete(Inventory) | unreadable(problems: List<Text>) | still_changing
+
+// A folder that changes while it's read is read again, so that one saved file doesn't end an
+// exchange before it has begun.
+const attempts = 3
+
+// What the system says of an entry. If the stamps are the same after a walk as during it, then
+// there was a moment when the folder held just what was read.
+data Stamp {
+  path: List<u8>,
+  kind: system.FileKind,
+  size: Int,
+  modified: system.FileTime,
+  changed: system.FileTime,
+}
+
+data Walk { stamps: List<Stamp> = [], files: List<File> = [], problems: List<Text> = [] }
+
+pub fn survey(path: Path) -> Survey uses files.read {
+  for _ in 0..attempts {
+    reading = walk(path, reads_contents: true)
+    afterward = walk(path, reads_contents: false)
+    if reading.stamps != afterward.stamps { continue }
+    if not reading.problems.is_empty() { return :unreadable(reading.problems) }
+    if not afterward.problems.is_empty() { return :unreadable(afterward.problems) }
+    return :complete(Inventory.of(reading.files))
+  }
+
+  :still_changing
+}
+
+// Goes on after a problem, so that all of them can be mended before the next try.
+fn walk(path: Path, reads_contents: Bool) -> Walk {
+  var found = Walk {}
+  {
+    file_trees.walk_in(io.Folder.open_to_read(path), entry => {
+      found.visit(entry, reads_contents) catch e { found.problems.push("{e}") }
+      :enter
+    })
+  } catch e {
+    found.problems.push("{e}")
+  }
+
+  found
+}
+
+fn Walk.visit(edit self, entry: file_trees.WalkEntry, reads_contents: Bool) {
+  match entry.event {
+    :leaving(..) => {}
+    :failed(reason) => fail file_trees.error_at(entry, reason)
+    :found(_) => {
+      details = file_trees.metadata_of(entry) else fail file_trees.error_at(entry, :missing)
+      @stamps.push(Stamp {
+        path: entry.relative_path,
+        kind: details.kind,
+        size: details.size,
+        modified: details.modified,
+        changed: details.changed,
+      })
+
+      if reads_contents and details.kind is not :folder {
+        @files.push(File { path: entry.relative_path, digest: digest_of(entry, details.kind) })
+      }
+    }
+  }
+}
+
+// The first byte that's hashed keeps a link from matching a file that holds the link's target.
+fn digest_of(entry: file_trees.WalkEntry, kind: system.FileKind) -> Digest {
+  var hash = sha256.Sha256.new()
+  match kind {
+    :file => {
+      hash.add("f")
+      file = file_trees.open_entry(entry) else fail file_trees.error_at(entry, :missing)
+      file.read_with(chunk => hash.add(chunk))
+    }
+    :link => {
+      hash.add("l")
+      hash.add(file_trees.link_target_of(entry))
+    }
+    // Opening a pipe or a device could block, or have effects.
+    else => fail file_trees.error_at(entry, :not_file)
+  }
+
+  hash.digest()
+}
