@@ -61,7 +61,20 @@ const version = 1
 
 pub fn Message.symbols(self) -> List<Symbol> { @written().symbols() }
 
-pub fn Message.bit_size(self) -> Int { @written().size() }
+pub fn Turn.bit_size(self) -> Int {
+  var out = Writer.new()
+  write_turn(edit out, self)
+  out.size()
+}
+
+// The number of bits that a turn may take in a code of this length.
+pub fn opening_room(limit: Limit) -> Int { bit_capacity(limit) - opening_header_bits }
+pub fn reply_room(limit: Limit) -> Int { bit_capacity(limit) - reply_header_bits }
+
+const opening_header_bits = 3 + 3 + 8 + 8
+const reply_header_bits = 2 + link_bits
+
+fn bit_capacity(limit: Limit) -> Int { code.capacity(limit) * code.bits_per_symbol }
 
 // The number of bits that a question adds to a message.
 pub fn division_size(parts: Size, widths: Widths) -> Int {

@@ -16,9 +16,8 @@ fn fit(edit turn: Turn) {
   }
 }
 
-fn asking(widths: Widths, items: List<Question>) -> Message {
-  turn = Turn { move: :ask(Questions { widths, items }) }
-  Message { from: :clinic, body: :reply(Reply { follows: 0, turn }) }
+fn asking(widths: Widths, items: List<Question>) -> Turn {
+  Turn { move: :ask(Questions { widths, items }) }
 }
 
 test "a message reads back" (generated: Message) {
@@ -38,6 +37,14 @@ test "a question's size is known before it's written" (question: Question, width
     :divide(checksums) => division_size(checksums.size, widths)
     :list(tags) => list_size(tags.size, widths)
   }
+}
+
+test "a turn has all the room that its header leaves" (limit: Limit) {
+  turn = Turn { move: :propose([0; 8]) }
+  opening = Message { from: :clinic, body: :opening(Opening { number: 1, limit, turn }) }
+  reply = Message { from: :clinic, body: :reply(Reply { follows: 0, turn }) }
+  expect opening.written().size() - turn.bit_size() + opening_room(limit) == bit_capacity(limit)
+  expect reply.written().size() - turn.bit_size() + reply_room(limit) == bit_capacity(limit)
 }
 
 test "any symbols are read or refused" (symbols: List<Symbol>) {

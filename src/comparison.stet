@@ -1,0 +1,229 @@
+// One side of a comparison: it takes the other side's turns, and works out its own.
+//
+// Both sides keep the same queue of groups that are known to differ. A turn answers the other
+// side's questions, and then asks about the groups at the front of the queue. When the queue is
+// empty, the pass is over, and the sides compare summaries. If those differ, a short checksum has
+// hidden something, and another pass looks for it, leaving aside what has been found.
+import sha256
+import ./bit_string { Malformed }
+import ./inventory { File, Inventory }
+import ./message { Answer, FileCount, Move, Question, Questions, Summary, Tag, Turn, Widths }
+import ./pass { Group, Item, Pass, empty_checksum, every_path, look_up }
+import ./plan
+
+// What has been found out about one of this side's files. `only_here` is certain. `changed` is
+// certain to have no identical file on the other side, but may turn out to be `only_here`.
+type Mark = unmarked | changed | only_here
+
+// What one of the answers in the other side's next turn will be about.
+type Asked = part(Group) | item(id: Size)
+
+pub type Comparison {
+  files: List<File>,
+  marks: List<Mark>,
+  pass: Pass,
+  failed_passes: Size = 0,
+  queue: Deque<Group> = Deque(),
+  asked: List<Asked> = [],
+  has_proposed: Bool = false,
+  has_sent_count: Bool = false,
+  their_count: FileCount? = none,
+}
+
+// The paths are this side's, in order. Those that only the other side has are just counted.
+pub data Differences {
+  changed: List<List<u8>>,
+  only_here: List<List<u8>>,
+  only_there: Size,
+  identical: Size,
+}
+
+pub type Progress = continues(Turn) | concluded(Differences, last_turn: Turn?)
+
+pub fn Comparison.new(inventory: Inventory) -> Comparison {
+  marks = List.filled(inventory.files.size, Mark.unmarked)
+  var comparison = Comparison { files: inventory.files, marks, pass: Pass.of([]) }
+  comparison.begin_pass()
+  comparison
+}
+
+// The first turn of an exchange. It takes at most `room` bits, as every turn does.
+pub fn Comparison.open(edit self, room: Int) -> Turn { @take_turn([], room) }
+
+// Fails with Malformed if no side could have taken that turn, and is then of no further use.
+pub fn Comparison.respond(edit self, turn: Turn, room: Int) -> Progress {
+  if (turn.file_count is none) == (@their_count is none) { fail Malformed {} }
+  @their_count = @their_count else turn.file_count
+  @record_answers(turn.answers)
+
+  match turn.move {
+    :ask(questions) => {
+      if @has_proposed { @begin_another_pass() }
+      answers = @answer(questions)
+      :continues(@take_turn(answers, room))
+    }
+    :propose(summary) => {
+      if @has_proposed or not @queue.is_empty() { fail Malformed {} }
+      if summary == @summary() {
+        return :concluded(@differences(), Turn { move: :agree(summary) })
+      }
+
+      @begin_another_pass()
+      :continues(@take_turn([], room))
+    }
+    :agree(summary) => {
+      if not @has_proposed or summary != @summary() { fail Malformed {} }
+      :concluded(@differences(), none)
+    }
+  }
+}
+
+// A pass leaves out the files that are only here, and the contents of those that have changed. So
+// the two sides' passes are alike just when every difference has been marked on both.
+fn Comparison.begin_pass(edit self) {
+  var items = List<Item>()
+  for id, file in @files {
+    if @marks[id] is :only_here { continue }
+    items.push(Item.of(id, @failed_passes, file.path, compared_contents(file, @marks[id])))
+  }
+
+  @pass = Pass.of(items)
+  @queue.push_back(every_path)
+}
+
+fn Comparison.begin_another_pass(edit self) {
+  @failed_passes += 1
+  @has_proposed = false
+  @begin_pass()
+}
+
+fn compared_contents(file: File, mark: Mark) -> [u8] {
+  if mark is :changed { file.digest[..0] } else { file.digest[..] }
+}
+
+// A strong hash of all that another pass would compare.
+fn Comparison.summary(self) -> Summary {
+  var hash = sha256.Sha256.new()
+  for id, file in @files {
+    if @marks[id] is :only_here { continue }
+    hash.add(sha256.sha256(file.path))
+    hash.add(sha256.sha256(compared_contents(file, @marks[id])))
+  }
+
+  digest = hash.digest()
+  var summary: Summary = [0; 8]
+  for at, edit byte in summary { byte = digest[at] }
+  summary
+}
+
+fn Comparison.differences(self) -> Differences {
+  var changed = List<List<u8>>(), only_here = List<List<u8>>(), identical = 0
+  for id, file in @files {
+    match @marks[id] {
+      :unmarked => identical += 1
+      :changed => changed.push(file.path)
+      :only_here => only_here.push(file.path)
+    }
+  }
+
+  their_count = @their_count else panic("the other side's first turn gave its count")
+  only_there = Size.of(their_count - identical - changed.size) else fail Malformed {}
+  Differences { changed, only_here, only_there, identical }
+}
+
+fn Comparison.record_answers(edit self, answers: [Answer]) {
+  if answers.size != @asked.size { fail Malformed {} }
+  for at, asked in replace(edit @asked, []) {
+    match asked {
+      :item(id) => @mark(id, answers[at])
+      :part(group) => match answers[at] {
+        :same => {}
+        :differs => @queue.push_back(group)
+        :absent => @mark_absent(group)
+      }
+    }
+  }
+}
+
+fn Comparison.mark(edit self, id: Size, answer: Answer) {
+  match answer {
+    :same => {}
+    :differs => @marks[id] = :changed
+    :absent => @marks[id] = :only_here
+  }
+}
+
+fn Comparison.mark_absent(edit self, group: Group) {
+  for item in copy @pass.items_in(group) { @mark(item.id, :absent) }
+}
+
+fn Comparison.answer(edit self, questions: Questions) -> List<Answer> {
+  if not 0 < questions.items.size <= @queue.size { fail Malformed {} }
+
+  var answers = List<Answer>()
+  for question in questions.items {
+    group = @queue.pop_front() else panic("the queue has a group for each question")
+    match question {
+      :list(tags) => answers.append(@answer_list(group, tags, questions.widths))
+      :divide(checksums) => for index, checksum in checksums {
+        answers.push(@answer_part(group.part(index, checksums.size), checksum, questions.widths))
+      }
+    }
+  }
+
+  answers
+}
+
+fn Comparison.answer_part(edit self, part: Group, theirs: Int, widths: Widths) -> Answer {
+  if theirs == empty_checksum {
+    @mark_absent(part)
+    return :same  // They have nothing there to mark, and this is the shortest answer.
+  }
+
+  ours = @pass.checksum(part, widths.checksum)
+  if ours == theirs { return :same }
+  if ours == empty_checksum { return :absent }
+  @queue.push_back(part)
+  :differs
+}
+
+fn Comparison.answer_list(edit self, group: Group, theirs: [Tag], widths: Widths) -> List<Answer> {
+  items = copy @pass.items_in(group)
+  ours = items.map(item => item.tag(widths))
+  for at, item in items { @mark(item.id, look_up(ours[at], theirs)) }
+  theirs.map(tag => look_up(tag, ours))
+}
+
+fn Comparison.take_turn(edit self, answers: [Answer], room: Int) -> Turn {
+  file_count: FileCount? = if @has_sent_count { none } else { @files.size }
+  @has_sent_count = true
+  if @queue.is_empty() {
+    @has_proposed = true
+    return Turn { file_count, answers, move: :propose(@summary()) }
+  }
+
+  considered = min(@queue.size, plan.most_steps)
+  sizes: List<Size> = List.filled_by(considered, at => @pass.items_in(@queue[at]).size)
+  widths = plan.widths_for(@failed_passes, sizes, @queue[0].share_of(@their_count else 0))
+  bare = Turn { file_count, answers, move: :ask(Questions { widths }) }
+  var items = List<Question>()
+  for step in plan.plan(sizes, widths, room - bare.bit_size()) { items.push(@ask(step, widths)) }
+  Turn { ..bare, move: :ask(Questions { widths, items }) }
+}
+
+// Takes the next group off the queue, and notes what the answers will be about.
+fn Comparison.ask(edit self, step: plan.Step, widths: Widths) -> Question {
+  group = @queue.pop_front() else panic("the queue has a group for each step")
+  match step {
+    :list => {
+      items = @pass.items_in(group)
+      for item in items { @asked.push(:item(item.id)) }
+      :list(items.map(item => item.tag(widths)))
+    }
+    :divide(count) => {
+      parts = List.filled_by(count, index => group.part(index, count))
+      for part in parts { @asked.push(:part(part)) }
+      :divide(parts.map(part => @pass.checksum(part, widths.checksum)))
+    }
+  }
+}

@@ -1,0 +1,102 @@
+import ./code { Limit }
+
+// How one path stands between the two folders.
+type Case = identical | changed | first_only | second_only
+
+data Pair { first: Inventory, second: Inventory }
+
+fn file(path: Str, contents: Str) -> File {
+  File { path: path.bytes, digest: sha256.sha256(contents) }
+}
+
+// The seed goes in each name, so that the same cases can be tried with other checksums.
+fn folders_of(cases: [Case], seed: Int = 0) -> Pair {
+  var first = List<File>(), second = List<File>()
+  for at, case in cases {
+    path = "shelf {at % 7}/form {seed}-{at}"
+    if case is not :second_only { first.push(file(path, "old")) }
+    if case is not :first_only {
+      second.push(file(path, if case is :changed { "new" } else { "old" }))
+    }
+  }
+
+  Pair { first: Inventory.of(first), second: Inventory.of(second) }
+}
+
+// The answer that somebody with both folders in front of them would give.
+fn plain_differences(here: Inventory, there: Inventory) -> Differences {
+  theirs = Map.of(there.files, file => (file.path, file.digest))
+  ours = Set.of(here.files.map(file => file.path))
+  changed =
+    here.files.filter(file => theirs.get(file.path) is some(digest) and digest != file.digest)
+  Differences {
+    changed: changed.map(file => file.path),
+    only_here: here.files.filter(file => not theirs.has(file.path)).map(file => file.path),
+    only_there: there.files.count(file => not ours.has(file.path)),
+    identical: here.files.count(file => theirs.get(file.path) == file.digest),
+  }
+}
+
+data Played { messages: Int, failed_passes: Int }
+
+// Plays a whole exchange, and checks each turn's size and both sides' conclusions.
+fn play(pair: Pair, limit: Limit = 160) -> Played {
+  room = message.reply_room(limit)
+  var sides = [Comparison.new(pair.first), Comparison.new(pair.second)]
+  expected = [
+    plain_differences(pair.first, pair.second),
+    plain_differences(pair.second, pair.first),
+  ]
+  var turn = sides[0].open(message.opening_room(limit)), messages = 1
+  expect turn.bit_size() <= message.opening_room(limit)
+  loop {
+    match sides[messages % 2].respond(turn, room) {
+      :continues(next) => turn = next
+      :concluded(found, last_turn) => {
+        expect found == expected[messages % 2]
+        turn = last_turn else return Played { messages, failed_passes: sides[0].failed_passes }
+      }
+    }
+
+    expect turn.bit_size() <= room
+    messages += 1
+  }
+}
+
+// A folder of `size` paths, of which `differing` are spread over the three ways to differ.
+fn scattered(size: Int, differing: Int) -> List<Case> {
+  List.filled_by(size, at => if at < differing { Case.all[1 + at % 3] } else { :identical })
+}
+
+fn average_messages(cases: [Case], tries: Int = 10) -> F64 {
+  F64(List.filled_by(tries, seed => play(folders_of(cases, seed)).messages).sum()) / F64(tries)
+}
+
+test "both sides find just what a plain comparison does" (
+  runs: List<(Case, u8)>,
+  seed: u16,
+  limit: Limit,
+) {
+  cases = runs.first_items(4).flat_map(((case, count)) => List.filled(count, case))
+  _ = play(folders_of(cases, seed), limit)
+}
+
+test "what short checksums miss is found by another pass" {
+  played = List.filled_by(20, seed => play(folders_of(scattered(600, 300), seed)))
+  expect played.any(each => each.failed_passes > 0)
+}
+
+test "a turn that doesn't fit the exchange is refused" {
+  pair = folders_of(scattered(100, 3))
+  opening = Comparison.new(pair.first).open(600)
+  var second = Comparison.new(pair.second)
+  wrong = each(
+    Turn { ..opening, file_count: none },
+    Turn { ..opening, answers: [:same] },
+    Turn { ..opening, move: :propose(second.summary()) },
+    Turn { ..opening, move: :agree(second.summary()) },
+    Turn { ..opening, move: :ask(Questions { widths: Widths { checksum: 9, name: 9 } }) },
+  )
+
+  expect second.respond(wrong, 600) fails Malformed {}
+}
