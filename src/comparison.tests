@@ -86,6 +86,18 @@ test "what short checksums miss is found by another pass" {
   expect played.any(each => each.failed_passes > 0)
 }
 
+test "a few differences take a few messages" {
+  expect average_messages(scattered(1000, 0)) == 3.0
+  expect average_messages(scattered(20, 5)) <= 3.5
+  expect average_messages(scattered(1000, 1)) <= 4.5
+  expect average_messages(scattered(1000, 5)) <= 5.5
+  expect average_messages(scattered(1000, 20)) <= 8.5
+}
+
+test "an empty folder is settled at once, whichever side begins" {
+  expect average_messages(List.filled(1000, each(Case.first_only, Case.second_only))) == 3.0
+}
+
 test "a turn that doesn't fit the exchange is refused" {
   pair = folders_of(scattered(100, 3))
   opening = Comparison.new(pair.first).open(600)

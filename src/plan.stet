@@ -18,8 +18,8 @@ pub const most_steps = 320
 
 // These three were chosen by counting the messages of many exchanges.
 const thriftiest_parts = 4
-const largest_cheap_list = 5
-const smallest_useful_part = 3
+const largest_cheap_list = 3
+const smallest_useful_part = 2
 
 // Short checksums let a message cover more groups, and the summary catches what they miss. Each
 // pass that's needed after the first uses longer ones. A name has to stand out among the files of
@@ -27,8 +27,8 @@ const smallest_useful_part = 3
 pub fn widths_for(failed_passes: Size, sizes: [Size], their_size: Size) -> Widths {
   crowd = max(min(sizes.max() else 0, most_tags), their_size)
   Widths {
-    checksum: min(9 + 2 * failed_passes, 23),
-    name: (6 + width_of(crowd) + 2 * failed_passes).clamp(8, 23),
+    checksum: min(8 + 2 * failed_passes, 23),
+    name: (7 + width_of(crowd) + 2 * failed_passes).clamp(8, 23),
   }
 }
 

@@ -20,8 +20,8 @@ test "groups are listed if they all fit" {
 
 test "otherwise they're divided as finely as fits, but no finer than helps" {
   expect plan([5000], usual, 600) == [:divide(65)]
-  expect plan([5000, 4, 5000], usual, 600) == [:divide(27), :list, :divide(27)]
-  expect plan([60], usual, 600) == [:divide(20)]
+  expect plan([5000, 3, 5000], usual, 600) == [:divide(28), :list, :divide(28)]
+  expect plan([60], usual, 600) == [:divide(30)]
 }
 
 test "with too many groups for one message, the first ones are divided in four" {
@@ -29,7 +29,7 @@ test "with too many groups for one message, the first ones are divided in four" 
 }
 
 test "tags are longer in a crowd, and after a pass that missed something" {
-  expect widths_for(0, [3], 3) == Widths { checksum: 9, name: 8 }
-  expect widths_for(0, [3], 1000) == Widths { checksum: 9, name: 16 }
-  expect widths_for(1, [3], 3) == Widths { checksum: 11, name: 10 }
+  expect widths_for(0, [3], 3) == Widths { checksum: 8, name: 9 }
+  expect widths_for(0, [3], 1000) == Widths { checksum: 8, name: 17 }
+  expect widths_for(1, [3], 3) == Widths { checksum: 10, name: 11 }
 }
