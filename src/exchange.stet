@@ -1,0 +1,216 @@
+// An exchange of codes, from one side, as it's kept between runs.
+//
+// Only the codes are kept, with a fingerprint of the folder. Each run surveys the folder again, and
+// if that still matches, replays the codes to get back to where the comparison stood.
+import sha256
+import ./bit_string { Malformed }
+import ./code { Limit, Symbol }
+import ./comparison { Comparison, Differences }
+import ./inventory { Digest, Inventory }
+import ./message { Body, Link, Message, Opening, Reply, Side, Stop, StopReason, Turn }
+import ./survey { Survey }
+
+pub data Exchange {
+  side: Side,
+  opened_by: Side,
+  number: u8,
+  limit: Limit,
+  fingerprint: Digest?,            // none if the folder couldn't be read when the exchange began
+  codes: List<List<Symbol>> = [],  // both sides' codes in order, apart from a stop
+  phase: Phase = :under_way,
+}
+
+pub type Phase = under_way | concluded | stopped(by: Side, reason: StopReason)
+
+// A code for this side to send. `number` counts both sides' messages, from 1.
+pub data Outgoing { number: Int, code: Text }
+
+pub type Status =
+  | waiting(Outgoing)
+  | concluded(Differences, last: Outgoing?)
+  | stopped_here(StopReason, code: Text)
+  | stopped_there(StopReason)
+
+// Why a code or a command wasn't acted on. An exchange mustn't be saved after one of these.
+pub type Refusal =
+  | no_exchange
+  | under_way
+  | both_started
+  | from_this_side(Side)
+  | out_of_turn
+  | unknown_stop(from: Side, reason: StopReason)
+  | not_understood
+  | damaged
+
+// Begins an exchange, in place of one that has ended. Starting again before any reply has been
+// typed in just gives the same code.
+pub fn start(previous: Exchange?, side: Side, limit: Limit, survey: Survey) -> Exchange {
+  if previous is some(earlier) and earlier.phase is :under_way {
+    is_repeat = earlier.is_unanswered() and earlier.side == side and earlier.limit == limit
+    return if is_repeat { earlier } else { fail Refusal.under_way }
+  }
+
+  number = (previous?.number else 0) +% 1
+  Exchange { side, opened_by: side, number, limit, fingerprint: fingerprint_of(survey) }
+}
+
+// Returns the exchange with the other side's code added, or a new one if that's an opening. A code
+// that's typed in twice running is only added once.
+pub fn receive(current: Exchange?, payload: [Symbol], survey: Survey) -> Exchange {
+  received = message.decode(payload) catch Malformed {} { fail Refusal.not_understood }
+  if current is some(known) {
+    if received.from == known.side { fail Refusal.from_this_side(known.side) }
+    if known.codes.last_items(2).any(earlier => earlier == payload) { return known }
+    if known.codes.any(earlier => earlier == payload) { fail Refusal.out_of_turn }
+  }
+
+  match received.body {
+    :opening(opening) => {
+      if current is some(known) and known.opening_refusal() is some(refusal) { fail refusal }
+      Exchange {
+        side: received.from.other(),
+        opened_by: received.from,
+        number: opening.number,
+        limit: opening.limit,
+        fingerprint: fingerprint_of(survey),
+        codes: [copy payload],
+      }
+    }
+    :reply(reply) => (current else fail Refusal.no_exchange).with_reply(reply, payload)
+    :stop(stop) => {
+      unknown = Refusal.unknown_stop(received.from, stop.reason)
+      var known = current else fail unknown
+      if stop.exchange != known.id() { fail unknown }
+      known.stop(received.from, stop.reason)
+      known
+    }
+  }
+}
+
+// If both sides start at once, the district gives way.
+fn Exchange.opening_refusal(self) -> Refusal? {
+  if @phase is not :under_way { return none }
+  if not @is_unanswered() { return :under_way }
+  if @side is :clinic { :both_started } else { none }
+}
+
+fn Exchange.with_reply(self, reply: Reply, payload: [Symbol]) -> Exchange {
+  if @phase is :stopped(..) { return self }  // The reply crossed the stop, which still stands.
+
+  is_next = @phase is :under_way and @codes.last() is some(sent) and reply.follows == link_to(sent)
+  if not is_next { fail Refusal.out_of_turn }
+  Exchange { ..self, codes: @codes + [copy payload] }
+}
+
+fn Exchange.is_unanswered(self) -> Bool { @opened_by == @side and @codes.size == 1 }
+
+// The first reason to stop is the one that's kept.
+pub fn Exchange.stop(edit self, by: Side, reason: StopReason) {
+  if @phase is not :stopped(..) { @phase = :stopped(by, reason) }
+}
+
+// Works out where the exchange stands, and adds this side's next code if it's due. This is the only
+// way to a conclusion.
+pub fn Exchange.advance(edit self, survey: Survey) -> Status {
+  // Nothing is concluded, and no comparing is done, unless the folder is as it was at the start.
+  claim if succeeds and result is :waiting(_) | :concluded(..) {
+    survey is :complete(inventory) and old @fingerprint == inventory.fingerprint()
+  }
+
+  // If it isn't, there's a code to tell the other side, unless they stopped first.
+  claim if old @phase is not :stopped(..) and not old @matches(survey) {
+    succeeds and result is :stopped_here(..) and @phase is :stopped(..)
+  }
+
+  // A stop is final, even if the folder is put back as it was.
+  claim if old @phase is :stopped(..) {
+    succeeds and result is :stopped_here(..) | :stopped_there(_) and @phase == old @phase
+  }
+
+  if not @matches(survey) {
+    @stop(@side, if survey is :unreadable(_) { :unreadable } else { :changed })
+  }
+
+  if @stopped_status() is some(status) { return status }
+  :complete(inventory) = survey else panic("only a complete survey matches")
+  played = @replay(inventory)
+  @codes = played.codes
+  last = @outgoing()
+  differences = played.differences else return :waiting(last else fail Refusal.damaged)
+  @phase = :concluded
+  :concluded(differences, last)
+}
+
+fn Exchange.matches(self, survey: Survey) -> Bool {
+  survey is :complete(inventory) and @fingerprint == inventory.fingerprint()
+}
+
+pub fn Exchange.stopped_status(self) -> Status? {
+  :stopped(by, reason) = @phase else return none
+  if by != @side { return :stopped_there(reason) }
+  :stopped_here(reason, code.write(@symbols(:stop(Stop { exchange: @id(), reason })), @limit))
+}
+
+// The latest code, if it's this side's.
+fn Exchange.outgoing(self) -> Outgoing? {
+  latest = try @codes.last()
+  sender = if @codes.size % 2 == 1 { @opened_by } else { @opened_by.other() }
+  if sender != @side { return none }
+  Outgoing { number: @codes.size, code: code.write(latest, @limit) }
+}
+
+data Played { codes: List<List<Symbol>> = [], differences: Differences? = none }
+
+// Answers each of the other side's codes in turn. The answers have to be those that were sent.
+fn Exchange.replay(self, inventory: Inventory) -> Played {
+  var comparison = Comparison.new(inventory), played = Played {}
+  if @opened_by == @side {
+    turn = comparison.open(message.opening_room(@limit))
+    played.codes.push(@symbols(:opening(Opening { number: @number, limit: @limit, turn })))
+  }
+
+  while played.differences is none and @codes.get(played.codes.size) is some(theirs) {
+    played.codes.push(theirs)
+    progress = comparison.respond(@turn_in(theirs), message.reply_room(@limit)) catch Malformed {} {
+      fail if played.codes.size == @codes.size { Refusal.not_understood } else { Refusal.damaged }
+    }
+
+    match progress {
+      :continues(turn) => played.codes.push(@reply_to(theirs, turn))
+      :concluded(differences, last_turn) => {
+        if last_turn is some(turn) { played.codes.push(@reply_to(theirs, turn)) }
+        played.differences = differences
+      }
+    }
+  }
+
+  if played.codes.first_items(@codes.size) != @codes { fail Refusal.damaged }
+  played
+}
+
+// A longer code than the limit allows could ask for more answers than a reply can hold.
+fn Exchange.turn_in(self, payload: [Symbol]) -> Turn {
+  if payload.size > code.capacity(@limit) { fail Malformed {} }
+  match message.decode(payload).body {
+    :opening(opening) => opening.turn
+    :reply(reply) => reply.turn
+    :stop(_) => fail Malformed {}
+  }
+}
+
+fn Exchange.reply_to(self, theirs: [Symbol], turn: Turn) -> List<Symbol> {
+  @symbols(:reply(Reply { follows: link_to(theirs), turn }))
+}
+
+fn Exchange.symbols(self, body: Body) -> List<Symbol> { Message { from: @side, body }.symbols() }
+
+fn Exchange.id(self) -> Link { link_to(@codes.first() else []) }
+
+fn link_to(payload: [Symbol]) -> Link {
+  digest = sha256.sha256(concat(["link", payload.map(symbol => u8(symbol))]))
+  Int(digest.be32(0) else panic("a digest has 32 bytes")) % (1 << message.link_bits)
+}
+
+fn fingerprint_of(survey: Survey) -> Digest? {
+  if survey is :complete(inventory) { inventory.fingerprint() } else { none }
+}

@@ -1,0 +1,138 @@
+import ./inventory { File }
+
+// One end of an exchange, which keeps it between calls as the program does.
+type End { survey: Survey, saved: Exchange? = none }
+
+// A folder of 300 forms, which are alike at both ends but for the first.
+fn folder(first_form: u8) -> Survey {
+  :complete(Inventory.of(List.filled_by(300, n => File {
+    path: "form {n}".bytes,
+    digest: [if n == 0 { first_form } else { 0 }; 32],
+  })))
+}
+
+fn End.settle(edit self, take exchange: Exchange) -> Status {
+  status = exchange.advance(@survey)
+  @saved = exchange
+  status
+}
+
+fn End.begin(edit self, side: Side) -> Status { @settle(start(@saved, side, 160, @survey)) }
+
+fn End.enter(edit self, text: Str) -> Status { @settle(receive(@saved, code.read(text), @survey)) }
+
+fn code_in(status: Status) -> Text {
+  match status {
+    :waiting(outgoing) | :concluded(_, some(outgoing)) => outgoing.code
+    :stopped_here(_, text) => text
+    else => panic("there's no code to send")
+  }
+}
+
+// The clinic and the district, and the codes that have been printed.
+type Conversation { ends: [End; 2], sent: List<Text> }
+
+// Plays until that many codes have been printed. The whole exchange takes four.
+fn played_to(count: Int) -> Conversation {
+  var ends = [End { survey: folder(1) }, End { survey: folder(2) }]
+  var sent: List<Text> = [code_in(ends[0].begin(:clinic))]
+  for at in 1..count { sent.push(code_in(ends[at % 2].enter(sent[at - 1]))) }
+  Conversation { ends, sent }
+}
+
+test "both sides reach the conclusion" {
+  var both = played_to(3)
+  expect both.ends[1].enter(both.sent[2]) is :concluded(theirs, some(last))
+    and last.number == 4
+    and theirs.changed == [copy "form 0".bytes]
+    and both.ends[0].enter(last.code) == :concluded(theirs, none)
+}
+
+test "a code that's typed in again gets the same reply" {
+  count = each(2..=4)
+  var both = played_to(count)
+  expect code_in(both.ends[(count - 1) % 2].enter(both.sent[count - 2])) == both.sent[count - 1]
+}
+
+test "a change or an unreadable folder, in any round, leaves neither side with a conclusion" {
+  count = each(2..=4)
+  (survey, reason) = each(
+    (folder(3), StopReason.changed),
+    (Survey.still_changing, StopReason.changed),
+    (Survey.unreadable(["denied"]), StopReason.unreadable),
+  )
+
+  var both = played_to(count)
+  (here, there) = (count % 2, 1 - count % 2)
+  original = replace(edit both.ends[here].survey, survey)
+  status = both.ends[here].enter(both.sent[count - 1])
+  expect status is :stopped_here(given, _) and given == reason
+  expect both.ends[there].enter(code_in(status)) == :stopped_there(reason)
+
+  both.ends[here].survey = original
+  expect both.ends[here].enter(both.sent[count - 1]) == status
+  expect both.ends[there].enter(both.sent[count - 2]) == :stopped_there(reason)
+}
+
+test "a side that can't read its folder for the first code says so" {
+  var both = played_to(1)
+  both.ends[1].survey = :unreadable(["denied"])
+  expect both.ends[0].enter(code_in(both.ends[1].enter(both.sent[0])))
+    == :stopped_there(:unreadable)
+
+  var opener = End { survey: :unreadable(["denied"]) }, other = End { survey: folder(1) }
+  stop = code_in(opener.begin(:clinic))
+  expect other.enter(stop) fails :unknown_stop(:clinic, :unreadable)
+}
+
+test "a stop is understood when it crosses a reply" {
+  var both = played_to(2)
+  both.ends[0].survey = folder(3)
+  stop = both.ends[0].begin(:clinic)
+  expect both.ends[1].enter(code_in(stop)) == :stopped_there(:changed)
+  expect both.ends[0].enter(both.sent[1]) == stop
+}
+
+test "this side's own codes and old codes are refused" {
+  var both = played_to(4)
+  expect both.ends[0].enter(both.sent[each(0, 2)]) fails :from_this_side(:clinic)
+  expect both.ends[1].enter(both.sent[0]) fails :out_of_turn
+}
+
+test "the last exchange's codes don't fit the next, though the folders are as they were" {
+  var both = played_to(4)
+  _ = both.ends[0].enter(both.sent[3])
+  expect code_in(both.ends[0].begin(:clinic)) != both.sent[0]
+  expect both.ends[0].enter(both.sent[each(1, 3)]) fails :out_of_turn
+}
+
+test "another exchange's stop doesn't end this one" {
+  var both = played_to(2), other = End { survey: folder(3) }
+  _ = other.begin(:clinic)
+  other.survey = folder(4)
+  expect both.ends[1].enter(code_in(other.begin(:clinic))) fails :unknown_stop(:clinic, :changed)
+}
+
+test "if both sides start, the clinic's code goes first" {
+  var both = played_to(1)
+  expect both.ends[0].enter(code_in(both.ends[1].begin(:district))) fails :both_started
+  expect both.ends[0].enter(code_in(both.ends[1].enter(both.sent[0]))) is :waiting(_)
+}
+
+test "an exchange that's under way isn't replaced" {
+  var both = played_to(3), other = End { survey: folder(3) }
+  expect both.ends[0].begin(:clinic) fails :under_way
+  expect both.ends[1].enter(code_in(other.begin(:clinic))) fails :under_way
+}
+
+test "a reply needs an exchange" {
+  var fresh = End { survey: folder(1) }
+  expect fresh.enter(played_to(2).sent[1]) fails :no_exchange
+}
+
+test "saved codes that this side couldn't have sent are noticed" {
+  both = played_to(3)
+  var saved = copy both.ends[0].saved else panic("it has begun")
+  saved.codes[2][10] ^= 1
+  expect saved.advance(folder(1)) fails :damaged
+}
