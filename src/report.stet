@@ -1,0 +1,138 @@
+// The words that staff read. A code always has a line to itself, and a path is always indented, so
+// that no file's name can pass for a code.
+import ./code { Typo }
+import ./comparison { Differences }
+import ./exchange { Outgoing, Refusal, Status }
+import ./message { Side, StopReason }
+
+// `problems` says what couldn't be read in this run.
+pub fn describe(status: Status, side: Side, problems: [Text]) -> Text {
+  other = side.other().name
+  match status {
+    :waiting(outgoing) => paragraphs([
+      request_to_send(outgoing, other),
+      "When the {other} answers, type its code in with `foldertext reply`.",
+    ])
+    :concluded(differences, last) => {
+      var parts = conclusion(differences, side)
+      if last is some(outgoing) {
+        parts.push(request_to_send(outgoing, other))
+        parts.push(
+          "That's the last message, and gives the {other} its result. If a code comes back,"
+            + " type it in:\nit means that their folder has changed or can't be read, and withdraws"
+            + " this result."
+        )
+      }
+
+      paragraphs(parts)
+    }
+    :stopped_here(reason, code) => paragraphs([
+      (["Stopped: {cause(reason, side)}."] + problems.map(problem => "  {problem}")).join("\n"),
+      "Send this to the {other}, so that they know:\n\n{code}",
+      no_result,
+    ])
+    :stopped_there(reason) => paragraphs(["Stopped: {cause(reason, side.other())}.", no_result])
+  }
+}
+
+const no_result = "This exchange has no result, so don't use any list that it gave.\n"
+  + "When both folders are ready, begin again with `foldertext start`."
+
+fn paragraphs(parts: [Text]) -> Text { parts.join("\n\n") + "\n" }
+
+fn request_to_send(outgoing: Outgoing, to: Str) -> Text {
+  "Send message {outgoing.number} to the {to}:\n\n{outgoing.code}"
+}
+
+fn cause(reason: StopReason, side: Side) -> Text {
+  match reason {
+    :changed => "the {side.name}'s folder changed during the exchange"
+    :unreadable => "the {side.name}'s folder can't be fully read"
+    :canceled => "the {side.name} canceled the exchange"
+  }
+}
+
+fn conclusion(found: Differences, side: Side) -> List<Text> {
+  if found.changed.is_empty() and found.only_here.is_empty() and found.only_there == 0 {
+    return ["The folders match ({files(found.identical)}). There's nothing for the courier."]
+  }
+
+  var parts: List<Text> = ["The folders differ, with {files(found.identical)} alike at both ends."]
+  match side {
+    :district => {
+      add_list(edit parts, "For the courier, missing at the clinic", found.only_here)
+      add_list(edit parts, "For the courier, different at the clinic", found.changed)
+      add_count(edit parts, "Only at the clinic", found.only_there, :clinic)
+    }
+    :clinic => {
+      add_count(edit parts, "Coming by courier, missing here", found.only_there, :district)
+      add_list(edit parts, "Coming by courier, to replace the copy here", found.changed)
+      add_list(edit parts, "Only here, to remove or to send to the district", found.only_here)
+    }
+  }
+
+  parts
+}
+
+fn add_list(edit parts: List<Text>, title: Str, paths: [List<u8>]) {
+  if paths.is_empty() { return }
+  lines = paths.map(path => "  {printable(path)}")
+  parts.push("{title} ({files(paths.size)}):\n{lines.join("\n")}")
+}
+
+fn add_count(edit parts: List<Text>, title: Str, count: Int, holder: Side) {
+  if count > 0 {
+    parts.push("{title}: {files(count)}, named in the {holder.name}'s list.")
+  }
+}
+
+fn files(count: Int) -> Text { count.with_noun("file", "files") }
+
+// Escapes what a terminal would act on or couldn't show, so that each path is one line and no two
+// are printed alike.
+fn printable(path: [u8]) -> Text {
+  var text = "", at = 0
+  while at < path.size {
+    if path.decode_char(at) is some((char, size)) and not char.is_unsafe_to_print() {
+      if char == '\\' { text.push('\\') }
+      text.push_char(char)
+      at += size
+    } else {
+      text.add("\\x{Int(path[at]).hex(2)}")
+      at += 1
+    }
+  }
+
+  text
+}
+
+pub fn describe_typo(typo: Typo) -> Text {
+  mistake = match typo {
+    :stray_character =>
+      "it has a character that's in no code. Codes have digits, and letters but no U"
+    :wrong_length => "it has too few or too many characters. Each group has five"
+    :wrong_character => "a character is wrong, or a group is missing"
+  }
+
+  "that code is mistyped: {mistake}. Check it against the message, and type it again."
+}
+
+pub fn describe_refusal(refusal: Refusal) -> Text {
+  match refusal {
+    :no_exchange => "no exchange has begun here. Type in message 1, or use `foldertext start`."
+    :under_way => "an exchange is already under way. To go on with it, use `foldertext show`."
+      + " To give it up for a new one, use `foldertext cancel` first."
+    :both_started => "both sides have started, and the clinic's code goes first."
+      + " Send it to the district, and wait for the answer. `foldertext show` prints it again."
+    :from_this_side(side) => "that code is from the {side.name}, and this is the {side.name}."
+      + " Type in the code that the {side.other().name} sent."
+    :out_of_turn => "that isn't the answer to this side's latest code. It's an old message, or is"
+      + " from another exchange. `foldertext show` prints where this one stands."
+    :unknown_stop(from, reason) => "that code says that {cause(reason, from)}."
+      + " It isn't from an exchange that's known here, so nothing here has changed."
+    :not_understood => "that code is typed correctly, but makes no sense here."
+      + " Check that both sides have the same version of foldertext."
+    :damaged => "the saved exchange is damaged, or is from another version of foldertext."
+      + " Use `foldertext cancel`, and start again."
+  }
+}

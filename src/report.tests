@@ -1,0 +1,60 @@
+fn paths(names: [Str]) -> List<List<u8>> { names.map(name => copy name.bytes) }
+
+fn some_of_each() -> Status {
+  found = Differences {
+    changed: paths(["forms/intake"]),
+    only_here: paths(["a", "b"]),
+    only_there: 3,
+    identical: 40,
+  }
+
+  :concluded(found, none)
+}
+
+test "the district's list is the courier's" {
+  expect describe(some_of_each(), :district, []) == """
+    The folders differ, with 40 files alike at both ends.
+
+    For the courier, missing at the clinic (2 files):
+      a
+      b
+
+    For the courier, different at the clinic (1 file):
+      forms/intake
+
+    Only at the clinic: 3 files, named in the clinic's list.
+
+    """
+}
+
+test "the clinic's list says what to expect, and what's left over" {
+  expect describe(some_of_each(), :clinic, []) == """
+    The folders differ, with 40 files alike at both ends.
+
+    Coming by courier, missing here: 3 files, named in the district's list.
+
+    Coming by courier, to replace the copy here (1 file):
+      forms/intake
+
+    Only here, to remove or to send to the district (2 files):
+      a
+      b
+
+    """
+}
+
+test "the folders only match if nothing differs" (found: Differences, side: Side) {
+  differing = found.changed.size + found.only_here.size + i128(found.only_there)
+  expect describe(:concluded(found, none), side, []).starts_with("The folders match")
+    == (differing == 0)
+}
+
+test "a stop names whose folder it was, and what couldn't be read" {
+  expect describe(:stopped_here(:unreadable, "CODE"), :clinic, ["a: denied"])
+    .starts_with("Stopped: the clinic's folder can't be fully read.\n  a: denied\n\nSend this")
+  expect describe(:stopped_there(:changed), :clinic, [])
+    .starts_with("Stopped: the district's folder changed during the exchange.\n")
+}
+
+expect printable("guías/año 1.pdf") == "guías/año 1.pdf"
+expect printable(concat(["a\nb\\", [0x1b, 0xff]])) == `a\x0ab\\\x1b\xff`
