@@ -86,7 +86,7 @@ proof fn one_value_is_caught(head: [Value], meant: [Value], typed: [Value], tail
   }
 }
 
-fn try_read(typed: [u8]) -> List<Symbol>? {
+pub fn try_read(typed: [u8]) -> List<Symbol>? {
   read(typed) catch _ { none }
 }
 

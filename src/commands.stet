@@ -1,0 +1,56 @@
+// The commands. Each one surveys the folder afresh, moves the exchange on, and saves it before
+// there's anything to print, so a code that's shown is never one that this side has forgotten.
+import ./code { Limit }
+import ./exchange { Exchange, Refusal, Status }
+import ./message { Side }
+import ./state_file { FolderName, Saved }
+import ./survey { Survey }
+
+pub data Outcome { side: Side, status: Status, problems: List<Text> = [] }
+
+// The command named another folder than the exchange's. That's a slip, and not a reason to stop.
+pub data OtherFolder { expected: Text }
+
+pub fn start(state: Path, folder: Path, name: FolderName, side: Side, limit: Limit) -> Outcome {
+  advance(state, folder, name, (saved, survey) => exchange.start(saved, side, limit, survey))
+}
+
+pub fn reply(state: Path, folder: Path, name: FolderName, typed: [u8]) -> Outcome {
+  payload = code.read(typed)
+  advance(state, folder, name, (saved, survey) => exchange.receive(saved, payload, survey))
+}
+
+pub fn show(state: Path, folder: Path, name: FolderName) -> Outcome {
+  advance(state, folder, name, (saved, _) => saved else fail Refusal.no_exchange)
+}
+
+pub fn cancel(state: Path) -> Outcome {
+  state_file.update(state, found => {
+    var saved = found else fail Refusal.no_exchange
+    side = saved.exchange.side
+    saved.exchange.stop(side, :canceled)
+    status = saved.exchange.stopped_status() else panic("it has just been stopped")
+    (saved, Outcome { side, status })
+  })
+}
+
+// `choose` gives the exchange to go on with, which may be the saved one or a new one.
+fn advance(
+  state: Path,
+  folder: Path,
+  name: FolderName,
+  choose: pure fn(Exchange?, Survey) -> Exchange fails Refusal,
+) -> Outcome {
+  found = survey.survey(folder)
+  problems = if found is :unreadable(listed) { listed } else { [] }
+  state_file.update(state, saved => {
+    var next = Saved { folder: name, exchange: choose(saved?.exchange, found) }
+    if saved is some(earlier) and next.exchange.continues(earlier.exchange) {
+      if not name.is_same_as(earlier.folder) { fail OtherFolder { expected: earlier.folder.given } }
+      next.folder = earlier.folder
+    }
+
+    status = next.exchange.advance(found)
+    (next, Outcome { side: next.exchange.side, status, problems })
+  })
+}

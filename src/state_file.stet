@@ -1,0 +1,44 @@
+// The file that keeps an exchange between runs. Nothing else is ever written.
+import bytes { Bytes }
+import io
+import settings
+import ./exchange { Exchange }
+
+// How to recognize a folder in a later run: by the name that was given for it, or by where that
+// led. It leads nowhere if the folder is missing.
+pub data FolderName { given: Text, resolved: Text? }
+
+pub fn FolderName.is_same_as(self, other: FolderName) -> Bool {
+  @given == other.given or (@resolved is not none and @resolved == other.resolved)
+}
+
+pub data Saved { folder: FolderName, exchange: Exchange }
+pub Saved is Bytes { is_saved = true }
+
+// The file holds something else, which is left as it is.
+pub data NotAStateFile {}
+
+// Where the file goes unless the user names one.
+pub fn default_folder() -> Path {
+  settings.path("XDG_STATE_HOME/foldertext")
+    else settings.path("HOME/.local/state/foldertext")
+    else fail settings.invalid("HOME", "it isn't set, so name a file with --state")
+}
+
+// Saves what `change` makes of the exchange, unless it fails, and returns its other result. Runs
+// that overlap take turns.
+pub fn update<T: Owned, E>(path: Path, change: pure fn(Saved?) -> (Saved, T) fails E) -> T {
+  var answer: T? = none
+  io.update(path, contents => {
+    var saved: Saved? = none
+    if contents is some(found) and not found.is_empty() {
+      saved = bytes.try_decode<Saved>(found) else fail NotAStateFile {}
+    }
+
+    (next, result) = change(saved)
+    answer = result
+    bytes.encode(next)
+  })
+
+  answer else panic("an update that succeeds has called its closure")
+}
