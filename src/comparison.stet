@@ -4,10 +4,13 @@
 // side's questions, and then asks about the groups at the front of the queue. When the queue is
 // empty, the pass is over, and the sides compare summaries. If those differ, a short checksum has
 // hidden something, and another pass looks for it, leaving aside what has been found.
+//
+// If the opening shows that much differs, and that the subfolders aren't the same, the first pass
+// gives way to one over the names of subfolders. That settles all the files of a new one at once.
 import sha256
 import ./bit_string { Malformed }
 import ./inventory { File, Inventory }
-import ./message { Answer, FileCount, Move, Question, Questions, Summary, Tag, Turn, Widths }
+import ./message { Answer, Census, Question, Questions, Subject, Summary, Tag, Turn, Widths }
 import ./pass { Group, Item, Pass, empty_checksum, every_path, look_up }
 import ./plan
 
@@ -21,13 +24,15 @@ type Asked = part(Group) | item(id: Size)
 pub type Comparison {
   files: List<File>,
   marks: List<Mark>,
+  subject: Subject = :files,
   pass: Pass,
+  subfolders: List<List<Size>> = [],  // the files behind each item of a pass over subfolders
   failed_passes: Size = 0,
   queue: Deque<Group> = Deque(),
   asked: List<Asked> = [],
   has_proposed: Bool = false,
-  has_sent_count: Bool = false,
-  their_count: FileCount? = none,
+  has_taken_turn: Bool = false,
+  their_census: Census? = none,
 }
 
 // The paths are this side's, in order. Those that only the other side has are just counted.
@@ -43,7 +48,7 @@ pub type Progress = continues(Turn) | concluded(Differences, last_turn: Turn?)
 pub fn Comparison.new(inventory: Inventory) -> Comparison {
   marks = List.filled(inventory.files.size, Mark.unmarked)
   var comparison = Comparison { files: inventory.files, marks, pass: Pass.of([]) }
-  comparison.begin_pass()
+  comparison.begin_pass(:files)
   comparison
 }
 
@@ -52,13 +57,14 @@ pub fn Comparison.open(edit self, room: Int) -> Turn { @take_turn([], room) }
 
 // Fails with Malformed if no side could have taken that turn, and is then of no further use.
 pub fn Comparison.respond(edit self, turn: Turn, room: Int) -> Progress {
-  if (turn.file_count is none) == (@their_count is none) { fail Malformed {} }
-  @their_count = @their_count else turn.file_count
+  if (turn.census is none) == (@their_census is none) { fail Malformed {} }
+  @their_census = @their_census else turn.census
   @record_answers(turn.answers)
 
   match turn.move {
     :ask(questions) => {
       if @has_proposed { @begin_another_pass() }
+      if questions.about != @subject { @begin_pass(questions.about) }
       answers = @answer(questions)
       :continues(@take_turn(answers, room))
     }
@@ -78,36 +84,63 @@ pub fn Comparison.respond(edit self, turn: Turn, room: Int) -> Progress {
   }
 }
 
-// A pass leaves out the files that are only here, and the contents of those that have changed. So
-// the two sides' passes are alike just when every difference has been marked on both.
-fn Comparison.begin_pass(edit self) {
+fn Comparison.begin_pass(edit self, subject: Subject) {
+  @subject = subject
+  @queue = Deque()
+  @queue.push_back(every_path)
   var items = List<Item>()
-  for id, file in @files {
-    if @marks[id] is :only_here { continue }
-    items.push(Item.of(id, @failed_passes, file.path, compared_contents(file, @marks[id])))
+  match subject {
+    :files => for id in @remaining() {
+      items.push(Item.of(id, @failed_passes, @files[id].path, @compared_contents(id)))
+    }
+    :subfolders => {
+      @subfolders = []
+      for name, ids in @by_subfolder(@remaining()) {
+        items.push(Item.of(@subfolders.size, @failed_passes, name, []))
+        @subfolders.push(ids)
+      }
+    }
   }
 
   @pass = Pass.of(items)
-  @queue.push_back(every_path)
 }
 
 fn Comparison.begin_another_pass(edit self) {
   @failed_passes += 1
   @has_proposed = false
-  @begin_pass()
+  @begin_pass(:files)
 }
 
-fn compared_contents(file: File, mark: Mark) -> [u8] {
-  if mark is :changed { file.digest[..0] } else { file.digest[..] }
+// A pass leaves out the files that are only here, and the contents of those that have changed. So
+// the two sides' passes are alike just when every difference has been marked on both.
+fn Comparison.remaining(self) -> List<Size> {
+  @all_ids().filter(id => @marks[id] is not :only_here)
+}
+
+fn Comparison.compared_contents(self, id: Size) -> [u8] {
+  if @marks[id] is :changed { [] } else { @files[id].digest[..] }
+}
+
+fn Comparison.all_ids(self) -> List<Size> { List.filled_by(@files.size, id => id) }
+
+fn Comparison.by_subfolder(self, ids: [Size]) -> Map<List<u8>, List<Size>> {
+  var members = Map<List<u8>, List<Size>>()
+  for id in ids { members.get_or_insert(@files[id].subfolder(), []).push(id) }
+  members
+}
+
+fn Comparison.census(self) -> Census {
+  var hash = sha256.Sha256.new()
+  for name in @by_subfolder(@all_ids()).keys().sorted() { hash.add(sha256.sha256(name)) }
+  Census { files: @files.size, subfolders: hash.digest()[0] }
 }
 
 // A strong hash of all that another pass would compare.
 fn Comparison.summary(self) -> Summary {
   var hash = sha256.Sha256.new()
-  for id, file in @files {
-    if @marks[id] is :only_here { continue }
-    hash.add(sha256.sha256(file.path))
-    hash.add(sha256.sha256(compared_contents(file, @marks[id])))
+  for id in @remaining() {
+    hash.add(sha256.sha256(@files[id].path))
+    hash.add(sha256.sha256(@compared_contents(id)))
   }
 
   digest = hash.digest()
@@ -126,8 +159,8 @@ fn Comparison.differences(self) -> Differences {
     }
   }
 
-  their_count = @their_count else panic("the other side's first turn gave its count")
-  only_there = Size.of(their_count - identical - changed.size) else fail Malformed {}
+  theirs = @their_census else panic("the other side's first turn gave its census")
+  only_there = Size.of(theirs.files - identical - changed.size) else fail Malformed {}
   Differences { changed, only_here, only_there, identical }
 }
 
@@ -146,10 +179,11 @@ fn Comparison.record_answers(edit self, answers: [Answer]) {
 }
 
 fn Comparison.mark(edit self, id: Size, answer: Answer) {
-  match answer {
-    :same => {}
-    :differs => @marks[id] = :changed
-    :absent => @marks[id] = :only_here
+  if answer is :same { return }
+  match @subject {
+    :files => @marks[id] = if answer is :differs { :changed } else { :only_here }
+    // A subfolder's tag depends on its name alone, so it can only differ by being absent.
+    :subfolders => for member in @subfolders[id] { @marks[member] = :only_here }
   }
 }
 
@@ -195,20 +229,29 @@ fn Comparison.answer_list(edit self, group: Group, theirs: [Tag], widths: Widths
 }
 
 fn Comparison.take_turn(edit self, answers: [Answer], room: Int) -> Turn {
-  file_count: FileCount? = if @has_sent_count { none } else { @files.size }
-  @has_sent_count = true
+  census: Census? = if @has_taken_turn { none } else { @census() }
+  @has_taken_turn = true
+  if census is some(ours) and @should_compare_subfolders(ours, answers) { @begin_pass(:subfolders) }
+  if @queue.is_empty() and @subject is :subfolders { @begin_pass(:files) }
   if @queue.is_empty() {
     @has_proposed = true
-    return Turn { file_count, answers, move: :propose(@summary()) }
+    return Turn { census, answers, move: :propose(@summary()) }
   }
 
   considered = min(@queue.size, plan.most_steps)
   sizes: List<Size> = List.filled_by(considered, at => @pass.items_in(@queue[at]).size)
-  widths = plan.widths_for(@failed_passes, sizes, @queue[0].share_of(@their_count else 0))
-  bare = Turn { file_count, answers, move: :ask(Questions { widths }) }
-  var items = List<Question>()
-  for step in plan.plan(sizes, widths, room - bare.bit_size()) { items.push(@ask(step, widths)) }
-  Turn { ..bare, move: :ask(Questions { widths, items }) }
+  their_files = if @subject is :files { @their_census?.files else 0 } else { 0 }
+  widths = plan.widths_for(@failed_passes, sizes, @queue[0].share_of(their_files))
+  var questions = Questions { about: @subject, widths }
+  used = Turn { census, answers, move: :ask(questions) }.bit_size()
+  for step in plan.plan(sizes, widths, room - used) { questions.items.push(@ask(step, widths)) }
+  Turn { census, answers, move: :ask(questions) }
+}
+
+fn Comparison.should_compare_subfolders(self, ours: Census, answers: [Answer]) -> Bool {
+  @their_census is some(theirs)
+    and theirs.subfolders != ours.subfolders
+    and plan.is_worth_comparing_subfolders(@queue.size, answers.size, min(ours.files, theirs.files))
 }
 
 // Takes the next group off the queue, and notes what the answers will be about.

@@ -9,11 +9,12 @@ fn file(path: Str, contents: Str) -> File {
   File { path: path.bytes, digest: sha256.sha256(contents) }
 }
 
-// The seed goes in each name, so that the same cases can be tried with other checksums.
-fn folders_of(cases: [Case], seed: Int = 0) -> Pair {
+// The seed goes in each name, so that the same cases can be tried with other checksums. Paths are
+// dealt out to seven subfolders, or if `is_sorted`, to seven for each case.
+fn folders_of(cases: [Case], seed: Int = 0, is_sorted: Bool = false) -> Pair {
   var first = List<File>(), second = List<File>()
   for at, case in cases {
-    path = "shelf {at % 7}/form {seed}-{at}"
+    path = "{if is_sorted { case.name } else { "forms" }}/shelf {seed}-{at % 7}/form {at}"
     if case is not :second_only { first.push(file(path, "old")) }
     if case is not :first_only {
       second.push(file(path, if case is :changed { "new" } else { "old" }))
@@ -68,17 +69,19 @@ fn scattered(size: Int, differing: Int) -> List<Case> {
   List.filled_by(size, at => if at < differing { Case.all[1 + at % 3] } else { :identical })
 }
 
-fn average_messages(cases: [Case], tries: Int = 10) -> F64 {
-  F64(List.filled_by(tries, seed => play(folders_of(cases, seed)).messages).sum()) / F64(tries)
+fn average_messages(cases: [Case], tries: Int = 10, is_sorted: Bool = false) -> F64 {
+  counts = List.filled_by(tries, seed => play(folders_of(cases, seed, is_sorted)).messages)
+  F64(counts.sum()) / F64(tries)
 }
 
 test "both sides find just what a plain comparison does" (
   runs: List<(Case, u8)>,
   seed: u16,
+  is_sorted: Bool,
   limit: Limit,
 ) {
   cases = runs.first_items(4).flat_map(((case, count)) => List.filled(count, case))
-  _ = play(folders_of(cases, seed), limit)
+  _ = play(folders_of(cases, seed, is_sorted), limit)
 }
 
 test "what short checksums miss is found by another pass" {
@@ -94,6 +97,14 @@ test "a few differences take a few messages" {
   expect average_messages(scattered(1000, 20)) <= 8.5
 }
 
+test "whole subfolders that one side lacks take a few messages, however many files they have" {
+  cases = List.filled(1000, Case.identical)
+    + List.filled(each(0, 500), Case.first_only)
+    + List.filled(500, Case.second_only)
+  expect average_messages(cases, is_sorted: true) <= 5.5
+  expect play(folders_of(cases, is_sorted: true), limit: 60).messages <= 10
+}
+
 test "an empty folder is settled at once, whichever side begins" {
   expect average_messages(List.filled(1000, each(Case.first_only, Case.second_only))) == 3.0
 }
@@ -103,7 +114,7 @@ test "a turn that doesn't fit the exchange is refused" {
   opening = Comparison.new(pair.first).open(600)
   var second = Comparison.new(pair.second)
   wrong = each(
-    Turn { ..opening, file_count: none },
+    Turn { ..opening, census: none },
     Turn { ..opening, answers: [:same] },
     Turn { ..opening, move: :propose(second.summary()) },
     Turn { ..opening, move: :agree(second.summary()) },

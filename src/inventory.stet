@@ -7,6 +7,9 @@ pub type Digest = [u8; 32]
 // A file or a symbolic link. Its path is relative to the folder, in the bytes that the disk has.
 pub data File { path: List<u8>, digest: Digest }
 
+// The path of the subfolder that the file is directly in, which is empty at the top.
+pub fn File.subfolder(self) -> [u8] { @path[..@path.find_last('/') else 0] }
+
 // The files are sorted by path.
 pub type Inventory { pub readonly files: List<File> }
 

@@ -27,9 +27,11 @@ pub const link_bits = 18
 pub type Link = Int where 0 <= it < (1 << link_bits)
 
 // One side's turn. It answers all that the other side last asked, and then makes a move. Each side
-// gives its file count on its first turn.
-pub data Turn { file_count: FileCount? = none, answers: List<Answer> = [], move: Move }
+// gives its census on its first turn.
+pub data Turn { census: Census? = none, answers: List<Answer> = [], move: Move }
 
+// `subfolders` is a checksum of the names of the subfolders that have files.
+pub data Census { files: FileCount, subfolders: u8 }
 pub type FileCount = Int where 0 <= it < (1 << 31)
 
 pub type Move =
@@ -41,7 +43,10 @@ pub type Move =
 pub type Summary = [u8; 8]
 
 // There's one question for each of the next groups that are known to differ.
-pub data Questions { widths: Widths, items: List<Question> = [] }
+pub data Questions { about: Subject = :files, widths: Widths, items: List<Question> = [] }
+
+// A change of subject begins a new pass.
+pub type Subject = files | subfolders
 
 pub data Widths { checksum: ChecksumWidth, name: NameWidth }
 pub type ChecksumWidth = Int where 8 <= it <= 23
@@ -132,10 +137,11 @@ pub fn decode(symbols: [Symbol]) -> Message {
 }
 
 fn write_turn(edit out: Writer, turn: Turn) {
-  out.flag(turn.file_count is not none)
-  if turn.file_count is some(count) {
-    out.number(width_of(count), 5)
-    out.number(count, width_of(count))
+  out.flag(turn.census is not none)
+  if turn.census is some(census) {
+    out.number(width_of(census.files), 5)
+    out.number(census.files, width_of(census.files))
+    out.number(census.subfolders, 8)
   }
 
   out.count(turn.answers.size)
@@ -155,10 +161,10 @@ fn write_turn(edit out: Writer, turn: Turn) {
 }
 
 fn read_turn(edit input: Reader) -> Turn {
-  var file_count: FileCount? = none
+  var census: Census? = none
   if input.flag() {
     width = input.number(5)
-    file_count = input.number(width)
+    census = Census { files: input.number(width), subfolders: u8(input.number(8)) }
   }
 
   var answers = List<Answer>()
@@ -167,18 +173,19 @@ fn read_turn(edit input: Reader) -> Turn {
   }
 
   if input.flag() {
-    return Turn { file_count, answers, move: :ask(read_questions(edit input)) }
+    return Turn { census, answers, move: :ask(read_questions(edit input)) }
   }
 
   agrees = input.flag()
   var summary: Summary = [0; 8]
   for edit byte in summary { byte = u8(input.number(8)) }
-  Turn { file_count, answers, move: if agrees { :agree(summary) } else { :propose(summary) } }
+  Turn { census, answers, move: if agrees { :agree(summary) } else { :propose(summary) } }
 }
 
 // A list begins with the bit 1 and a division with 01, and 00 ends the questions.
 fn write_questions(edit out: Writer, questions: Questions) {
   widths = questions.widths
+  out.flag(questions.about is :subfolders)
   out.number(widths.checksum - 8, 4)
   out.number(widths.name - 8, 4)
   for question in questions.items {
@@ -203,6 +210,7 @@ fn write_questions(edit out: Writer, questions: Questions) {
 }
 
 fn read_questions(edit input: Reader) -> Questions {
+  about: Subject = if input.flag() { :subfolders } else { :files }
   widths = Widths { checksum: input.number(4) + 8, name: input.number(4) + 8 }
   var items = List<Question>()
   loop {
@@ -218,7 +226,7 @@ fn read_questions(edit input: Reader) -> Questions {
       for _ in 0..input.count() + 2 { checksums.push(input.number(widths.checksum)) }
       items.push(:divide(checksums))
     } else {
-      return Questions { widths, items }
+      return Questions { about, widths, items }
     }
   }
 }
