@@ -47,6 +47,35 @@ pub fn read(typed: [u8]) -> List<Symbol> {
   values[..values.size - group_size].map(value => Symbol(value))
 }
 
+// Returns the group, counting from 1, in which one slip would explain why a code was refused. This
+// only tells people where to look. A guess is never used in place of what they type.
+pub fn suspect_group(typed: [u8]) -> Int? {
+  values = values_of(typed)
+  if values.find(stray) is some(at) { return at / group_size + 1 }
+  if values.size > capacity(160) + group_size + 1 { return none }
+  for at in 0..=values.size {
+    if repairs(values[..at], values[at..]).any(repair => find_typo(repair) is none) {
+      return at / group_size + 1
+    }
+  }
+
+  none
+}
+
+// What may have been meant, if a character was dropped, mistyped, added or swapped where `tail`
+// begins.
+fn repairs(head: [Value], tail: [Value]) -> List<List<Value>> {
+  var found: List<List<Value>> = [balanced(head, tail)]
+  if tail.size >= 1 { found.append([balanced(head, tail[1..]), head + tail[1..]]) }
+  if tail.size >= 2 { found.push(head + [tail[1], tail[0]] + tail[2..]) }
+  found
+}
+
+// Joins the two with the one value between them that makes the sum right.
+fn balanced(head: [Value], tail: [Value]) -> List<Value> {
+  head + [Value((-head.sum() - tail.sum()).floor_mod(32))] + tail
+}
+
 // Typing one character wrongly, leaving one out or adding one never turns a code into another. The
 // result is refused, unless the slip makes no difference, as with a small letter for a capital.
 pub proof fn one_slip_is_caught(head: [u8], meant: [u8], typed: [u8], tail: [u8]) {

@@ -47,6 +47,20 @@ test "any other character, anywhere in the longest code, is caught" {
   }
 }
 
+test "a single slip is traced to its group" {
+  text = write(payload_of(5, sample, 25), 160)
+  at = 6 * 11 + 2
+  slip = each(
+    "7{text[at + 1..at + 2]}",
+    "?{text[at + 1..at + 2]}",
+    text[at..at + 1],
+    "7{text[at..at + 2]}",
+    "{text[at + 1..at + 2]}{text[at..at + 1]}",
+  )
+  expect suspect_group("{text[..at]}{slip}{text[at + 2..]}") == 12
+  expect suspect_group("77{text[2..at]}77{text[at + 2..]}") is none
+}
+
 test "swapped neighbors and a missing group are caught" {
   typed = copy write(payload_of(5, sample, 25), 160).replace(" ", "").bytes
   for at in 1..typed.size {

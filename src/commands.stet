@@ -1,12 +1,14 @@
 // The commands. Each one surveys the folder afresh, moves the exchange on, and saves it before
 // there's anything to print, so a code that's shown is never one that this side has forgotten.
-import ./code { Limit }
+import ./code { Limit, Typo }
 import ./exchange { Exchange, Refusal, Status }
 import ./message { Side }
 import ./state_file { FolderName, Saved }
 import ./survey { Survey }
 
 pub data Outcome { side: Side, status: Status, problems: List<Text> = [] }
+
+pub data Mistyped { typo: Typo, group: Int? }
 
 // The command named another folder than the exchange's. That's a slip, and not a reason to stop.
 pub data OtherFolder { expected: Text }
@@ -16,7 +18,7 @@ pub fn start(state: Path, folder: Path, name: FolderName, side: Side, limit: Lim
 }
 
 pub fn reply(state: Path, folder: Path, name: FolderName, typed: [u8]) -> Outcome {
-  payload = code.read(typed)
+  payload = code.read(typed) catch typo { fail Mistyped { typo, group: code.suspect_group(typed) } }
   advance(state, folder, name, (saved, survey) => exchange.receive(saved, payload, survey))
 }
 

@@ -3,8 +3,8 @@ import cli
 import io
 import settings
 import system
-import ./code { Limit, Typo }
-import ./commands { OtherFolder, Outcome }
+import ./code { Limit }
+import ./commands { Mistyped, OtherFolder, Outcome }
 import ./exchange { Refusal }
 import ./message { Side }
 import ./report
@@ -42,7 +42,7 @@ fn main() -> u8 {
   options = cli.read<Options>("foldertext") catch e { return cli.report(e) }
   outcome = run(options) catch e {
     return match e {
-      Typo(typo) => complain(exit_refused, report.describe_typo(typo))
+      Mistyped(slip) => complain(exit_refused, report.describe_typo(slip.typo, slip.group))
       Refusal(refusal) => complain(exit_refused, report.describe_refusal(refusal))
       OtherFolder(other) => complain(
         exit_refused,

@@ -72,6 +72,7 @@ test "a mistyped code changes nothing, and can be typed again" with scenarios {
     refused = at(:clinic, "reply", "{if answer[0] == '7' { 8 } else { 7 }}{answer[1..]}")
     expect refused.exit_code == 1 and refused.stdout == ""
     expect refused.stderr.starts_with("foldertext: that code is mistyped")
+    expect refused.stderr.contains("Check group 1 against the message")
     expect read_file_bytes("clinic.state") == before
 
     typed = answer.lower_ascii().replace(" ", "\n")

@@ -106,7 +106,7 @@ fn printable(path: [u8]) -> Text {
   text
 }
 
-pub fn describe_typo(typo: Typo) -> Text {
+pub fn describe_typo(typo: Typo, group: Int?) -> Text {
   mistake = match typo {
     :stray_character =>
       "it has a character that's in no code. Codes have digits, and letters but no U"
@@ -114,7 +114,8 @@ pub fn describe_typo(typo: Typo) -> Text {
     :wrong_character => "a character is wrong, or a group is missing"
   }
 
-  "that code is mistyped: {mistake}. Check it against the message, and type it again."
+  place = if group is some(number) { "group {number}" } else { "it" }
+  "that code is mistyped: {mistake}. Check {place} against the message, and type the code again."
 }
 
 pub fn describe_refusal(refusal: Refusal) -> Text {
