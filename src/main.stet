@@ -25,7 +25,7 @@ type Command =
 
 data Start {
   side: Side,          // which end this is
-  limit: Limit = 160,  // the most characters in a message, from 60 to 160
+  limit: Limit = 160,  // the most characters in a message
 }
 
 Options is cli.Cli { state as "--state FILE", command as "COMMAND" }
@@ -53,9 +53,10 @@ fn main() -> u8 {
         exit_trouble,
         "the exchange can't be kept inside the folder. Name a file outside it with --state.",
       )
-      NotAStateFile(_) => complain(
+      NotAStateFile(file) => complain(
         exit_trouble,
-        "the state file is damaged, or isn't foldertext's. Name another with --state.",
+        "\"{file.name}\" is damaged, or isn't a saved exchange. Remove it, or name another file"
+          + " with --state.",
       )
       settings.Invalid(invalid) => complain(exit_trouble, "{invalid}")
       io.Error(failure) => complain(exit_trouble, "{failure}")

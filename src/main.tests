@@ -160,7 +160,8 @@ test "the exchange is kept under HOME, never in the folder or over another file"
     expect run_command("--state clinic/state start clinic --as clinic").exit_code == 2
     expect read_file_bytes("clinic/state") is none
 
-    expect run_command("--state clinic/notes start district --as district").exit_code == 2
+    refused = run_command("--state clinic/notes start district --as district")
+    expect refused.exit_code == 2 and refused.stderr.contains(`"clinic/notes" is damaged`)
     expect read_file("clinic/notes") == "local"
   })
 }

@@ -129,6 +129,7 @@ pub fn describe_refusal(refusal: Refusal) -> Text {
       + " Type in the code that the {side.other().name} sent."
     :out_of_turn => "that isn't the answer to this side's latest code. It's an old message, or is"
       + " from another exchange. `foldertext show` prints where this one stands."
+      + " A district needs a separate --state file for each clinic."
     :unknown_stop(from, reason) => "that code says that {cause(reason, from)}."
       + " It isn't from an exchange that's known here, so nothing here has changed."
     :not_understood => "that code is typed correctly, but makes no sense here."

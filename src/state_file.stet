@@ -16,7 +16,7 @@ pub data Saved { folder: FolderName, exchange: Exchange }
 pub Saved is Bytes { is_saved = true }
 
 // The file holds something else, which is left as it is.
-pub data NotAStateFile {}
+pub data NotAStateFile { name: Text }
 
 // Where the file goes unless the user names one.
 pub fn default_folder() -> Path {
@@ -32,7 +32,7 @@ pub fn update<T: Owned, E>(path: Path, change: pure fn(Saved?) -> (Saved, T) fai
   io.update(path, contents => {
     var saved: Saved? = none
     if contents is some(found) and not found.is_empty() {
-      saved = bytes.try_decode<Saved>(found) else fail NotAStateFile {}
+      saved = bytes.try_decode<Saved>(found) else fail NotAStateFile { name: "{path}" }
     }
 
     (next, result) = change(saved)
