@@ -4,11 +4,13 @@ import ./inventory { File }
 type End { survey: Survey, saved: Exchange? = none }
 
 // A folder of 300 forms, which are alike at both ends but for the first.
-fn folder(first_form: u8) -> Survey {
-  :complete(Inventory.of(List.filled_by(300, n => File {
+fn folder(first_form: u8) -> Survey { :complete(Inventory.of(forms(first_form))) }
+
+fn forms(first_form: u8) -> List<File> {
+  List.filled_by(300, n => File {
     path: "form {n}".bytes,
     digest: [if n == 0 { first_form } else { 0 }; 32],
-  })))
+  })
 }
 
 fn End.settle(edit self, take exchange: Exchange) -> Status {
@@ -135,4 +137,24 @@ test "saved codes that this side couldn't have sent are noticed" {
   var saved = copy both.ends[0].saved else panic("it has begun")
   saved.codes[2][10] ^= 1
   expect saved.advance(folder(1)) fails :damaged
+}
+
+type CodeNumber = Int where 1 <= it <= 4
+
+// Such codes pass the check for typing, as one from a faulty or hostile program would.
+test "a code with any contents is taken or refused" (count: CodeNumber, edits: List<(u8, Symbol)>) {
+  var both = played_to(count)
+  var payload = code.read(both.sent[count - 1])
+  for (at, symbol) in edits { payload[Int(at) % payload.size] = symbol }
+  _ = both.ends[count % 2].enter(code.write(payload, 160)) catch Refusal(refusal) {
+    expect refusal != :damaged
+    return
+  }
+}
+
+test "a code that's longer than its own limit is refused" {
+  long = Comparison.new(Inventory.of(forms(1))).open(message.opening_room(160))
+  opening = Message { from: :clinic, body: :opening(Opening { number: 1, limit: 60, turn: long }) }
+  var district = End { survey: folder(2) }
+  expect district.enter(code.write(opening.symbols(), 160)) fails :not_understood
 }
