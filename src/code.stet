@@ -88,14 +88,10 @@ pub proof fn one_slip_is_caught(head: [u8], meant: [u8], typed: [u8], tail: [u8]
   }
 
   values_join(head, meant)
-  values_join(head + meant, tail)
   values_join(head, typed)
-  values_join(head + typed, tail)
   if typed.size > 1 {
     values_join(typed[..1], typed[1..])
-    prove typed == typed[..1] + typed[1..]
     prove values_of(typed[..1]) == [stray]
-    prove values_of(head + typed + tail).has(stray)
   } else {
     one_value_is_caught(values_of(head), values_of(meant), values_of(typed), values_of(tail))
   }
