@@ -213,3 +213,39 @@ test "two commands at once act as if one ran after the other" with scenarios {
     check_concurrent(reply, each(reply, "--state clinic.state cancel"))
   })
 }
+
+fn expect_earlier(refused: CommandResult) {
+  expect refused.exit_code == 1 and refused.stdout == "" and refused.stderr.contains("earlier")
+}
+
+test "an old first code costs neither the list nor a new exchange" with scenarios {
+  scenarios.run(main, autostart: false, () => {
+    for form in ["intake", "referral"] { write_file("district/{form}", "2027\n") }
+    (first, second) = ("4G384 ABQ03 EQNBP NAG00 6E9ES", "4G584 ABQ03 EQHRP MT800 1BVA1")
+    first_end = "AKKBA TWC70 ANE8Y 35000 W28G1"
+    expect code_in(at(:district, "reply", first)) == "WTQ5H 9EPGT WC70A NE8Y3 50000 8Q8WS"
+    expect at(:district, "reply", first_end).stdout.ends_with("(1 file):\n  intake\n")
+    expect code_in(at(:district, "reply", second)) == "S32EH 9EQ1C AMASF 9AAJK 1C000 DKWVJ"
+    list = at(:district, "reply", "8R6MB CAMAS F9AAJ K1C00 FYPC1")
+    expect list == CommandResult {
+      stdout: """
+        The folders differ, with 1 file alike at both ends.
+
+        For the courier, different at the clinic (1 file):
+          referral
+
+        """,
+    }
+
+    before = read_file_bytes("district.state")
+    expect_earlier(at(:district, "reply", first))
+    expect at(:district, "reply", first_end).exit_code == 1
+    expect read_file_bytes("district.state") == before
+    expect at(:district, "show") == list
+
+    waiting = at(:district, "start", "--as district")
+    expect code_in(waiting) == "MG784 ABQ03 EQNBP MT800 NQT8V"
+    expect_earlier(at(:district, "reply", second))
+    expect at(:district, "show") == waiting
+  })
+}
