@@ -249,3 +249,118 @@ test "an old first code costs neither the list nor a new exchange" with scenario
     expect at(:district, "show") == waiting
   })
 }
+
+// What staff may do at either end, in any order.
+type Step =
+  | start(Side)
+  | cancel(Side)
+  | edit_form(Side)
+  | lose_state(Side)
+  | type_in(Side, age: u8)  // any code in the phone's thread, counting back from the latest
+  | compare(opener: Side)   // a whole exchange
+
+type Steps = List<Step> where it.size <= 16
+
+data Sms { code: Text, is_first: Bool }
+
+// What the staff at one end know. They forget what they typed only if the program has lost it too.
+type Desk {
+  thread: List<Sms> = [],
+  taken: List<Sms> = [],
+  outdated: List<Sms> = [],  // typed in before the latest whole exchange
+  is_edited: Bool = false,
+}
+
+type Staff { desks: [Desk; 2] = [Desk {}, Desk {}], has_lost_state: Bool = false }
+
+fn Staff.send(edit self, from: Side, printed: CommandResult) {
+  if printed.stdout.contains("Send ") {
+    sms = Sms { code: code_in(printed), is_first: printed.stdout.starts_with("Send message 1 ") }
+    @desks[Int(from.other())].thread.push_unique(sms)
+  }
+}
+
+fn cancel_at(side: Side) -> CommandResult { run_command("--state {side.name}.state cancel") }
+
+// A code has its effect once. After that it's refused, or prints where this side already stands.
+fn Staff.type_in(edit self, side: Side, sms: Sms) -> CommandResult {
+  edit desk = @desks[Int(side)]
+  is_old = desk.taken.has(sms) or desk.outdated.has(sms)
+  before: CommandResult? = if is_old { at(side, "show") } else { none }
+  printed = at(side, "reply", sms.code)
+  if before is some(standing) {
+    expect at(side, "show") == standing
+    expect printed == standing or (printed.exit_code == 1 and printed.stdout == "")
+  }
+
+  if desk.outdated.has(sms) {
+    if sms.is_first { expect_earlier(printed) } else { expect printed.exit_code != 0 }
+  }
+
+  if printed.exit_code != 1 { desk.taken.push_unique(sms) }
+  @send(side, printed)
+  printed
+}
+
+// Cancels at both ends and starts at one. Returns what the other end says to message 1.
+fn Staff.begin_afresh(edit self, opener: Side) -> CommandResult {
+  for side in Side.all { _ = cancel_at(side) }
+  started = at(opener, "start", "--as {opener.name}")
+  @send(opener, started)
+  @type_in(opener.other(), Sms { code: code_in(started), is_first: true })
+}
+
+fn Staff.compare(edit self, opener: Side) {
+  typed_before = @desks.map(desk => desk.taken)
+  var side = opener.other(), printed = @begin_afresh(opener)
+  if @has_lost_state and printed.exit_code != 0 {
+    printed = @begin_afresh(side)  // These are the steps that the refusal gives.
+    side = opener
+  }
+
+  while printed.stdout.contains("Send message") {
+    side = side.other()
+    printed = @type_in(side, Sms { code: code_in(printed), is_first: false })
+  }
+
+  for end in Side.all {
+    list = at(end, "show").stdout
+    expect list.contains("  forms/intake\n")
+    expect list.contains("  forms/referral\n") == (@desks[0].is_edited != @desks[1].is_edited)
+    @desks[Int(end)].outdated = typed_before[Int(end)]
+  }
+}
+
+fn Staff.take_step(edit self, step: Step) {
+  match step {
+    :start(side) => @send(side, at(side, "start", "--as {side.name}"))
+    :cancel(side) => @send(side, cancel_at(side))
+    :edit_form(side) => {
+      edit desk = @desks[Int(side)]
+      desk.is_edited = not desk.is_edited
+      write_file("{side.name}/forms/referral", if desk.is_edited { "edited" } else { "same" })
+    }
+    :lose_state(side) => {
+      write_file("{side.name}.state", "")
+      @desks[Int(side)] = Desk { ..@desks[Int(side)], taken: [], outdated: [] }
+      @has_lost_state = true
+    }
+    :type_in(side, age) => {
+      thread = @desks[Int(side)].thread.reversed()
+      if not thread.is_empty() { _ = @type_in(side, thread[Int(age) % thread.size]) }
+    }
+    :compare(opener) => @compare(opener)
+  }
+}
+
+test "whatever came before, an exchange works and old codes don't" (steps: Steps, opener: Side)
+    with scenarios {
+  with_folders(() => {
+    var staff = Staff {}
+    for step in steps { staff.take_step(step) }
+    staff.compare(opener)
+    for side in Side.all {
+      for sms in copy staff.desks[Int(side)].outdated { _ = staff.type_in(side, sms) }
+    }
+  })
+}
