@@ -6,6 +6,7 @@ import sha256
 import ./bit_string { Malformed }
 import ./code { Limit, Symbol }
 import ./comparison { Comparison, Differences }
+import ./history { History }
 import ./inventory { Digest, Inventory }
 import ./message { Body, Link, Message, Opening, Reply, Side, Stop, StopReason, Turn }
 import ./survey { Survey }
@@ -18,6 +19,7 @@ pub data Exchange {
   fingerprint: Digest?,            // none if the folder couldn't be read when the exchange began
   codes: List<List<Symbol>> = [],  // both sides' codes in order, apart from a stop
   phase: Phase = :under_way,
+  history: History = History {},  // of the exchanges before this one
 }
 
 pub type Phase = under_way | concluded | stopped(by: Side, reason: StopReason)
@@ -38,6 +40,7 @@ pub type Refusal =
   | both_started
   | from_this_side(Side)
   | out_of_turn
+  | earlier_opening(from: Side)
   | unknown_stop(from: Side, reason: StopReason)
   | not_understood
   | damaged
@@ -51,7 +54,8 @@ pub fn start(previous: Exchange?, side: Side, limit: Limit, survey: Survey) -> E
   }
 
   number = (previous?.number else 0) +% 1
-  Exchange { side, opened_by: side, number, limit, fingerprint: fingerprint_of(survey) }
+  history = history_after(previous)
+  Exchange { side, opened_by: side, number, limit, fingerprint: fingerprint_of(survey), history }
 }
 
 // Returns the exchange with the other side's code added, or a new one if that's an opening. A code
@@ -59,8 +63,10 @@ pub fn start(previous: Exchange?, side: Side, limit: Limit, survey: Survey) -> E
 pub fn receive(current: Exchange?, payload: [Symbol], survey: Survey) -> Exchange {
   received = message.decode(payload) catch Malformed {} { fail Refusal.not_understood }
   if current is some(known) {
-    if received.from == known.side { fail Refusal.from_this_side(known.side) }
-    if known.codes.last_items(2).any(earlier => earlier == payload) { return known }
+    is_theirs = received.from != known.side
+    if is_theirs and known.codes.last_items(2).any(latest => latest == payload) { return known }
+    if known.is_old_opening(payload) { fail Refusal.earlier_opening(received.from) }
+    if not is_theirs { fail Refusal.from_this_side(known.side) }
     if known.codes.any(earlier => earlier == payload) { fail Refusal.out_of_turn }
   }
 
@@ -74,6 +80,7 @@ pub fn receive(current: Exchange?, payload: [Symbol], survey: Survey) -> Exchang
         limit: opening.limit,
         fingerprint: fingerprint_of(survey),
         codes: [copy payload],
+        history: history_after(current),
       }
     }
     :reply(reply) => (current else fail Refusal.no_exchange).with_reply(reply, payload)
@@ -85,6 +92,23 @@ pub fn receive(current: Exchange?, payload: [Symbol], survey: Survey) -> Exchang
       known
     }
   }
+}
+
+// What a new exchange has to remember, when it takes this one's place.
+fn history_after(previous: Exchange?) -> History {
+  ended = previous else return History {}
+  var history = ended.history
+  if ended.their_opening() is some(opening) { history.openings.push(opening) }
+  history
+}
+
+fn Exchange.their_opening(self) -> read List<Symbol>? {
+  if @opened_by == @side { none } else { @codes.first() }
+}
+
+fn Exchange.is_old_opening(self, payload: [Symbol]) -> Bool {
+  @history.openings.any(opening => opening == payload)
+    or (@their_opening() is some(opening) and opening == payload)
 }
 
 // If both sides start at once, the district gives way.

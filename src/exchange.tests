@@ -98,7 +98,7 @@ test "a stop is understood when it crosses a reply" {
 test "this side's own codes and old codes are refused" {
   var both = played_to(4)
   expect both.ends[0].enter(both.sent[each(0, 2)]) fails :from_this_side(:clinic)
-  expect both.ends[1].enter(both.sent[0]) fails :out_of_turn
+  expect both.ends[1].enter(both.sent[0]) fails :earlier_opening(:clinic)
 }
 
 test "the last exchange's codes don't fit the next, though the folders are as they were" {

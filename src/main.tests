@@ -1,4 +1,5 @@
 // These tests run the real main on a simulated machine, which has both sides' folders.
+import codec
 import sim
 import server/scenarios {
   CommandResult, check_all_or_nothing, check_concurrent, main_host, read_file, read_file_bytes,
@@ -247,6 +248,75 @@ test "an old first code costs neither the list nor a new exchange" with scenario
     expect code_in(waiting) == "MG784 ABQ03 EQNBP MT800 NQT8V"
     expect_earlier(at(:district, "reply", second))
     expect at(:district, "show") == waiting
+  })
+}
+
+test "a first code is refused however its exchange ended" with scenarios {
+  with_folders(() => {
+    old_opening = clinic_starts()
+    ending = each("concluded", "canceled here", "canceled there", "changed", "unreadable")
+    if ending == "unreadable" {
+      main_host().edit_disk(disk => { disk.denied = ["district"] })
+    }
+
+    answer = code_in(at(:district, "reply", old_opening))
+    main_host().edit_disk(disk => { disk.denied = [] })
+    if ending == "changed" { write_file("district/added", "") }
+    _ = match ending {
+      "canceled here" => at(:clinic, "reply", code_in(cancel_at(:district)))
+      "canceled there" => at(:district, "reply", code_in(cancel_at(:clinic)))
+      "changed" => at(:clinic, "reply", code_in(at(:district, "show")))
+      "unreadable" => at(:clinic, "reply", answer)
+      else => at(:district, "reply", code_in(at(:clinic, "reply", answer)))
+    }
+
+    under_way = at(:district, "reply", clinic_starts())
+    expect under_way.stdout.starts_with("Send message 2")
+    expect_earlier(at(:district, "reply", old_opening))
+    expect at(:district, "show") == under_way
+  })
+}
+
+test "the refusal's steps get an end that lost its exchange going again" with scenarios {
+  with_folders(() => {
+    lost = each(Side.all)
+    var staff = Staff {}
+    staff.compare(lost)
+    remove_file("{lost.name}.state")
+    again = code_in(at(lost, "start", "--as {lost.name}"))
+    refused = at(lost.other(), "reply", again)
+    expect_earlier(refused)
+    expect refused.stderr.contains("use `foldertext cancel` at both ends")
+    expect refused.stderr.contains("`foldertext start FOLDER --as {lost.other().name}` here")
+
+    // Each of these cancels at both ends, and starts at the one that's named.
+    staff.compare(lost.other())
+    staff.compare(lost)
+  })
+}
+
+// Both ends' state files after message 2, as they were written before there was a history.
+const clinic_v1 = "82b36c838f829d4eb07046636c696e69634c2f686572652f636c696e6963874817e449766b617f78"
+  + "e8eeebf7fe61581904100308040b1d070003040f0f0e0e02140d040a1800000000c0b0d501c0b0d5c0867e18a058"
+  + "20a8d407a134a0f2cfded352ddbb825e5310b95b25f85f8f9448f73cb7416b981d"
+
+const district_v1 = "82b36c838f829d4eb0704864697374726963744e2f686572652f6469737472696374874817e449"
+  + "766b617f78e8eeebf7fe62581904100308040b1d070003040f0f0e0e02140d040a180000000058191c0a001d110e"
+  + "1c0209100f0f01100218190a05031a14100000c0e91501c0b0d5c0867e18a058209145b52788cb1de4b1fa95d8ff"
+  + "6f967bdfcd3ede1dd1f6d46bcdec8f978ad38a"
+
+test "an exchange that was saved without a history goes on, and is remembered" with scenarios {
+  with_folders(() => {
+    write_file("clinic.state", codec.from_hex(clinic_v1) else panic("it's hex"))
+    write_file("district.state", codec.from_hex(district_v1) else panic("it's hex"))
+    opening = "4G384 BX703 4FFEE 2MD4A R0000 KG1NB"
+    answer = "WA0XH EW29G FF1G2 RSA53 TMG00 9RSM7"
+    if each(true, false) { expect code_in(at(:district, "reply", opening)) == answer }
+    list = at(:district, "reply", code_in(at(:clinic, "reply", answer)))
+    expect list.stdout.contains("different at the clinic (1 file):\n  forms/intake\n")
+
+    _ = at(:district, "start", "--as district")
+    expect_earlier(at(:district, "reply", opening))
   })
 }
 

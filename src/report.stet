@@ -130,6 +130,12 @@ pub fn describe_refusal(refusal: Refusal) -> Text {
     :out_of_turn => "that isn't the answer to this side's latest code. It's an old message, or is"
       + " from another exchange. `foldertext show` prints where this one stands."
       + " A district needs a separate --state file for each clinic."
+    :earlier_opening(from) =>
+      "that's message 1 of an earlier exchange, so nothing here has changed."
+        + " `foldertext show` prints where this side stands. If the {from.name} really has just sent"
+        + " it, begin from this end: use `foldertext cancel` at both ends, and don't send the codes"
+        + " that it prints. Then use `foldertext start FOLDER --as {from.other().name}` here, and send"
+        + " that code."
     :unknown_stop(from, reason) => "that code says that {cause(reason, from)}."
       + " It isn't from an exchange that's known here, so nothing here has changed."
     :not_understood => "that code is typed correctly, but makes no sense here."
