@@ -13,6 +13,10 @@ fn forms(first_form: u8) -> List<File> {
   })
 }
 
+fn one_form(name: Str) -> Survey {
+  :complete(Inventory.of([File { path: name.bytes, digest: [0; 32] }]))
+}
+
 fn End.settle(edit self, take exchange: Exchange) -> Status {
   status = exchange.advance(@survey)
   @saved = exchange
@@ -22,6 +26,11 @@ fn End.settle(edit self, take exchange: Exchange) -> Status {
 fn End.begin(edit self, side: Side) -> Status { @settle(start(@saved, side, 160, @survey)) }
 
 fn End.enter(edit self, text: Str) -> Status { @settle(receive(@saved, code.read(text), @survey)) }
+
+fn End.cancel(edit self) {
+  edit exchange = @saved else panic("it has begun")
+  exchange.stop(exchange.side, :canceled)
+}
 
 fn code_in(status: Status) -> Text {
   match status {
@@ -157,4 +166,28 @@ test "a code that's longer than its own limit is refused" {
   opening = Message { from: :clinic, body: :opening(Opening { number: 1, limit: 60, turn: long }) }
   var district = End { survey: folder(2) }
   expect district.enter(code.write(opening.symbols(), 160)) fails :not_understood
+}
+
+test "a side doesn't repeat a first code after the other has lost count" {
+  var both = played_to(4)
+  _ = both.ends[0].enter(both.sent[3])
+  own = code_in(both.ends[1].begin(:district))
+  var reinstalled = End { survey: folder(3) }
+  _ = both.ends[1].enter(code_in(reinstalled.begin(:clinic)))
+  both.ends[1].cancel()
+  expect code_in(both.ends[1].begin(:district)) != own
+}
+
+// Plays a whole exchange between folders that differ in their one file.
+fn finish(edit opener: End, edit other: End, side: Side) {
+  answer = code_in(other.enter(code_in(opener.begin(side))))
+  expect opener.enter(answer) is :concluded(_, some(last))
+    and other.enter(last.code) is :concluded(found, none)
+    and found.only_here.size == 1
+}
+
+test "hundreds of exchanges about the same folders don't use up the first codes" {
+  var clinic = End { survey: one_form("a") }, district = End { survey: one_form("b") }
+  for _ in 0..300 { finish(edit clinic, edit district, :clinic) }
+  for _ in 0..300 { finish(edit district, edit clinic, :district) }
 }
