@@ -191,3 +191,27 @@ test "hundreds of exchanges about the same folders don't use up the first codes"
   for _ in 0..300 { finish(edit clinic, edit district, :clinic) }
   for _ in 0..300 { finish(edit district, edit clinic, :district) }
 }
+
+// The clinic's first code for the exchange with that number.
+fn opening_numbered(number: u8, limit: Limit) -> Text {
+  var sender = End { survey: folder(2) }
+  fingerprint = fingerprint_of(sender.survey)
+  code_in(sender.settle(Exchange { side: :clinic, opened_by: :clinic, number, limit, fingerprint }))
+}
+
+type Numbers = List<u8> where it.size <= 8
+
+test "whatever numbers the other side sends, each first code is new" (
+  numbers: Numbers,
+  limit: Limit,
+) {
+  var district = End { survey: one_form("a") }, sent = Set<Text>()
+  for at, number in numbers {
+    if not numbers[..at].has(number) { _ = district.enter(opening_numbered(number, limit)) }
+    district.cancel()
+    own = code_in(district.begin(:district))
+    expect not sent.has(own)
+    sent.add(own)
+    district.cancel()
+  }
+}
