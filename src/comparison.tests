@@ -48,8 +48,8 @@ fn play(pair: Pair, limit: Limit = 160) -> Played {
     plain_differences(pair.first, pair.second),
     plain_differences(pair.second, pair.first),
   ]
-  var turn = sides[0].open(message.opening_room(limit)), messages = 1
-  expect turn.bit_size() <= message.opening_room(limit)
+  var turn = sides[0].open(message.opening_room(limit, 1)), messages = 1
+  expect turn.bit_size() <= message.opening_room(limit, 1)
   loop {
     match sides[messages % 2].respond(turn, room) {
       :continues(next) => turn = next

@@ -14,7 +14,7 @@ import ./survey { Survey }
 pub data Exchange {
   side: Side,
   opened_by: Side,
-  number: u8,
+  number: u32,
   limit: Limit,
   fingerprint: Digest?,            // none if the folder couldn't be read when the exchange began
   codes: List<List<Symbol>> = [],  // both sides' codes in order, apart from a stop
@@ -53,8 +53,8 @@ pub fn start(previous: Exchange?, side: Side, limit: Limit, survey: Survey) -> E
     return if is_repeat { earlier } else { fail Refusal.under_way }
   }
 
-  number = (previous?.number else 0) +% 1
   history = history_after(previous)
+  number = history.highest_number + 1
   Exchange { side, opened_by: side, number, limit, fingerprint: fingerprint_of(survey), history }
 }
 
@@ -94,11 +94,20 @@ pub fn receive(current: Exchange?, payload: [Symbol], survey: Survey) -> Exchang
   }
 }
 
+// Only a faulty program sends a higher number, and following it could use up this side's numbers.
+const highest_followed = 1 << 31
+
 // What a new exchange has to remember, when it takes this one's place.
 fn history_after(previous: Exchange?) -> History {
   ended = previous else return History {}
   var history = ended.history
   if ended.their_opening() is some(opening) { history.openings.push(opening) }
+
+  // The other side's numbers count too, so that an end that has lost count catches up.
+  if ended.opened_by == ended.side or ended.number <= highest_followed {
+    history.highest_number = max(history.highest_number, ended.number)
+  }
+
   history
 }
 
@@ -194,7 +203,7 @@ data Played { codes: List<List<Symbol>> = [], differences: Differences? = none }
 fn Exchange.replay(self, inventory: Inventory) -> Played {
   var comparison = Comparison.new(inventory), played = Played {}
   if @opened_by == @side {
-    turn = comparison.open(message.opening_room(@limit))
+    turn = comparison.open(message.opening_room(@limit, @number))
     played.codes.push(@symbols(:opening(Opening { number: @number, limit: @limit, turn })))
   }
 

@@ -162,7 +162,7 @@ test "a code with any contents is taken or refused" (count: CodeNumber, edits: L
 }
 
 test "a code that's longer than its own limit is refused" {
-  long = Comparison.new(Inventory.of(forms(1))).open(message.opening_room(160))
+  long = Comparison.new(Inventory.of(forms(1))).open(message.opening_room(160, 1))
   opening = Message { from: :clinic, body: :opening(Opening { number: 1, limit: 60, turn: long }) }
   var district = End { survey: folder(2) }
   expect district.enter(code.write(opening.symbols(), 160)) fails :not_understood
@@ -193,13 +193,13 @@ test "hundreds of exchanges about the same folders don't use up the first codes"
 }
 
 // The clinic's first code for the exchange with that number.
-fn opening_numbered(number: u8, limit: Limit) -> Text {
+fn opening_numbered(number: u32, limit: Limit) -> Text {
   var sender = End { survey: folder(2) }
   fingerprint = fingerprint_of(sender.survey)
   code_in(sender.settle(Exchange { side: :clinic, opened_by: :clinic, number, limit, fingerprint }))
 }
 
-type Numbers = List<u8> where it.size <= 8
+type Numbers = List<u32> where it.size <= 8
 
 test "whatever numbers the other side sends, each first code is new" (
   numbers: Numbers,
@@ -214,4 +214,11 @@ test "whatever numbers the other side sends, each first code is new" (
     sent.add(own)
     district.cancel()
   }
+}
+
+test "a long number leaves room for the rest, and even the last one doesn't use them up" {
+  var district = End { survey: folder(1) }
+  expect district.enter(opening_numbered(each(255, 256, 1 << 31, 0xffff_ffff), 60)) is :waiting(_)
+  district.cancel()
+  expect district.begin(:district) is :waiting(_)
 }

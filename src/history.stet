@@ -4,4 +4,5 @@ import ./code { Symbol }
 
 pub data History {
   openings: List<List<Symbol>> = [],  // the other side's, which mustn't be answered again
+  highest_number: u32 = 0,            // a new exchange takes the next, so no opening is sent twice
 }

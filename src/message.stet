@@ -1,5 +1,5 @@
 // What the two sides say to each other, and how it's packed into a code.
-import ./bit_string { Malformed, Reader, Writer, count_size, width_of }
+import ./bit_string { Malformed, Reader, Width, Writer, count_size, width_of }
 import ./code { Limit, Symbol }
 
 pub type Side = clinic | district
@@ -12,8 +12,8 @@ pub data Message { from: Side, body: Body }
 
 pub type Body = opening(Opening) | reply(Reply) | stop(Stop)
 
-// `number` counts the sender's exchanges, so that last month's codes don't fit this month's.
-pub data Opening { number: u8, limit: Limit, turn: Turn }
+// `number` counts the exchanges, so that last month's codes don't fit this month's.
+pub data Opening { number: u32, limit: Limit, turn: Turn }
 
 // `follows` is a hash of the code that this one answers.
 pub data Reply { follows: Link, turn: Turn }
@@ -61,8 +61,18 @@ pub data Tag { name: Int, contents: Int }
 
 pub type Answer = same | differs | absent
 
-// Raise this with any change to what codes mean, so that two versions refuse each other's openings.
-const version = 1
+// Use new ones with any change to what codes mean, so that two versions refuse each other's
+// openings. These two differ only in the width of the exchange's number.
+const short_version = 1
+const long_version = 2
+
+fn version_for(number: u32) -> Int {
+  if number < 256 { short_version } else { long_version }
+}
+
+fn number_width(version: Int) -> Width {
+  if version == short_version { 8 } else { 32 }
+}
 
 pub fn Message.symbols(self) -> List<Symbol> { @written().symbols() }
 
@@ -73,10 +83,13 @@ pub fn Turn.bit_size(self) -> Int {
 }
 
 // The number of bits that a turn may take in a code of this length.
-pub fn opening_room(limit: Limit) -> Int { bit_capacity(limit) - opening_header_bits }
+pub fn opening_room(limit: Limit, number: u32) -> Int {
+  bit_capacity(limit) - opening_header_bits(number)
+}
+
 pub fn reply_room(limit: Limit) -> Int { bit_capacity(limit) - reply_header_bits }
 
-const opening_header_bits = 3 + 3 + 8 + 8
+fn opening_header_bits(number: u32) -> Int { 3 + 3 + number_width(version_for(number)) + 8 }
 const reply_header_bits = 2 + link_bits
 
 fn bit_capacity(limit: Limit) -> Int { code.capacity(limit) * code.bits_per_symbol }
@@ -101,8 +114,9 @@ fn Message.written(self) -> Writer {
     }
     :opening(opening) => {
       out.flag(true)
+      version = version_for(opening.number)
       out.number(version, 3)
-      out.number(opening.number, 8)
+      out.number(opening.number, number_width(version))
       out.number(opening.limit, 8)
       write_turn(edit out, opening.turn)
     }
@@ -122,8 +136,9 @@ pub fn decode(symbols: [Symbol]) -> Message {
   body: Body = if input.flag() {
     :reply(Reply { follows: input.number(link_bits), turn: read_turn(edit input) })
   } else if input.flag() {
-    if input.number(3) != version { fail Malformed {} }
-    number = u8(input.number(8))
+    version = input.number(3)
+    number = u32(input.number(number_width(version)))
+    if version != version_for(number) { fail Malformed {} }
     limit = Limit.of(input.number(8)) else fail Malformed {}
     :opening(Opening { number, limit, turn: read_turn(edit input) })
   } else {

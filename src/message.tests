@@ -39,11 +39,12 @@ test "a question's size is known before it's written" (question: Question, width
   }
 }
 
-test "a turn has all the room that its header leaves" (limit: Limit) {
+test "a turn has all the room that its header leaves" (limit: Limit, number: u32) {
   turn = Turn { move: :propose([0; 8]) }
-  opening = Message { from: :clinic, body: :opening(Opening { number: 1, limit, turn }) }
+  opening = Message { from: :clinic, body: :opening(Opening { number, limit, turn }) }
   reply = Message { from: :clinic, body: :reply(Reply { follows: 0, turn }) }
-  expect opening.written().size() - turn.bit_size() + opening_room(limit) == bit_capacity(limit)
+  expect opening.written().size() - turn.bit_size() + opening_room(limit, number)
+    == bit_capacity(limit)
   expect reply.written().size() - turn.bit_size() + reply_room(limit) == bit_capacity(limit)
 }
 
