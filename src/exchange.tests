@@ -222,3 +222,39 @@ test "a long number leaves room for the rest, and even the last one doesn't use 
   district.cancel()
   expect district.begin(:district) is :waiting(_)
 }
+
+// Starts an exchange at the clinic, as if there had been others up to that number.
+fn End.begin_numbered(edit self, number: u32) -> Text {
+  if edit @saved is some(ended) { ended.number = number - 1 }
+  code_in(@begin(:clinic))
+}
+
+// A reply names the code that it answers by just 18 bits, so two openings can share a name.
+fn numbers_with_one_link(clinic: End) -> (u32, u32) {
+  var numbers = Map<Link, u32>()
+  for number in u32(2)..5000 {
+    var trial = copy clinic
+    link = link_to(code.read(trial.begin_numbered(number)))
+    if numbers.get(link) is some(earlier) { return (earlier, number) }
+    numbers[link] = number
+  }
+
+  panic("no two openings shared a link")
+}
+
+test "an old reply is refused even if its hash fits, and the real one is taken" {
+  var clinic = End { survey: one_form("a") }, district = End { survey: one_form("b") }
+  finish(edit clinic, edit district, :clinic)
+  (earlier, later) = numbers_with_one_link(clinic)
+  old_reply = code_in(district.enter(clinic.begin_numbered(earlier)))
+  _ = district.enter(code_in(clinic.enter(old_reply)))
+
+  is_mended = each(true, false)
+  if is_mended { district.survey = one_form("a") }
+  opening = clinic.begin_numbered(later)
+  expect clinic.enter(old_reply) fails :out_of_turn
+  answer = code_in(district.enter(opening))
+  expect clinic.enter(answer) is :concluded(found, some(last))
+    and found.only_here.is_empty() == is_mended
+    and district.enter(last.code) is :concluded(..)
+}
