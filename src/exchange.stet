@@ -102,6 +102,7 @@ fn history_after(previous: Exchange?) -> History {
   ended = previous else return History {}
   var history = ended.history
   if ended.their_opening() is some(opening) { history.openings.push(opening) }
+  if not ended.codes.is_empty() { history.replies.extend(ended.codes[1..]) }
 
   // The other side's numbers count too, so that an end that has lost count catches up.
   if ended.opened_by == ended.side or ended.number <= highest_followed {
@@ -130,7 +131,9 @@ fn Exchange.opening_refusal(self) -> Refusal? {
 fn Exchange.with_reply(self, reply: Reply, payload: [Symbol]) -> Exchange {
   if @phase is :stopped(..) { return self }  // The reply crossed the stop, which still stands.
 
-  is_next = @phase is :under_way and @codes.last() is some(sent) and reply.follows == link_to(sent)
+  is_next = @phase is :under_way
+    and @codes.last() is some(sent)
+    and payload == @reply_from(@side.other(), sent, reply.turn)
   if not is_next { fail Refusal.out_of_turn }
   Exchange { ..self, codes: @codes + [copy payload] }
 }
@@ -237,8 +240,25 @@ fn Exchange.turn_in(self, payload: [Symbol]) -> Turn {
 }
 
 fn Exchange.reply_to(self, theirs: [Symbol], turn: Turn) -> List<Symbol> {
-  @symbols(:reply(Reply { follows: link_to(theirs), turn }))
+  @reply_from(@side, theirs, turn)
 }
+
+// The code that answers another with that turn. A link is short, so by chance this could be a code
+// of an earlier exchange. Both sides then go on to the next link.
+fn Exchange.reply_from(self, from: Side, answered: [Symbol], turn: Turn) -> List<Symbol> {
+  claim not @history.has_reply(result)
+
+  link = link_to(answered)
+  for skipped in 0..link_count {
+    follows = (link + skipped) % link_count
+    payload = Message { from, body: :reply(Reply { follows, turn: copy turn }) }.symbols()
+    if not @history.has_reply(payload) { return payload }
+  }
+
+  panic("there have been fewer exchanges than there are links")
+}
+
+const link_count = 1 << message.link_bits
 
 fn Exchange.symbols(self, body: Body) -> List<Symbol> { Message { from: @side, body }.symbols() }
 
@@ -246,7 +266,7 @@ fn Exchange.id(self) -> Link { link_to(@codes.first() else []) }
 
 fn link_to(payload: [Symbol]) -> Link {
   digest = sha256.sha256(concat(["link", payload.map(symbol => u8(symbol))]))
-  Int(digest.be32(0) else panic("a digest has 32 bytes")) % (1 << message.link_bits)
+  Int(digest.be32(0) else panic("a digest has 32 bytes")) % link_count
 }
 
 fn fingerprint_of(survey: Survey) -> Digest? {

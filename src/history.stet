@@ -4,5 +4,10 @@ import ./code { Symbol }
 
 pub data History {
   openings: List<List<Symbol>> = [],  // the other side's, which mustn't be answered again
+  replies: List<List<Symbol>> = [],   // both sides', which mustn't be sent or taken again
   highest_number: u32 = 0,            // a new exchange takes the next, so no opening is sent twice
+}
+
+pub fn History.has_reply(self, payload: [Symbol]) -> Bool {
+  @replies.any(reply => reply == payload)
 }
