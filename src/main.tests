@@ -295,6 +295,28 @@ test "the refusal's steps get an end that lost its exchange going again" with sc
   })
 }
 
+test "the code that the district dropped, when both started, doesn't cost the list" with scenarios {
+  with_folders(() => {
+    dropped = code_in(at(:district, "start", "--as district"))
+    opening = clinic_starts()
+    expect at(:clinic, "reply", dropped).stderr.contains("both sides have started")
+    list = at(:clinic, "reply", code_in(at(:district, "reply", opening)))
+    expect_earlier(at(:clinic, "reply", dropped))
+    expect at(:clinic, "show") == list
+  })
+}
+
+test "a first code that came too soon is answered once the exchange has ended" with scenarios {
+  with_folders(() => {
+    last = code_in(at(:clinic, "reply", code_in(at(:district, "reply", clinic_starts()))))
+    next = clinic_starts()
+    expect at(:district, "reply", next).stderr.contains("already under way")
+    _ = if each(true, false) { at(:district, "reply", last) } else { cancel_at(:district) }
+    answer = at(:district, "reply", next)
+    expect answer.stdout.starts_with("Send message 2") and at(:district, "reply", next) == answer
+  })
+}
+
 // Both ends' state files after message 2, as they were written before there was a history.
 const clinic_v1 = "82b36c838f829d4eb07046636c696e69634c2f686572652f636c696e6963874817e449766b617f78"
   + "e8eeebf7fe61581904100308040b1d070003040f0f0e0e02140d040a1800000000c0b0d501c0b0d5c0867e18a058"
