@@ -358,6 +358,7 @@ data Sms { code: Text, is_first: Bool }
 // What the staff at one end know. They forget what they typed only if the program has lost it too.
 type Desk {
   thread: List<Sms> = [],
+  typed: List<Sms> = [],  // those that were taken, and every first code
   taken: List<Sms> = [],
   outdated: List<Sms> = [],  // typed in before the latest whole exchange
   is_edited: Bool = false,
@@ -390,6 +391,7 @@ fn Staff.type_in(edit self, side: Side, sms: Sms) -> CommandResult {
   }
 
   if printed.exit_code != 1 { desk.taken.push_unique(sms) }
+  if printed.exit_code != 1 or sms.is_first { desk.typed.push_unique(sms) }
   @send(side, printed)
   printed
 }
@@ -403,7 +405,7 @@ fn Staff.begin_afresh(edit self, opener: Side) -> CommandResult {
 }
 
 fn Staff.compare(edit self, opener: Side) {
-  typed_before = @desks.map(desk => desk.taken)
+  typed_before = @desks.map(desk => desk.typed)
   var side = opener.other(), printed = @begin_afresh(opener)
   if @has_lost_state and printed.exit_code != 0 {
     printed = @begin_afresh(side)  // These are the steps that the refusal gives.
@@ -434,7 +436,7 @@ fn Staff.take_step(edit self, step: Step) {
     }
     :lose_state(side) => {
       write_file("{side.name}.state", "")
-      @desks[Int(side)] = Desk { ..@desks[Int(side)], taken: [], outdated: [] }
+      @desks[Int(side)] = Desk { ..@desks[Int(side)], typed: [], taken: [], outdated: [] }
       @has_lost_state = true
     }
     :type_in(side, age) => {
