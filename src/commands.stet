@@ -1,6 +1,6 @@
 // The commands. Each one surveys the folder afresh, moves the exchange on, and saves it before
 // there's anything to print, so a code that's shown is never one that this side has forgotten.
-import ./code { Limit, Typo }
+import ./code { Limit, Symbol, Typo }
 import ./exchange { Exchange, Refusal, Status }
 import ./message { Side }
 import ./state_file { FolderName, Saved }
@@ -19,7 +19,24 @@ pub fn start(state: Path, folder: Path, name: FolderName, side: Side, limit: Lim
 
 pub fn reply(state: Path, folder: Path, name: FolderName, typed: [u8]) -> Outcome {
   payload = code.read(typed) catch typo { fail Mistyped { typo, group: code.suspect_group(typed) } }
-  advance(state, folder, name, (saved, survey) => exchange.receive(saved, payload, survey))
+  advance(
+    state,
+    folder,
+    name,
+    (saved, survey) => exchange.receive(saved, payload, survey),
+  ) catch Refusal(refusal) {
+    if refusal is :under_way | :both_started { put_off(state, payload) }
+    fail refusal
+  }
+}
+
+// Notes an opening that couldn't be answered now, so that it isn't taken for a new one later.
+fn put_off(state: Path, opening: [Symbol]) {
+  state_file.update(state, found => {
+    var saved = found else fail Refusal.no_exchange
+    saved.exchange.history.put_off.push_unique(copy opening)
+    (saved, ())
+  })
 }
 
 pub fn show(state: Path, folder: Path, name: FolderName) -> Outcome {

@@ -19,7 +19,7 @@ pub data Exchange {
   fingerprint: Digest?,            // none if the folder couldn't be read when the exchange began
   codes: List<List<Symbol>> = [],  // both sides' codes in order, apart from a stop
   phase: Phase = :under_way,
-  history: History = History {},  // of the exchanges before this one
+  history: History = History {},  // of the exchanges other than this one
 }
 
 pub type Phase = under_way | concluded | stopped(by: Side, reason: StopReason)
@@ -73,6 +73,8 @@ pub fn receive(current: Exchange?, payload: [Symbol], survey: Survey) -> Exchang
   match received.body {
     :opening(opening) => {
       if current is some(known) and known.opening_refusal() is some(refusal) { fail refusal }
+      var history = history_after(current)
+      history.close_put_off()
       Exchange {
         side: received.from.other(),
         opened_by: received.from,
@@ -80,7 +82,7 @@ pub fn receive(current: Exchange?, payload: [Symbol], survey: Survey) -> Exchang
         limit: opening.limit,
         fingerprint: fingerprint_of(survey),
         codes: [copy payload],
-        history: history_after(current),
+        history,
       }
     }
     :reply(reply) => (current else fail Refusal.no_exchange).with_reply(reply, payload)
@@ -117,8 +119,7 @@ fn Exchange.their_opening(self) -> read List<Symbol>? {
 }
 
 fn Exchange.is_old_opening(self, payload: [Symbol]) -> Bool {
-  @history.openings.any(opening => opening == payload)
-    or (@their_opening() is some(opening) and opening == payload)
+  @history.has_opening(payload) or (@their_opening() is some(opening) and opening == payload)
 }
 
 // If both sides start at once, the district gives way.
@@ -135,7 +136,9 @@ fn Exchange.with_reply(self, reply: Reply, payload: [Symbol]) -> Exchange {
     and @codes.last() is some(sent)
     and payload == @reply_from(@side.other(), sent, reply.turn)
   if not is_next { fail Refusal.out_of_turn }
-  Exchange { ..self, codes: @codes + [copy payload] }
+  var next = Exchange { ..self, codes: @codes + [copy payload] }
+  if @is_unanswered() { next.history.close_put_off() }
+  next
 }
 
 fn Exchange.is_unanswered(self) -> Bool { @opened_by == @side and @codes.size == 1 }

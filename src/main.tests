@@ -317,6 +317,14 @@ test "a first code that came too soon is answered once the exchange has ended" w
   })
 }
 
+test "a first code that's put off doesn't undo a command that runs with it" with scenarios {
+  with_folders(() => {
+    _ = clinic_starts()
+    dropped = code_in(at(:district, "start", "--as district"))
+    check_concurrent("--state clinic.state reply clinic {dropped}", "--state clinic.state cancel")
+  })
+}
+
 // Both ends' state files after message 2, as they were written before there was a history.
 const clinic_v1 = "82b36c838f829d4eb07046636c696e69634c2f686572652f636c696e6963874817e449766b617f78"
   + "e8eeebf7fe61581904100308040b1d070003040f0f0e0e02140d040a1800000000c0b0d501c0b0d5c0867e18a058"
