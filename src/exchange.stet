@@ -64,7 +64,7 @@ pub fn receive(current: Exchange?, payload: [Symbol], survey: Survey) -> Exchang
   received = message.decode(payload) catch Malformed {} { fail Refusal.not_understood }
   if current is some(known) {
     is_theirs = received.from != known.side
-    if is_theirs and known.codes.last_items(2).any(latest => latest == payload) { return known }
+    if is_theirs and known.is_repeat(payload) { return known }
     if known.is_old_opening(payload) { fail Refusal.earlier_opening(received.from) }
     if not is_theirs { fail Refusal.from_this_side(known.side) }
     if known.codes.any(earlier => earlier == payload) { fail Refusal.out_of_turn }
@@ -116,6 +116,12 @@ fn history_after(previous: Exchange?) -> History {
 
 fn Exchange.their_opening(self) -> read List<Symbol>? {
   if @opened_by == @side { none } else { @codes.first() }
+}
+
+// Whether this is their latest code. An opening that they've since stopped isn't.
+fn Exchange.is_repeat(self, payload: [Symbol]) -> Bool {
+  if @phase is :stopped(by, _) and by != @side and @is_old_opening(payload) { return false }
+  @codes.last_items(2).any(latest => latest == payload)
 }
 
 fn Exchange.is_old_opening(self, payload: [Symbol]) -> Bool {

@@ -82,7 +82,12 @@ test "a change or an unreadable folder, in any round, leaves neither side with a
 
   both.ends[here].survey = original
   expect both.ends[here].enter(both.sent[count - 1]) == status
-  expect both.ends[there].enter(both.sent[count - 2]) == :stopped_there(reason)
+  if count == 2 {
+    expect both.ends[there].enter(both.sent[0]) fails :earlier_opening(:clinic)
+    expect both.ends[there].enter(code_in(status)) == :stopped_there(reason)
+  } else {
+    expect both.ends[there].enter(both.sent[count - 2]) == :stopped_there(reason)
+  }
 }
 
 test "a side that can't read its folder for the first code says so" {
