@@ -48,6 +48,8 @@ pub type Refusal =
 // Begins an exchange, in place of one that has ended. Starting again before any reply has been
 // typed in just gives the same code.
 pub fn start(previous: Exchange?, side: Side, limit: Limit, survey: Survey) -> Exchange {
+  claim if succeeds and previous is some(earlier) { remembers(result, earlier) }
+
   if previous is some(earlier) and earlier.phase is :under_way {
     is_repeat = earlier.is_unanswered() and earlier.side == side and earlier.limit == limit
     return if is_repeat { earlier } else { fail Refusal.under_way }
@@ -61,6 +63,22 @@ pub fn start(previous: Exchange?, side: Side, limit: Limit, survey: Survey) -> E
 // Returns the exchange with the other side's code added, or a new one if that's an opening. A code
 // that's typed in twice running is only added once.
 pub fn receive(current: Exchange?, payload: [Symbol], survey: Survey) -> Exchange {
+  // A code that's remembered never begins an exchange, adds to one or ends one.
+  claim if succeeds and current is some(known) and known.is_old_opening(payload) {
+    identical(result, known)
+  }
+
+  claim if succeeds and current is some(known) and known.history.has_reply(payload) {
+    if message.decode(payload).body is :reply(_) { identical(result, known) }
+  }
+
+  // An opening that's answered is remembered, and nothing is forgotten.
+  claim if succeeds and message.decode(payload).body is :opening(_) {
+    result.is_old_opening(payload) or (current is some(known) and identical(result, known))
+  }
+
+  claim if succeeds and current is some(known) { remembers(result, known) }
+
   received = message.decode(payload) catch Malformed {} { fail Refusal.not_understood }
   if current is some(known) {
     is_theirs = received.from != known.side
@@ -94,6 +112,15 @@ pub fn receive(current: Exchange?, payload: [Symbol], survey: Survey) -> Exchang
       known
     }
   }
+}
+
+spec fn remembers(later: Exchange, earlier: Exchange) -> Bool {
+  (every opening in earlier.history.openings { later.history.openings.has(opening) })
+    and (if earlier.their_opening() is some(opening) { later.is_old_opening(opening) })
+    and (every reply in earlier.history.replies { later.history.replies.has(reply) })
+    and (every at in 1..earlier.codes.size {
+      later.codes.has(earlier.codes[at]) or later.history.replies.has(earlier.codes[at])
+    })
 }
 
 // Only a faulty program sends a higher number, and following it could use up this side's numbers.
