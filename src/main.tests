@@ -388,6 +388,7 @@ fn Staff.type_in(edit self, side: Side, sms: Sms) -> CommandResult {
   edit desk = @desks[Int(side)]
   is_old = desk.taken.has(sms) or desk.outdated.has(sms)
   before: CommandResult? = if is_old { at(side, "show") } else { none }
+  saved = read_file_bytes("{side.name}.state")
   printed = at(side, "reply", sms.code)
   if before is some(standing) {
     expect at(side, "show") == standing
@@ -398,8 +399,11 @@ fn Staff.type_in(edit self, side: Side, sms: Sms) -> CommandResult {
     if sms.is_first { expect_earlier(printed) } else { expect printed.exit_code != 0 }
   }
 
-  if printed.exit_code != 1 { desk.taken.push_unique(sms) }
-  if printed.exit_code != 1 or sms.is_first { desk.typed.push_unique(sms) }
+  // A stopped exchange ignores any reply. Once a state is lost, that one may really be sent again.
+  may_recur = @has_lost_state and read_file_bytes("{side.name}.state") == saved
+  is_taken = printed.exit_code != 1 and not may_recur
+  if is_taken { desk.taken.push_unique(sms) }
+  if is_taken or sms.is_first { desk.typed.push_unique(sms) }
   @send(side, printed)
   printed
 }
@@ -464,5 +468,18 @@ test "whatever came before, an exchange works and old codes don't" (steps: Steps
     for side in Side.all {
       for sms in copy staff.desks[Int(side)].outdated { _ = staff.type_in(side, sms) }
     }
+  })
+}
+
+test "two ends that both lost their exchange can have the same one again" with scenarios {
+  with_folders(() => {
+    var staff = Staff {}
+    staff.compare(:district)
+    for side in Side.all { staff.take_step(:lose_state(side)) }
+    for step in [Step.start(:clinic), :cancel(:clinic), :type_in(:clinic, 0)] {
+      staff.take_step(step)
+    }
+
+    staff.compare(:district)
   })
 }
