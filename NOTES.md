@@ -1,15 +1,11 @@
 # Notes
 
 ## Open questions about the spec
-- **A folder that changes just before the last code is typed in.** One side has to finish first, and
-  it can't know about a change that the other side makes after sending its own last code. More
-  messages would only move that gap. So the side whose folder changed draws no conclusion, and its
-  stop code withdraws the list that the first side has shown. The first side is told that this can
-  happen.
-- **What is the length limit?** It's taken to be one text message: 160 characters, counting spaces.
-  Whoever starts an exchange can lower it, as far as 60.
-- **Who has to learn the names?** Each side lists its own files, and only gets a count of those that
-  it lacks, since names would take many more messages. The district's list is the courier's.
+- **Codes from before the history was kept.** A state file from the first version has only its latest
+  exchange, so an older message 1 counts as never seen, and is answered. Refusing every lower number
+  would also refuse real codes. Staff should delete those messages from the thread.
+- **An old stop code that fits the present exchange,** by one chance in 2^18, is the very code that a
+  real stop would be. Rules 5 and 8 clash there. Rule 5 is kept, so the code stops the exchange.
 
 ## Rules that must always hold
 1. Every code fits in one text message.
@@ -20,6 +16,9 @@
    I get a code that tells the other side, which then has no conclusion either.
 6. An old code, my own code or a code from another exchange is never taken for the reply.
 7. The program never changes the folder that it compares.
+8. A code that I've typed in for an earlier exchange never gives me a list, or costs me the list or
+   the exchange that I have now.
+9. Whatever came before, the two ends can always begin a new exchange and finish it.
 
 ## Other rules
 - The district's folder is the one to match. A side that answers an opening takes the other role.
@@ -32,9 +31,20 @@
 - A stop is final, even if the folder is put back. `show` withdraws a result if the folder has
   changed since, so keep a copy of the list before acting on it.
 - Folders that match take three messages and not two, so that an old opening can't give a result.
-- Each new exchange has the next number, which is in its codes. So the same folder gives other codes
-  than it did last time.
-- Typing in the latest code again, or repeating `start` before any reply, prints the same answer.
+- One side finishes first. If the other's folder changes before the last code is typed in, its stop
+  code withdraws the first side's list.
+- Each new exchange has the number after the highest that this side has had, which is in its codes.
+  So the same folder never gives the same message 1 twice. The first version can't read a number above
+  255.
+- Typing in the latest code again, or repeating `start` before any reply, prints the same answer, or
+  the stop if there has been one since. The present exchange's message 1 is refused as an earlier one
+  once the other side's next code, or its stop, has been typed in.
+- A message 1 that's refused because an exchange is under way, or because both sides started, can be
+  answered when that exchange ends. But it counts as an earlier one once the other side's first code
+  of another exchange has been taken.
+- A reply that would by chance be the same code as an earlier exchange's is written another way. If
+  only one end remembers that earlier code, the reply is refused, and the two have to cancel and start
+  again.
 - An exchange that's under way has to be canceled before another can begin. But if both sides start at
   once, the district answers the clinic's code and drops its own.
 - Naming a different folder in the middle of an exchange is refused, and doesn't stop the exchange.

@@ -63,7 +63,7 @@ pub fn start(previous: Exchange?, side: Side, limit: Limit, survey: Survey) -> E
 // Returns the exchange with the other side's code added, or a new one if that's an opening. A code
 // that's typed in twice running is only added once.
 pub fn receive(current: Exchange?, payload: [Symbol], survey: Survey) -> Exchange {
-  // A code that's remembered never begins an exchange, adds to one or ends one.
+  // A remembered opening or reply never begins an exchange, adds to one or ends one.
   claim if succeeds and current is some(known) and known.is_old_opening(payload) {
     identical(result, known)
   }
@@ -114,6 +114,7 @@ pub fn receive(current: Exchange?, payload: [Symbol], survey: Survey) -> Exchang
   }
 }
 
+// Whether `later` still knows every opening of theirs, and every reply, that `earlier` did.
 spec fn remembers(later: Exchange, earlier: Exchange) -> Bool {
   (every opening in earlier.history.openings { later.history.openings.has(opening) })
     and (if earlier.their_opening() is some(opening) { later.is_old_opening(opening) })

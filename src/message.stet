@@ -15,7 +15,7 @@ pub type Body = opening(Opening) | reply(Reply) | stop(Stop)
 // `number` counts the exchanges, so that last month's codes don't fit this month's.
 pub data Opening { number: u32, limit: Limit, turn: Turn }
 
-// `follows` is a hash of the code that this one answers.
+// `follows` comes from a hash of the code that this one answers.
 pub data Reply { follows: Link, turn: Turn }
 
 // `exchange` is a hash of the opening alone, so a stop is understood even if it crosses a reply.
