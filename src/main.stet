@@ -1,5 +1,6 @@
 // foldertext: finds where two distant folders differ, by codes that fit in text messages.
 import cli
+import file_details
 import io
 import settings
 import system
@@ -86,21 +87,21 @@ fn run(options: Options) -> Outcome {
 }
 
 fn prepare_state(options: Options) -> Path {
-  if options.state is some(file) {
-    refuse_if_compared(file.path(), options.command)
-    return file.path()
-  }
-
-  home = state_file.default_folder()
-  refuse_if_compared(home, options.command)
-  io.make_folders(home)
-  "{home}/exchange"
+  state: Path = options.state?.path() else "{state_file.default_folder()}/exchange"
+  if is_compared(state, options.command) { fail StateInFolder {} }
+  if options.state is none { io.make_folders(state_file.default_folder()) }
+  state
 }
 
-fn refuse_if_compared(place: Path, command: Command) {
-  (:start(folder, _) | :reply(folder, _) | :show(folder)) = command else return
-  is_found = name_of(folder).resolved is not none
-  if is_found and io.is_within(place, folder.path()) { fail StateInFolder {} }
+// Whether saving the state would write in the folder that's compared. Neither has to exist yet.
+fn is_compared(state: Path, command: Command) -> Bool {
+  (:start(folder, _) | :reply(folder, _) | :show(folder)) =
+    command else return state_file.is_in_own_folder(state)
+  written = file_details.resolve_link(state)
+  io.is_within(written, folder.path()) catch e {
+    // Nothing can be written in a folder that's out of reach, and the survey will report that.
+    if name_of(folder).resolved is none { false } else { fail e }
+  }
 }
 
 // A folder that can't be found isn't an error here. The survey finds it unreadable, and the other

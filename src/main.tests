@@ -167,6 +167,27 @@ test "the exchange is kept under HOME, never in the folder or over another file"
   })
 }
 
+fn expect_state_in_folder(refused: CommandResult) {
+  expect refused.exit_code == 2 and refused.stderr.contains("can't be kept inside the folder")
+}
+
+test "a missing folder isn't made, to keep the exchange in" with scenarios {
+  with_folders(() => {
+    expect_state_in_folder(run_command("start {each("home", "home/.local")} --as clinic"))
+    expect run_command("--state trial start home --as clinic").stdout.contains("no such file")
+  })
+}
+
+test "cancel doesn't write a state file that has been moved into its folder" with scenarios {
+  with_folders(() => {
+    _ = clinic_starts()
+    saved = read_file_bytes("clinic.state") else panic("it has begun")
+    write_file("clinic/forms/state", saved)
+    expect_state_in_folder(run_command("--state clinic/forms/state cancel"))
+    expect read_file_bytes("clinic/forms/state") == saved
+  })
+}
+
 test "a lower limit holds for both sides" with scenarios {
   with_folders(() => {
     for n in 0..40 { write_file("district/form {n}", "") }

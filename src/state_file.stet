@@ -25,6 +25,13 @@ pub fn default_folder() -> Path {
     else fail settings.invalid("HOME", "it isn't set, so name a file with --state")
 }
 
+// Whether the file has been moved into the folder that its exchange is about.
+pub fn is_in_own_folder(path: Path) -> Bool {
+  contents = io.read(path) catch io.Error { reason: :missing, .. } { return false }
+  folder = bytes.try_decode<Saved>(contents)?.folder.resolved else return false
+  io.real_path(path).starts_with("{folder}/")
+}
+
 // Saves what `change` makes of the exchange, unless it fails, and returns its other result. Runs
 // that overlap take turns.
 pub fn update<T: Owned, E>(path: Path, change: pure fn(Saved?) -> (Saved, T) fails E) -> T {

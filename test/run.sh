@@ -41,8 +41,15 @@ for side in clinic district; do
 done
 cmp clinic.out district.out
 
+# Nothing in either folder is written, even by way of a link to a state file that isn't there yet.
+listing() { find clinic district -printf '%p %y %m %s %T@ %C@\n' | sort; }
+listing > before
 exchange
 expect_line district "The folders match (200 files). There's nothing for the courier."
+"$PROGRAM" --state clinic.trial cancel > clinic.out || [ $? = 3 ]
+ln -s clinic/state linked.state
+"$PROGRAM" --state linked.state start clinic --as clinic 2>&1 | grep -q "inside the folder"
+listing | cmp before
 
 # Awkward names, links, a path that's too long to open by name, and contents that keep their size
 # and time.
