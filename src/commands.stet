@@ -1,5 +1,6 @@
 // The commands. Each one surveys the folder afresh, moves the exchange on, and saves it before
 // there's anything to print, so a code that's shown is never one that this side has forgotten.
+import io
 import ./code { Limit, Symbol, Typo }
 import ./exchange { Exchange, Refusal, Status }
 import ./message { Side }
@@ -18,6 +19,9 @@ pub fn start(state: Path, folder: Path, name: FolderName, side: Side, limit: Lim
 }
 
 pub fn reply(state: Path, folder: Path, name: FolderName, typed: [u8]) -> Outcome {
+  // A mistyped code is refused as one, and the saved exchange isn't touched.
+  claim if code.read(typed) fails _ { fails Mistyped and io.update never called }
+
   payload = code.read(typed) catch typo { fail Mistyped { typo, group: code.suspect_group(typed) } }
   advance(
     state,

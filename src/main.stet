@@ -39,6 +39,12 @@ const exit_refused = 1
 const exit_trouble = 2
 const exit_stopped = 3
 
+// Only the state file and its folders are ever written, and only once that file has been found to
+// be outside the folder that's compared.
+claim never uses files except [files.read, io.update, io.make_folders]
+claim before io.update(path, _, _, _) { is_compared(path, _) returned false }
+claim before io.make_folders(_, _) { is_compared returned false }
+
 fn main() -> u8 {
   options = cli.read<Options>("foldertext") catch e { return cli.report(e) }
   outcome = run(options) catch e {

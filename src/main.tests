@@ -81,6 +81,20 @@ test "a mistyped code changes nothing, and can be typed again" with scenarios {
   })
 }
 
+test "a refusal says what kind of slip it was, and where if it can" with scenarios {
+  with_folders(() => {
+    (typed, mistake, place) = each(
+      ("4G384 ABQ03 EQNBP NAGU0 6E9ES", "a character that's in no code", "group 4"),
+      ("4G384 ABQ3 EQNBP NAG00 6E9ES", "too few or too many", "group 2"),
+      ("4G384 ABQ03 NAG00 6E9ES", "a group is missing", "it"),
+    )
+
+    refused = at(:district, "reply", typed)
+    expect refused.exit_code == 1 and refused.stderr.contains(mistake)
+    expect refused.stderr.contains("Check {place} against the message")
+  })
+}
+
 test "both sides are told of a folder that changes between rounds" with scenarios {
   with_folders(() => {
     answer = code_in(at(:district, "reply", clinic_starts()))
