@@ -26,12 +26,19 @@ pub fn capacity(limit: Limit) -> Int { ((limit + 1) / (group_size + 1) - 1) * gr
 // Returns the code that carries the payload.
 pub fn write(payload: [Symbol], limit: Limit) -> Text {
   require payload.size % group_size == 0 and 0 < payload.size <= capacity(limit)
+
+  // It fits in one text message, and needs no character that would take more than one place there.
   claim result.size <= limit
+  claim every byte in result.bytes { byte is '0'..='9' | 'A'..='Z' | ' ' }
+
+  // Typed in as it's printed, it's accepted, and says what it was meant to.
+  claim read(result) == payload
 
   symbols = sealed(payload)
   var text = ""
   for at, symbol in symbols {
     invariant text.size == if at == 0 { 0 } else { at + (at - 1) / group_size }
+    invariant values_of(text) == symbols[..at]
 
     if at > 0 and at % group_size == 0 { text.push(' ') }
     text.push_char(Char(alphabet[symbol]))
@@ -87,6 +94,10 @@ pub proof fn one_slip_is_caught(head: [u8], meant: [u8], typed: [u8], tail: [u8]
     try_read(head + typed + tail) is none or try_read(head + typed + tail) == payload
   }
 
+  claim if try_read(head + meant + tail) is not none and values_of(typed) != values_of(meant) {
+    try_read(head + typed + tail) is none
+  }
+
   values_join(head, meant)
   values_join(head, typed)
   if typed.size > 1 {
@@ -94,6 +105,17 @@ pub proof fn one_slip_is_caught(head: [u8], meant: [u8], typed: [u8], tail: [u8]
     prove values_of(typed[..1]) == [stray]
   } else {
     one_value_is_caught(values_of(head), values_of(meant), values_of(typed), values_of(tail))
+  }
+}
+
+// The only slips that make no difference are those of case, and a letter that looks like the digit.
+pub proof fn only_look_alikes_pass(meant: u8, typed: u8) {
+  require alphabet.has(meant)
+
+  claim (values_of([typed]) == values_of([meant])) == match meant {
+    '0' => typed is '0' | 'O' | 'o'
+    '1' => typed is '1' | 'I' | 'i' | 'L' | 'l'
+    else => typed == meant or typed == meant.lower_ascii()
   }
 }
 
@@ -118,7 +140,9 @@ pub fn try_read(typed: [u8]) -> List<Symbol>? {
 // Adds the check group. Its last symbol makes the sum a multiple of 32, which no single wrong
 // character can leave true. The other four are a hash, for swaps and for several mistakes at once.
 fn sealed(payload: [Symbol]) -> List<Symbol> {
-  claim result.size == payload.size + group_size
+  proved require payload.size % group_size == 0 and payload.size > 0
+  claim result.size == payload.size + group_size and result[..payload.size] == payload
+  claim find_typo(result.map(symbol => Value(symbol))) is none
 
   var symbols = copy payload
   symbols.extend(hash_of(payload.map(symbol => Value(symbol))))
