@@ -8,6 +8,9 @@ part proofs/bit_string
 
 pub type Width = Int where 0 <= it <= 32
 
+// Any count that can be written is below this.
+pub const count_limit = 1 << 32
+
 // The bits ran out, or don't hold what they should.
 pub data Malformed {}
 
@@ -31,6 +34,11 @@ pub spec fn digits_in(value: Int) -> Int {
 
 pub spec fn symbol_bits(symbols: [Symbol]) -> [Bool] {
   symbols.flat_map(symbol => number_bits(symbol, bits_per_symbol))
+}
+
+// Whether `whole` is those bits, and then only padding.
+pub spec fn is_padded(whole: [Bool], bits: [Bool]) -> Bool {
+  bits.is_prefix_of(whole) and is_padding(whole[bits.size..])
 }
 
 pub spec fn is_padding(bits: [Bool]) -> Bool {
@@ -67,7 +75,7 @@ pub fn Writer.count(edit self, value: Size) {
 
 // Pads the bits with zeros to a whole number of groups.
 pub fn Writer.symbols(self) -> List<Symbol> {
-  claim @bits.is_prefix_of(symbol_bits(result)) and is_padding(symbol_bits(result)[@bits.size..])
+  claim is_padded(symbol_bits(result), @bits)
 
   var padded = copy @bits
   padded.grow_to(@bits.size.round_up(bits_per_symbol * group_size), false)
@@ -116,7 +124,7 @@ pub fn Reader.number(edit self, width: Width) -> Int {
 }
 
 pub fn Reader.count(edit self) -> Int {
-  claim every value in 0..(1 << 32) {
+  claim every value in 0..count_limit {
     if count_bits(value).is_prefix_of(old @rest()) {
       succeeds and result == value and old @rest() == count_bits(value) + @rest()
     }
@@ -131,7 +139,7 @@ pub fn Reader.count(edit self) -> Int {
 
   spec after_one = @rest()
   prove old @rest() == number_bits(0, zeros) + [true] + after_one
-  prove every value in 0..(1 << 32) {
+  prove every value in 0..count_limit {
     if count_bits(value).is_prefix_of(old @rest()) {
       zeros <= 32
         and 0 <= value + 1 - (1 << zeros) < (1 << zeros)

@@ -385,6 +385,36 @@ test "an exchange that was saved without a history goes on, and is remembered" w
   })
 }
 
+// The two ends aren't updated together, so these mustn't change. They were printed by an earlier
+// build, and have divisions, lists, a pass over subfolders and a stop.
+const recorded_codes: List<Text> = [
+  "4G2F5 2G8QG 58938 AFVRB GJDF2 8MKSK 16TQS S1SQG 8TFW0 XNQ01",
+  "RXR3M T0Q05 5ANAN ANAR1 QEVTT CW400 ZW34Z",
+  "FXRB6 W222H SENJ6 MQ8Q4 5F0EQ W9DTC T0ZCG DN45T 39ZG0 GDA81",
+  "R0NH0 P0001 40TDJ X7EM0 AE038 00000 CAT8D",
+  "DP5V1 1080S 7X21V 3TJKM 00000 96WJ5",
+  "XWTV2 27S1N MGX64 1FZ30 XDXE6",
+  "982JB Y8DD4 79H0B ZRR00 61ZGV",
+  "0EW1R CHJGY",
+]
+
+test "the codes are those that an earlier build printed" with scenarios {
+  scenarios.run(main, autostart: false, () => {
+    for folder in ["clinic/forms", "district/forms", "district/guides"] {
+      for n in 0..160 { write_file("{folder}/{n}", "{n}") }
+    }
+
+    write_file("district/forms/7", "new")
+    var printed = at(:clinic, "start", "--as clinic --limit 60"), codes = List<Text>()
+    while printed.stdout.contains("Send message") {
+      codes.push(code_in(printed))
+      printed = at(Side.all[codes.size % 2], "reply", code_in(printed))
+    }
+
+    expect codes + [code_in(cancel_at(:clinic))] == recorded_codes
+  })
+}
+
 // What staff may do at either end, in any order.
 type Step =
   | start(Side)

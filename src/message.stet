@@ -1,6 +1,11 @@
 // What the two sides say to each other, and how it's packed into a code.
-import ./bit_string { Malformed, Reader, Width, Writer, count_size, width_of }
+import ./bit_string {
+  Malformed, Reader, Width, Writer, count_bits, count_limit, count_size, digits_in, is_padded,
+  number_bits, symbol_bits, width_of,
+}
 import ./code { Limit, Symbol }
+
+part turn_format
 
 pub type Side = clinic | district
 
@@ -74,7 +79,12 @@ fn number_width(version: Int) -> Width {
   if version == short_version { 8 } else { 32 }
 }
 
-pub fn Message.symbols(self) -> List<Symbol> { @written().symbols() }
+pub fn Message.symbols(self) -> List<Symbol> {
+  // The other side reads just what this one wrote.
+  claim decode(result) == self
+
+  @written().symbols()
+}
 
 pub fn Turn.bit_size(self) -> Int {
   var out = Writer.new()
@@ -103,7 +113,39 @@ pub fn list_size(files: Size, widths: Widths) -> Int {
   1 + count_size(files) + files * (widths.name + widths.checksum)
 }
 
+// The claims below take the same form as those in turn_format.
+spec fn message_bits(message: Message) -> [Bool] {
+  [message.from is :district] + body_bits(message.body)
+}
+
+spec fn body_bits(body: Body) -> [Bool] {
+  match body {
+    :reply(reply) => [true] + number_bits(reply.follows, link_bits) + turn_bits(reply.turn)
+    :opening(opening) => [false, true] + opening_bits(opening)
+    :stop(stop) =>
+      [false, false] + number_bits(stop.exchange, link_bits) + number_bits(Int(stop.reason), 2)
+  }
+}
+
+spec fn opening_bits(opening: Opening) -> [Bool] {
+  version = version_for(opening.number)
+  number_bits(version, 3)
+    + number_bits(opening.number, number_width(version))
+    + number_bits(opening.limit, 8)
+    + turn_bits(opening.turn)
+}
+
+spec fn body_fits(body: Body) -> Bool {
+  match body {
+    :reply(reply) => turn_fits(reply.turn)
+    :opening(opening) => turn_fits(opening.turn)
+    :stop(_) => true
+  }
+}
+
 fn Message.written(self) -> Writer {
+  claim body_fits(@body) and result.bits == message_bits(self)
+
   var out = Writer.new()
   out.flag(@from is :district)
   out.flag(@body is :reply(_))
@@ -131,117 +173,46 @@ fn Message.written(self) -> Writer {
 }
 
 pub fn decode(symbols: [Symbol]) -> Message {
-  var input = Reader.new(symbols)
-  from: Side = if input.flag() { :district } else { :clinic }
-  body: Body = if input.flag() {
-    :reply(Reply { follows: input.number(link_bits), turn: read_turn(edit input) })
-  } else if input.flag() {
-    version = input.number(3)
-    number = u32(input.number(number_width(version)))
-    if version != version_for(number) { fail Malformed {} }
-    limit = Limit.of(input.number(8)) else fail Malformed {}
-    :opening(Opening { number, limit, turn: read_turn(edit input) })
-  } else {
-    exchange = input.number(link_bits)
-    reason = StopReason.all.get(input.number(2)) else fail Malformed {}
-    :stop(Stop { exchange, reason })
+  claim every message: Message {
+    if body_fits(message.body) and is_padded(symbol_bits(symbols), message_bits(message)) {
+      succeeds and result == message
+    }
   }
 
+  var input = Reader.new(symbols)
+  from: Side = if input.flag() { :district } else { :clinic }
+  body = read_body(edit input)
   input.finish()
   Message { from, body }
 }
 
-fn write_turn(edit out: Writer, turn: Turn) {
-  out.flag(turn.census is not none)
-  if turn.census is some(census) {
-    out.number(width_of(census.files), 5)
-    out.number(census.files, width_of(census.files))
-    out.number(census.subfolders, 8)
-  }
-
-  out.count(turn.answers.size)
-  for answer in turn.answers {
-    out.flag(answer is not :same)
-    if answer is not :same { out.flag(answer is :absent) }
-  }
-
-  out.flag(turn.move is :ask(_))
-  match turn.move {
-    :ask(questions) => write_questions(edit out, questions)
-    :propose(summary) | :agree(summary) => {
-      out.flag(turn.move is :agree(_))
-      for byte in summary { out.number(byte, 8) }
+fn read_body(edit input: Reader) -> Body {
+  claim every body: Body {
+    if body_fits(body) and body_bits(body).is_prefix_of(old input.rest()) {
+      succeeds and result == body and old input.rest() == body_bits(body) + input.rest()
     }
-  }
-}
-
-fn read_turn(edit input: Reader) -> Turn {
-  var census: Census? = none
-  if input.flag() {
-    width = input.number(5)
-    census = Census { files: input.number(width), subfolders: u8(input.number(8)) }
-  }
-
-  var answers = List<Answer>()
-  for _ in 0..input.count() {
-    answers.push(if not input.flag() { :same } else if input.flag() { :absent } else { :differs })
   }
 
   if input.flag() {
-    return Turn { census, answers, move: :ask(read_questions(edit input)) }
+    return :reply(Reply { follows: input.number(link_bits), turn: read_turn(edit input) })
   }
 
-  agrees = input.flag()
-  var summary: Summary = [0; 8]
-  for edit byte in summary { byte = u8(input.number(8)) }
-  Turn { census, answers, move: if agrees { :agree(summary) } else { :propose(summary) } }
+  if input.flag() { return :opening(read_opening(edit input)) }
+  exchange = input.number(link_bits)
+  reason = StopReason.all.get(input.number(2)) else fail Malformed {}
+  :stop(Stop { exchange, reason })
 }
 
-// A list begins with the bit 1 and a division with 01, and 00 ends the questions.
-fn write_questions(edit out: Writer, questions: Questions) {
-  widths = questions.widths
-  out.flag(questions.about is :subfolders)
-  out.number(widths.checksum - 8, 4)
-  out.number(widths.name - 8, 4)
-  for question in questions.items {
-    match question {
-      :list(tags) => {
-        out.flag(true)
-        out.count(tags.size)
-        for tag in tags {
-          out.number(tag.name, widths.name)
-          out.number(tag.contents, widths.checksum)
-        }
-      }
-      :divide(checksums) => {
-        out.number(0b01, 2)
-        out.count(checksums.size - 2)
-        for checksum in checksums { out.number(checksum, widths.checksum) }
-      }
+fn read_opening(edit input: Reader) -> Opening {
+  claim every opening: Opening {
+    if turn_fits(opening.turn) and opening_bits(opening).is_prefix_of(old input.rest()) {
+      succeeds and result == opening and old input.rest() == opening_bits(opening) + input.rest()
     }
   }
 
-  out.number(0b00, 2)
-}
-
-fn read_questions(edit input: Reader) -> Questions {
-  about: Subject = if input.flag() { :subfolders } else { :files }
-  widths = Widths { checksum: input.number(4) + 8, name: input.number(4) + 8 }
-  var items = List<Question>()
-  loop {
-    if input.flag() {
-      var tags = List<Tag>()
-      for _ in 0..input.count() {
-        tags.push(Tag { name: input.number(widths.name), contents: input.number(widths.checksum) })
-      }
-
-      items.push(:list(tags))
-    } else if input.flag() {
-      var checksums = List<Int>()
-      for _ in 0..input.count() + 2 { checksums.push(input.number(widths.checksum)) }
-      items.push(:divide(checksums))
-    } else {
-      return Questions { about, widths, items }
-    }
-  }
+  version = input.number(3)
+  number = u32(input.number(number_width(version)))
+  if version != version_for(number) { fail Malformed {} }
+  limit = Limit.of(input.number(8)) else fail Malformed {}
+  Opening { number, limit, turn: read_turn(edit input) }
 }

@@ -36,7 +36,7 @@ proof fn zero_has_no_ones(width: Int) {
 
 // The zeros that a count begins with say how many digits follow its first 1.
 proof fn zeros_give_width(value: Int, zeros: Int, rest: [Bool]) {
-  require 0 <= value < (1 << 32) and zeros >= 0
+  require 0 <= value < count_limit and zeros >= 0
   require count_bits(value).is_prefix_of(number_bits(0, zeros) + [true] + rest)
 
   claim zeros <= 32 and 0 <= value + 1 - (1 << zeros) < (1 << zeros)
