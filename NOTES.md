@@ -42,6 +42,8 @@
 - A message 1 that's refused because an exchange is under way, or because both sides started, can be
   answered when that exchange ends. But it counts as an earlier one once the other side's first code
   of another exchange has been taken.
+- A message 1 that this end sent in the other role, after a wrong `--as`, is refused as an earlier one.
+  So is the very same code from the other end, whose staff then follow the refusal's steps.
 - A reply that would by chance be the same code as an earlier exchange's is written another way. If
   only one end remembers that earlier code, the reply is refused, and the two have to cancel and start
   again.

@@ -85,6 +85,7 @@ pub fn receive(current: Exchange?, payload: [Symbol], survey: Survey) -> Exchang
     if is_theirs and known.is_repeat(payload) { return known }
     if known.is_old_opening(payload) { fail Refusal.earlier_opening(received.from) }
     if not is_theirs { fail Refusal.from_this_side(known.side) }
+    if known.history.has_own_opening(payload) { fail Refusal.earlier_opening(received.from) }
     if known.codes.any(earlier => earlier == payload) { fail Refusal.out_of_turn }
   }
 
@@ -132,6 +133,7 @@ fn history_after(previous: Exchange?) -> History {
   ended = previous else return History {}
   var history = ended.history
   if ended.their_opening() is some(opening) { history.openings.push(opening) }
+  if ended.own_opening() is some(opening) { history.own_openings.push(opening) }
   if not ended.codes.is_empty() { history.replies.extend(ended.codes[1..]) }
 
   // The other side's numbers count too, so that an end that has lost count catches up.
@@ -144,6 +146,10 @@ fn history_after(previous: Exchange?) -> History {
 
 fn Exchange.their_opening(self) -> read List<Symbol>? {
   if @opened_by == @side { none } else { @codes.first() }
+}
+
+fn Exchange.own_opening(self) -> read List<Symbol>? {
+  if @opened_by == @side { @codes.first() } else { none }
 }
 
 // Whether this is their latest code. An opening that they've since stopped isn't.

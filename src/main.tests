@@ -330,6 +330,18 @@ test "the refusal's steps get an end that lost its exchange going again" with sc
   })
 }
 
+test "a first code that this end sent in the wrong role doesn't cost it the list" with scenarios {
+  with_folders(() => {
+    own = code_in(at(:district, "start", "--as clinic"))
+    var staff = Staff {}
+    staff.compare(:district)
+    list = at(:district, "show")
+    expect_earlier(at(:district, "reply", own))
+    expect at(:district, "show") == list
+    staff.compare(:clinic)
+  })
+}
+
 test "the code that the district dropped, when both started, doesn't cost the list" with scenarios {
   with_folders(() => {
     dropped = code_in(at(:district, "start", "--as district"))
