@@ -8,8 +8,12 @@ import ./code { Limit, Symbol }
 import ./comparison { Comparison, Differences }
 import ./history { History }
 import ./inventory { Digest, Inventory }
-import ./message { Body, Link, Message, Opening, Reply, Side, Stop, StopReason, Turn }
+import ./message {
+  Body, Link, Message, Opening, Reply, Side, Stop, StopReason, Turn, is_opening, is_stop,
+}
 import ./survey { Survey }
+
+part rules/stops
 
 pub data Exchange {
   side: Side,
@@ -211,6 +215,13 @@ pub fn Exchange.advance(edit self, survey: Survey) -> Status {
     succeeds and result is :stopped_here(..) | :stopped_there(_) and @phase == old @phase
   }
 
+  claim if @phase is :stopped(..) { succeeds and result == @stopped_status() }
+
+  // Codes are only added, and nothing else changes but the phase.
+  claim (old @codes).is_prefix_of(@codes)
+  claim identical(self, Exchange { ..old self, codes: @codes, phase: @phase })
+  claim if old @remembers_no_stop() { @remembers_no_stop() }
+
   if not @matches(survey) {
     @stop(@side, if survey is :unreadable(_) { :unreadable } else { :changed })
   }
@@ -230,6 +241,10 @@ fn Exchange.matches(self, survey: Survey) -> Bool {
 }
 
 pub fn Exchange.stopped_status(self) -> Status? {
+  claim if result is some(:stopped_here(reason, text)) {
+    message.decode(code.read(text)) == @stop_message(reason)
+  }
+
   :stopped(by, reason) = @phase else return none
   if by != @side { return :stopped_there(reason) }
   :stopped_here(reason, code.write(@symbols(:stop(Stop { exchange: @id(), reason })), @limit))
@@ -247,6 +262,11 @@ data Played { codes: List<List<Symbol>> = [], differences: Differences? = none }
 
 // Answers each of the other side's codes in turn. The answers have to be those that were sent.
 fn Exchange.replay(self, inventory: Inventory) -> Played {
+  claim if succeeds { @codes.is_prefix_of(result.codes) }
+  claim if succeeds {
+    every payload in result.codes { @codes.has(payload) or not is_stop(payload) }
+  }
+
   var comparison = Comparison.new(inventory), played = Played {}
   if @opened_by == @side {
     turn = comparison.open(message.opening_room(@limit, @number))
@@ -254,6 +274,8 @@ fn Exchange.replay(self, inventory: Inventory) -> Played {
   }
 
   while played.differences is none and @codes.get(played.codes.size) is some(theirs) {
+    invariant every payload in played.codes { @codes.has(payload) or not is_stop(payload) }
+
     played.codes.push(theirs)
     progress = comparison.respond(@turn_in(theirs), message.reply_room(@limit)) catch Malformed {} {
       fail if played.codes.size == @codes.size { Refusal.not_understood } else { Refusal.damaged }
@@ -289,7 +311,7 @@ fn Exchange.reply_to(self, theirs: [Symbol], turn: Turn) -> List<Symbol> {
 // The code that answers another with that turn. A link is short, so by chance this could be a code
 // of an earlier exchange. Both sides then go on to the next link.
 fn Exchange.reply_from(self, from: Side, answered: [Symbol], turn: Turn) -> List<Symbol> {
-  claim not @history.has_reply(result)
+  claim not @history.has_reply(result) and not is_stop(result)
 
   link = link_to(answered)
   for skipped in 0..link_count {

@@ -79,11 +79,31 @@ fn number_width(version: Int) -> Width {
   if version == short_version { 8 } else { 32 }
 }
 
+// A code's first symbol says who sent it and what kind it is, so claims needn't decode the rest.
+pub spec fn is_from(symbols: [Symbol], side: Side) -> Bool {
+  symbols.size > 0 and (symbols[0] >= 16) == (side is :district)
+}
+
+pub spec fn is_stop(symbols: [Symbol]) -> Bool { symbols.size > 0 and symbols[0] % 16 < 4 }
+pub spec fn is_opening(symbols: [Symbol]) -> Bool { symbols.size > 0 and 4 <= symbols[0] % 16 < 8 }
+pub spec fn is_reply(symbols: [Symbol]) -> Bool { symbols.size > 0 and symbols[0] % 16 >= 8 }
+
+spec fn Message.has_header(self, symbols: [Symbol]) -> Bool {
+  is_from(symbols, @from) and match @body {
+    :stop(_) => is_stop(symbols)
+    :opening(_) => is_opening(symbols)
+    :reply(_) => is_reply(symbols)
+  }
+}
+
 pub fn Message.symbols(self) -> List<Symbol> {
   // The other side reads just what this one wrote.
   claim decode(result) == self
+  claim @has_header(result)
 
-  @written().symbols()
+  symbols = @written().symbols()
+  proof bit_string.first_bits(symbols)
+  symbols
 }
 
 pub fn Turn.bit_size(self) -> Int {
@@ -173,12 +193,16 @@ fn Message.written(self) -> Writer {
 }
 
 pub fn decode(symbols: [Symbol]) -> Message {
+  claim never panics
+  claim terminates
+  claim if succeeds { result.has_header(symbols) }
   claim every message: Message {
     if body_fits(message.body) and is_padded(symbol_bits(symbols), message_bits(message)) {
       succeeds and result == message
     }
   }
 
+  proof bit_string.first_bits(symbols)
   var input = Reader.new(symbols)
   from: Side = if input.flag() { :district } else { :clinic }
   body = read_body(edit input)
@@ -187,6 +211,14 @@ pub fn decode(symbols: [Symbol]) -> Message {
 }
 
 fn read_body(edit input: Reader) -> Body {
+  claim if succeeds {
+    match result {
+      :reply(_) => [true].is_prefix_of(old input.rest())
+      :opening(_) => [false, true].is_prefix_of(old input.rest())
+      :stop(_) => [false, false].is_prefix_of(old input.rest())
+    }
+  }
+
   claim every body: Body {
     if body_fits(body) and body_bits(body).is_prefix_of(old input.rest()) {
       succeeds and result == body and old input.rest() == body_bits(body) + input.rest()

@@ -291,6 +291,7 @@ fn read_items(edit input: Reader, widths: Widths) -> List<Question> {
 
   var found = List<Question>()
   loop {
+    decreases input.rest().size
     invariant every items: List<Question> {
       if items_fit(items, widths)
           and (items_bits(items, widths) + item_bits(none, widths)).is_prefix_of(old input.rest()) {
@@ -307,6 +308,7 @@ fn read_items(edit input: Reader, widths: Widths) -> List<Question> {
 }
 
 fn read_item(edit input: Reader, widths: Widths) -> Question? {
+  claim if succeeds { input.rest().size < old input.rest().size }
   claim every item: Question? {
     if item_fits(item, widths) and item_bits(item, widths).is_prefix_of(old input.rest()) {
       succeeds and result == item and old input.rest() == item_bits(item, widths) + input.rest()

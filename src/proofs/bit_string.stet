@@ -52,3 +52,18 @@ proof fn zeros_give_width(value: Int, zeros: Int, rest: [Bool]) {
   prove (number_bits(0, zeros) + [true] + rest)[zeros]
   prove zeros == width
 }
+
+pub proof fn first_bits(symbols: [Symbol]) {
+  claim match symbols.first() {
+    some(first) => [first >= 16, first % 16 >= 8, first % 8 >= 4].is_prefix_of(symbol_bits(symbols))
+    none => symbol_bits(symbols).is_empty()
+  }
+
+  if symbols.first() is some(first) {
+    prove symbols == [first] + symbols[1..]
+    prove number_bits(first, 5).is_prefix_of(symbol_bits(symbols))
+    prove number_bits(first, 5)[..3] == [first >= 16, first % 16 >= 8, first % 8 >= 4] by {
+      unfold number_bits(first, 5) 6
+    }
+  }
+}
