@@ -9,11 +9,12 @@ import ./comparison { Comparison, Differences }
 import ./history { History }
 import ./inventory { Digest, Inventory }
 import ./message {
-  Body, Link, Message, Opening, Reply, Side, Stop, StopReason, Turn, is_opening, is_stop,
+  Body, Link, Message, Opening, Reply, Side, Stop, StopReason, Turn, is_from, is_opening, is_reply,
+  is_stop,
 }
 import ./survey { Survey }
 
-part rules/stops
+part rules/replies, rules/stops
 
 pub data Exchange {
   side: Side,
@@ -67,6 +68,18 @@ pub fn start(previous: Exchange?, side: Side, limit: Limit, survey: Survey) -> E
 // Returns the exchange with the other side's code added, or a new one if that's an opening. A code
 // that's typed in twice running is only added once.
 pub fn receive(current: Exchange?, payload: [Symbol], survey: Survey) -> Exchange {
+  // This side's own codes are refused.
+  claim if current is some(known) and is_from(payload, known.side) { fails }
+
+  // A new reply to the latest code is taken, if it's written as this program would write it.
+  claim if current is some(known) and message.decode(payload) returns typed {
+    if typed.symbols() returns written {
+      if written == payload and known.awaits(typed) and not known.knows(payload) {
+        succeeds and result.codes == known.codes + [payload]
+      }
+    }
+  }
+
   // A remembered opening or reply never begins an exchange, adds to one or ends one.
   claim if succeeds and current is some(known) and known.is_old_opening(payload) {
     identical(result, known)
@@ -108,7 +121,11 @@ pub fn receive(current: Exchange?, payload: [Symbol], survey: Survey) -> Exchang
         history,
       }
     }
-    :reply(reply) => (current else fail Refusal.no_exchange).with_reply(reply, payload)
+    :reply(reply) => {
+      known = current else fail Refusal.no_exchange
+      prove identical(received, Message { from: known.side.other(), body: :reply(reply) })
+      known.with_reply(reply, payload)
+    }
     :stop(stop) => {
       unknown = Refusal.unknown_stop(received.from, stop.reason)
       var known = current else fail unknown
@@ -174,6 +191,17 @@ fn Exchange.opening_refusal(self) -> Refusal? {
 }
 
 fn Exchange.with_reply(self, reply: Reply, payload: [Symbol]) -> Exchange {
+  spec typed = Message { from: @side.other(), body: :reply(reply) }
+  claim if typed.symbols() returns written {
+    if written == payload and @awaits(typed) and not @history.has_reply(payload) { succeeds }
+  }
+
+  claim if succeeds and @history.has_reply(payload) { identical(result, self) }
+
+  prove if @awaits(typed) and @codes.last() is some(sent) {
+    identical(reply, Reply { follows: link_to(sent), turn: reply.turn })
+  }
+
   if @phase is :stopped(..) { return self }  // The reply crossed the stop, which still stands.
 
   is_next = @phase is :under_way
@@ -217,8 +245,9 @@ pub fn Exchange.advance(edit self, survey: Survey) -> Status {
 
   claim if @phase is :stopped(..) { succeeds and result == @stopped_status() }
 
-  // Codes are only added, and nothing else changes but the phase.
+  // Codes from this side are added, and nothing else changes but the phase.
   claim (old @codes).is_prefix_of(@codes)
+  claim every payload in @codes { (old @codes).has(payload) or is_from(payload, @side) }
   claim identical(self, Exchange { ..old self, codes: @codes, phase: @phase })
   claim if old @remembers_no_stop() { @remembers_no_stop() }
 
@@ -264,7 +293,9 @@ data Played { codes: List<List<Symbol>> = [], differences: Differences? = none }
 fn Exchange.replay(self, inventory: Inventory) -> Played {
   claim if succeeds { @codes.is_prefix_of(result.codes) }
   claim if succeeds {
-    every payload in result.codes { @codes.has(payload) or not is_stop(payload) }
+    every payload in result.codes {
+      @codes.has(payload) or (is_from(payload, @side) and not is_stop(payload))
+    }
   }
 
   var comparison = Comparison.new(inventory), played = Played {}
@@ -274,7 +305,9 @@ fn Exchange.replay(self, inventory: Inventory) -> Played {
   }
 
   while played.differences is none and @codes.get(played.codes.size) is some(theirs) {
-    invariant every payload in played.codes { @codes.has(payload) or not is_stop(payload) }
+    invariant every payload in played.codes {
+      @codes.has(payload) or (is_from(payload, @side) and not is_stop(payload))
+    }
 
     played.codes.push(theirs)
     progress = comparison.respond(@turn_in(theirs), message.reply_room(@limit)) catch Malformed {} {
@@ -311,10 +344,22 @@ fn Exchange.reply_to(self, theirs: [Symbol], turn: Turn) -> List<Symbol> {
 // The code that answers another with that turn. A link is short, so by chance this could be a code
 // of an earlier exchange. Both sides then go on to the next link.
 fn Exchange.reply_from(self, from: Side, answered: [Symbol], turn: Turn) -> List<Symbol> {
-  claim not @history.has_reply(result) and not is_stop(result)
+  claim not @history.has_reply(result) and is_reply(result) and is_from(result, from)
+  claim message.decode(result).body is :reply(reply)
+    and reply.turn == turn
+    and @is_answer(reply, from, answered)
+
+  spec plain = Message { from, body: :reply(Reply { follows: link_to(answered), turn }) }
+  claim if plain.symbols() returns first { result == first or @history.has_reply(first) }
 
   link = link_to(answered)
   for skipped in 0..link_count {
+    invariant if skipped > 0 {
+      any earlier in @history.replies { plain.is_written_as(earlier) }
+    }
+
+    invariant if plain.symbols() returns first { skipped == 0 or @history.has_reply(first) }
+
     follows = (link + skipped) % link_count
     payload = Message { from, body: :reply(Reply { follows, turn: copy turn }) }.symbols()
     if not @history.has_reply(payload) { return payload }

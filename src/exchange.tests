@@ -113,6 +113,8 @@ test "this side's own codes and old codes are refused" {
   var both = played_to(4)
   expect both.ends[0].enter(both.sent[each(0, 2)]) fails :from_this_side(:clinic)
   expect both.ends[1].enter(both.sent[0]) fails :earlier_opening(:clinic)
+  _ = both.ends[0].enter(both.sent[3])
+  expect both.ends[0].enter(both.sent[1]) fails :out_of_turn
 }
 
 test "the last exchange's codes don't fit the next, though the folders are as they were" {

@@ -99,7 +99,7 @@ spec fn Message.has_header(self, symbols: [Symbol]) -> Bool {
 pub fn Message.symbols(self) -> List<Symbol> {
   // The other side reads just what this one wrote.
   claim decode(result) == self
-  claim @has_header(result)
+  claim @has_header(result) and @is_written_as(result)
 
   symbols = @written().symbols()
   proof bit_string.first_bits(symbols)
@@ -163,6 +163,10 @@ spec fn body_fits(body: Body) -> Bool {
   }
 }
 
+pub spec fn Message.is_written_as(self, symbols: [Symbol]) -> Bool {
+  body_fits(@body) and is_padded(symbol_bits(symbols), message_bits(self))
+}
+
 fn Message.written(self) -> Writer {
   claim body_fits(@body) and result.bits == message_bits(self)
 
@@ -197,9 +201,7 @@ pub fn decode(symbols: [Symbol]) -> Message {
   claim terminates
   claim if succeeds { result.has_header(symbols) }
   claim every message: Message {
-    if body_fits(message.body) and is_padded(symbol_bits(symbols), message_bits(message)) {
-      succeeds and result == message
-    }
+    if message.is_written_as(symbols) { succeeds and result == message }
   }
 
   proof bit_string.first_bits(symbols)
