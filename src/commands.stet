@@ -36,6 +36,8 @@ pub fn reply(state: Path, folder: Path, name: FolderName, typed: [u8]) -> Outcom
 
 // Notes an opening that couldn't be answered now, so that it isn't taken for a new one later.
 fn put_off(state: Path, opening: [Symbol]) {
+  proved require message.is_opening(opening)
+
   state_file.update(state, found => {
     var saved = found else fail Refusal.no_exchange
     saved.exchange.history.put_off.push_unique(copy opening)

@@ -14,7 +14,7 @@ import ./message {
 }
 import ./survey { Survey }
 
-part rules/replies, rules/stops
+part rules/old_codes, rules/replies, rules/stops
 
 pub data Exchange {
   side: Side,
@@ -54,6 +54,7 @@ pub type Refusal =
 // typed in just gives the same code.
 pub fn start(previous: Exchange?, side: Side, limit: Limit, survey: Survey) -> Exchange {
   claim if succeeds and previous is some(earlier) { remembers(result, earlier) }
+  claim if succeeds and holds_no_stop(previous) { holds_no_stop(result) }
 
   if previous is some(earlier) and earlier.phase is :under_way {
     is_repeat = earlier.is_unanswered() and earlier.side == side and earlier.limit == limit
@@ -96,6 +97,10 @@ pub fn receive(current: Exchange?, payload: [Symbol], survey: Survey) -> Exchang
 
   claim if succeeds and current is some(known) { remembers(result, known) }
 
+  // A stop is never remembered or put off.
+  claim if succeeds and holds_no_stop(current) { holds_no_stop(result) }
+  claim if fails :under_way | :both_started { is_opening(payload) }
+
   received = message.decode(payload) catch Malformed {} { fail Refusal.not_understood }
   if current is some(known) {
     is_theirs = received.from != known.side
@@ -134,16 +139,6 @@ pub fn receive(current: Exchange?, payload: [Symbol], survey: Survey) -> Exchang
       known
     }
   }
-}
-
-// Whether `later` still knows every opening of theirs, and every reply, that `earlier` did.
-spec fn remembers(later: Exchange, earlier: Exchange) -> Bool {
-  (every opening in earlier.history.openings { later.history.openings.has(opening) })
-    and (if earlier.their_opening() is some(opening) { later.is_old_opening(opening) })
-    and (every reply in earlier.history.replies { later.history.replies.has(reply) })
-    and (every at in 1..earlier.codes.size {
-      later.codes.has(earlier.codes[at]) or later.history.replies.has(earlier.codes[at])
-    })
 }
 
 // Only a faulty program sends a higher number, and following it could use up this side's numbers.
@@ -249,7 +244,9 @@ pub fn Exchange.advance(edit self, survey: Survey) -> Status {
   claim (old @codes).is_prefix_of(@codes)
   claim every payload in @codes { (old @codes).has(payload) or is_from(payload, @side) }
   claim identical(self, Exchange { ..old self, codes: @codes, phase: @phase })
-  claim if old @remembers_no_stop() { @remembers_no_stop() }
+  claim if fails { fails :damaged | :not_understood }
+  claim remembers(self, old self)
+  claim if holds_no_stop(old self) { holds_no_stop(self) }
 
   if not @matches(survey) {
     @stop(@side, if survey is :unreadable(_) { :unreadable } else { :changed })

@@ -2,7 +2,7 @@
 import bytes { Bytes }
 import io
 import settings
-import ./exchange { Exchange }
+import ./exchange { Exchange, holds_no_stop, remembers }
 
 // How to recognize a folder in a later run: by the name that was given for it, or by where that
 // led. It leads nowhere if the folder is missing.
@@ -44,8 +44,16 @@ pub fn update<T: Owned, E>(path: Path, change: pure fn(Saved?) -> (Saved, T) fai
 
     (next, result) = change(saved)
     answer = result
-    bytes.encode(next)
+    replacement(saved, next)
   })
 
   answer else panic("an update that succeeds has called its closure")
+}
+
+// Every command saves through here, so none can forget a code or a number.
+fn replacement(saved: Saved?, next: Saved) -> List<u8> {
+  proved require if saved is some(earlier) { remembers(next.exchange, earlier.exchange) }
+  proved require if holds_no_stop(saved?.exchange) { holds_no_stop(next.exchange) }
+
+  bytes.encode(next)
 }

@@ -2,12 +2,13 @@
 // `Exchange.advance` claims that such a folder stops the exchange, and that a stop gives no result.
 part of exchange
 
-// A stop that was remembered would be refused as an old code.
-spec fn Exchange.remembers_no_stop(self) -> Bool {
-  (every payload in @codes { not is_stop(payload) })
-    and (every payload in @history.openings { not is_stop(payload) })
-    and (every payload in @history.own_openings { not is_stop(payload) })
-    and (every payload in @history.put_off { not is_stop(payload) })
+// A stop that was remembered would be refused as an old code. state_file proves that none is saved.
+pub spec fn holds_no_stop(current: Exchange?) -> Bool {
+  known = current else return true
+  (every payload in known.codes { not is_stop(payload) })
+    and (every payload in known.history.openings { not is_stop(payload) })
+    and (every payload in known.history.own_openings { not is_stop(payload) })
+    and (every payload in known.history.put_off { not is_stop(payload) })
 }
 
 // Whether `later` has the fingerprint that `earlier` began with, and its stop if it had one.
@@ -61,34 +62,11 @@ pub proof fn a_stop_reaches_the_other_side(
   survey: Survey,
 ) {
   require here.side != there.side and here.codes.first() == there.codes.first()
-  require there.remembers_no_stop()
+  require holds_no_stop(there)
   require message.decode(payload) returns typed and typed == here.stop_message(reason)
 
   claim receive(there, payload, survey).phase
     == if there.phase is :stopped(..) { there.phase } else { :stopped(here.side, reason) }
 
   prove here.id() == there.id()
-}
-
-// No step makes a side remember a stop, so the rule above applies to every exchange.
-pub proof fn start_remembers_no_stop(
-  previous: Exchange?,
-  side: Side,
-  limit: Limit,
-  survey: Survey,
-) {
-  require if previous is some(known) { known.remembers_no_stop() }
-
-  claim if start(previous, side, limit, survey) returns next { next.remembers_no_stop() }
-}
-
-pub proof fn receive_remembers_no_stop(current: Exchange?, payload: [Symbol], survey: Survey) {
-  require if current is some(known) { known.remembers_no_stop() }
-
-  claim if receive(current, payload, survey) returns next { next.remembers_no_stop() }
-
-  // These are the refusals after which a code is put off.
-  claim if receive(current, payload, survey) fails :under_way | :both_started {
-    is_opening(payload)
-  }
 }
