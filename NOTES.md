@@ -41,7 +41,7 @@
   once the other side's next code, or its stop, has been typed in.
 - A message 1 that's refused because an exchange is under way, or because both sides started, can be
   answered when that exchange ends. But it counts as an earlier one once the other side's first code
-  of another exchange has been taken.
+  of another exchange has been taken, unless that code is a stop.
 - A message 1 that this end sent in the other role, after a wrong `--as`, is refused as an earlier one.
   So is the very same code from the other end, whose staff then follow the refusal's steps.
 - A reply that would by chance be the same code as an earlier exchange's is written another way. If

@@ -14,7 +14,7 @@ import ./message {
 }
 import ./survey { Survey }
 
-part rules/old_codes, rules/replies, rules/stops
+part rules/beginning, rules/old_codes, rules/replies, rules/stops
 
 pub data Exchange {
   side: Side,
@@ -53,6 +53,11 @@ pub type Refusal =
 // Begins an exchange, in place of one that has ended. Starting again before any reply has been
 // typed in just gives the same code.
 pub fn start(previous: Exchange?, side: Side, limit: Limit, survey: Survey) -> Exchange {
+  // Only an exchange that's under way can keep a new one from beginning.
+  claim if previous?.phase is not some(:under_way) {
+    succeeds and result.is_new(side, side, limit, survey) and result.codes.is_empty()
+  }
+
   claim if succeeds and previous is some(earlier) { remembers(result, earlier) }
   claim if succeeds and holds_no_stop(previous) { holds_no_stop(result) }
 
@@ -71,6 +76,16 @@ pub fn start(previous: Exchange?, side: Side, limit: Limit, survey: Survey) -> E
 pub fn receive(current: Exchange?, payload: [Symbol], survey: Survey) -> Exchange {
   // This side's own codes are refused.
   claim if current is some(known) and is_from(payload, known.side) { fails }
+
+  // A new opening begins an exchange, unless another is in the way.
+  claim if message.decode(payload) returns typed and typed.body is :opening(opening) {
+    if is_ready_for(current, payload) {
+      succeeds
+        and result.codes == [payload]
+        and result.number == opening.number
+        and result.is_new(typed.from.other(), typed.from, opening.limit, survey)
+    }
+  }
 
   // A new reply to the latest code is taken, if it's written as this program would write it.
   claim if current is some(known) and message.decode(payload) returns typed {
@@ -217,6 +232,8 @@ pub fn Exchange.continues(self, earlier: Exchange) -> Bool {
 
 // The first reason to stop is the one that's kept.
 pub fn Exchange.stop(edit self, by: Side, reason: StopReason) {
+  claim @phase is :stopped(..)
+
   if @phase is not :stopped(..) { @phase = :stopped(by, reason) }
 }
 
@@ -244,6 +261,17 @@ pub fn Exchange.advance(edit self, survey: Survey) -> Status {
   claim (old @codes).is_prefix_of(@codes)
   claim every payload in @codes { (old @codes).has(payload) or is_from(payload, @side) }
   claim identical(self, Exchange { ..old self, codes: @codes, phase: @phase })
+
+  // A new exchange whose folder is as it was gets its message 1.
+  claim if old @is_new(@side, @side, @limit, survey)
+      and old @codes.is_empty()
+      and survey is :complete(_) {
+    succeeds
+      and result is :waiting(first)
+      and @codes == [code.read(first.code)]
+      and @is_opened_with(@codes[0])
+  }
+
   claim if fails { fails :damaged | :not_understood }
   claim remembers(self, old self)
   claim if holds_no_stop(old self) { holds_no_stop(self) }
@@ -289,6 +317,10 @@ data Played { codes: List<List<Symbol>> = [], differences: Differences? = none }
 // Answers each of the other side's codes in turn. The answers have to be those that were sent.
 fn Exchange.replay(self, inventory: Inventory) -> Played {
   claim if succeeds { @codes.is_prefix_of(result.codes) }
+  claim if @opened_by == @side and @codes.is_empty() {
+    succeeds and result.differences is none and result.codes is [first] and @is_opened_with(first)
+  }
+
   claim if succeeds {
     every payload in result.codes {
       @codes.has(payload) or (is_from(payload, @side) and not is_stop(payload))
@@ -302,6 +334,10 @@ fn Exchange.replay(self, inventory: Inventory) -> Played {
   }
 
   while played.differences is none and @codes.get(played.codes.size) is some(theirs) {
+    invariant if @opened_by == @side and @codes.is_empty() {
+      played.differences is none and played.codes is [first] and @is_opened_with(first)
+    }
+
     invariant every payload in played.codes {
       @codes.has(payload) or (is_from(payload, @side) and not is_stop(payload))
     }

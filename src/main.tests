@@ -364,6 +364,17 @@ test "a first code that came too soon is answered once the exchange has ended" w
   })
 }
 
+test "a first code that overtakes the stop before it is answered after that stop" with scenarios {
+  with_folders(() => {
+    _ = at(:district, "reply", clinic_starts())
+    stop = code_in(cancel_at(:district))
+    next = code_in(at(:district, "start", "--as district"))
+    expect at(:clinic, "reply", next).stderr.contains("both sides have started")
+    expect at(:clinic, "reply", stop).exit_code == 3
+    expect at(:clinic, "reply", next).stdout.starts_with("Send message 2")
+  })
+}
+
 test "a first code that's put off doesn't undo a command that runs with it" with scenarios {
   with_folders(() => {
     _ = clinic_starts()
