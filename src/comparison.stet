@@ -14,6 +14,8 @@ import ./message { Answer, Census, Question, Questions, Subject, Summary, Tag, T
 import ./pass { Group, Item, Pass, empty_checksum, every_path, look_up }
 import ./plan
 
+part rules/lists
+
 // What has been found out about one of this side's files. `only_here` is certain. `changed` is
 // certain to have no identical file on the other side, but may turn out to be `only_here`.
 type Mark = unmarked | changed | only_here
@@ -34,6 +36,7 @@ pub type Comparison {
   has_taken_turn: Bool = false,
   their_census: Census? = none,
 }
+  claim @marks.size == @files.size
 
 // The paths are this side's, in order. Those that only the other side has are just counted.
 pub data Differences {
@@ -46,6 +49,8 @@ pub data Differences {
 pub type Progress = continues(Turn) | concluded(Differences, last_turn: Turn?)
 
 pub fn Comparison.new(inventory: Inventory) -> Comparison {
+  claim result.files == inventory.files and every mark in result.marks { mark is :unmarked }
+
   marks = List.filled(inventory.files.size, Mark.unmarked)
   var comparison = Comparison { files: inventory.files, marks, pass: Pass.of([]) }
   comparison.begin_pass(:files)
@@ -57,6 +62,18 @@ pub fn Comparison.open(edit self, room: Int) -> Turn { @take_turn([], room) }
 
 // Fails with Malformed if no side could have taken that turn, and is then of no further use.
 pub fn Comparison.respond(edit self, turn: Turn, room: Int) -> Progress {
+  // There's only a conclusion if their summary is this side's, and it lists just the marked files.
+  claim if succeeds and result is :concluded(found, _) {
+    turn.move is :propose(theirs) | :agree(theirs) and @has_summary(theirs) and @is_listed_by(found)
+  }
+
+  // A summary that this side sends is its own.
+  claim if succeeds and result is :continues(sent) | :concluded(_, some(sent)) {
+    if sent.move is :propose(ours) | :agree(ours) { @has_summary(ours) }
+  }
+
+  claim @files == old @files
+
   if (turn.census is none) == (@their_census is none) { fail Malformed {} }
   @their_census = @their_census else turn.census
   @record_answers(turn.answers)
@@ -114,6 +131,9 @@ fn Comparison.begin_another_pass(edit self) {
 // A pass leaves out the files that are only here, and the contents of those that have changed. So
 // the two sides' passes are alike just when every difference has been marked on both.
 fn Comparison.remaining(self) -> List<Size> {
+  claim result == @compared_ids()
+
+  prove @all_ids() == range_list(0, @files.size)
   @all_ids().filter(id => @marks[id] is not :only_here)
 }
 
@@ -137,21 +157,32 @@ fn Comparison.census(self) -> Census {
 
 // A strong hash of all that another pass would compare.
 fn Comparison.summary(self) -> Summary {
-  var hash = sha256.Sha256.new()
-  for id in @remaining() {
-    hash.add(sha256.sha256(@files[id].path))
-    hash.add(sha256.sha256(@compared_contents(id)))
+  claim @has_summary(result)
+
+  var hashed = List<u8>()
+  remaining = @remaining()
+  for at, id in remaining {
+    invariant hashed == hashed_form(@compared()[..at])
+
+    prove @compared()[at] == @compared_file(id)
+    hashed.extend(sha256.sha256(@files[id].path))
+    hashed.extend(sha256.sha256(@compared_contents(id)))
   }
 
-  digest = hash.digest()
+  digest = sha256.sha256(hashed)
   var summary: Summary = [0; 8]
   for at, edit byte in summary { byte = digest[at] }
   summary
 }
 
 fn Comparison.differences(self) -> Differences {
+  claim if succeeds { @is_listed_by(result) }
+
   var changed = List<List<u8>>(), only_here = List<List<u8>>(), identical = 0
   for id, file in @files {
+    invariant changed == @paths_marked(:changed, id) and only_here == @paths_marked(:only_here, id)
+    invariant identical == id - changed.size - only_here.size
+
     match @marks[id] {
       :unmarked => identical += 1
       :changed => changed.push(file.path)
@@ -229,6 +260,8 @@ fn Comparison.answer_list(edit self, group: Group, theirs: [Tag], widths: Widths
 }
 
 fn Comparison.take_turn(edit self, answers: [Answer], room: Int) -> Turn {
+  claim result.move is :ask(_) or (result.move is :propose(ours) and @has_summary(ours))
+
   census: Census? = if @has_taken_turn { none } else { @census() }
   @has_taken_turn = true
   if census is some(ours) and @should_compare_subfolders(ours, answers) { @begin_pass(:subfolders) }

@@ -245,7 +245,12 @@ pub fn Exchange.advance(edit self, survey: Survey) -> Status {
     survey is :complete(inventory) and old @fingerprint == inventory.fingerprint()
   }
 
-  // If it isn't, there's a code to tell the other side, unless they stopped first.
+  // A result is the one that the comparison of that survey gave.
+  claim before Comparison.new(compared) { survey == :complete(compared) }
+  claim if succeeds and result is :concluded(found, _) { has_concluded(found) }
+
+  // If the folder isn't as it was, there's a code to tell the other side, unless they stopped
+  // first.
   claim if old @phase is not :stopped(..) and not old @matches(survey) {
     succeeds and result is :stopped_here(..) and @phase is :stopped(..)
   }
@@ -290,6 +295,10 @@ pub fn Exchange.advance(edit self, survey: Survey) -> Status {
   :concluded(differences, last)
 }
 
+spec fn has_concluded(found: Differences) -> Bool {
+  last Comparison.respond returned progress and progress is :concluded(given, _) and given == found
+}
+
 fn Exchange.matches(self, survey: Survey) -> Bool {
   survey is :complete(inventory) and @fingerprint == inventory.fingerprint()
 }
@@ -316,6 +325,7 @@ data Played { codes: List<List<Symbol>> = [], differences: Differences? = none }
 
 // Answers each of the other side's codes in turn. The answers have to be those that were sent.
 fn Exchange.replay(self, inventory: Inventory) -> Played {
+  claim if succeeds and result.differences is some(found) { has_concluded(found) }
   claim if succeeds { @codes.is_prefix_of(result.codes) }
   claim if @opened_by == @side and @codes.is_empty() {
     succeeds and result.differences is none and result.codes is [first] and @is_opened_with(first)
@@ -334,6 +344,7 @@ fn Exchange.replay(self, inventory: Inventory) -> Played {
   }
 
   while played.differences is none and @codes.get(played.codes.size) is some(theirs) {
+    invariant if played.differences is some(found) { has_concluded(found) }
     invariant if @opened_by == @side and @codes.is_empty() {
       played.differences is none and played.codes is [first] and @is_opened_with(first)
     }
