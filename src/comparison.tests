@@ -89,6 +89,51 @@ test "what short checksums miss is found by another pass" {
   expect played.any(each => each.failed_passes > 0)
 }
 
+// Finds two folders of one file each, whose tags in the first pass agree by chance in that part.
+fn colliding(file_for: fn(Int) -> File, part: fn(Tag) -> (Int, Int)) -> Pair {
+  var seen = Map<(Int, Int), File>()
+  for n in 0..10_000 {
+    next = file_for(n)
+    key = part(Item.of(0, 0, next.path, next.digest).tag(plan.widths_for(0, [1], 0)))
+    if seen.get(key) is some(earlier) {
+      return Pair { first: Inventory.of([earlier]), second: Inventory.of([next]) }
+    }
+
+    seen[key] = next
+  }
+
+  panic("no two tags agreed")
+}
+
+test "a changed file with the same checksum is still listed" {
+  pair = colliding(n => file("intake", "{n}"), tag => (tag.name, tag.contents))
+  expect play(pair).failed_passes == 1
+}
+
+test "two files with the same tag aren't taken for one" {
+  pair = colliding(n => file("form {n}", "blank"), tag => (tag.name, tag.contents))
+  expect play(pair).failed_passes == 1
+}
+
+test "a missing file whose path has another's checksum isn't listed as different" {
+  pair = colliding(n => file("form {n}", "blank"), tag => (tag.name, 0))
+  expect play(pair).failed_passes == 1
+}
+
+test "every way for four paths to differ gives the plain comparison's lists" {
+  cases = [each(Case.all), each(Case.all), each(Case.all), each(Case.all)]
+  _ = play(folders_of(cases), limit: 60)
+}
+
+test "new subfolders among scattered changes leave the files that are alike unlisted" (seed: u16) {
+  near = folders_of(scattered(300, 60), seed)
+  apart = folders_of(scattered(90, 90), seed, is_sorted: true)
+  _ = play(Pair {
+    first: Inventory.of(near.first.files + apart.first.files),
+    second: Inventory.of(near.second.files + apart.second.files),
+  })
+}
+
 test "a few differences take a few messages" {
   expect average_messages(scattered(1000, 0)) == 3.0
   expect average_messages(scattered(20, 5)) <= 3.5
@@ -122,4 +167,13 @@ test "a turn that doesn't fit the exchange is refused" {
   )
 
   expect second.respond(wrong, 600) fails Malformed {}
+}
+
+test "a proposal can only be agreed to with its own summary" {
+  pair = folders_of(scattered(5, 1))
+  var second = Comparison.new(pair.second)
+  expect second.respond(Comparison.new(pair.first).open(600), 600) is :continues(turn)
+    and turn.move is :propose(_)
+  wrong = each(message.Move.agree([0; 8]), message.Move.propose(second.summary()))
+  expect second.respond(Turn { move: wrong }, 600) fails Malformed {}
 }
