@@ -15,18 +15,44 @@ pub type Inventory { pub readonly files: List<File> }
 
 pub fn Inventory.of(take files: List<File>) -> Inventory {
   claim is_permutation(result.files, old files)
+  claim every at in 1..result.files.size { result.files[at - 1].path <= result.files[at].path }
 
   files.sort_by(file => file.path[..])
   Inventory { files }
 }
 
-// A digest of every path and all contents.
-pub fn Inventory.fingerprint(self) -> Digest {
-  var hash = sha256.Sha256.new()
-  for file in @files {
-    hash.add(sha256.sha256(file.path))
-    hash.add(file.digest)
+// The order in which a folder is listed makes no difference to its inventory.
+pub proof fn order_is_ignored(listed: List<File>, relisted: List<File>) {
+  require is_permutation(listed, relisted)
+  require every a in listed {
+    every b in listed { a.path != b.path or a == b }
   }
 
-  hash.digest()
+  claim Inventory.of(listed) == Inventory.of(relisted)
+
+  if Inventory.of(listed) returns first {
+    if Inventory.of(relisted) returns second {
+      prove every file in second.files { listed.has(file) }
+      permutation_sorted(first.files, second.files, (a, b) => a.path < b.path)
+    }
+  }
+}
+
+spec fn hashed_form(files: [File]) -> [u8] {
+  files.flat_map(file => sha256.sha256_of(file.path) + file.digest)
+}
+
+pub fn Inventory.fingerprint(self) -> Digest {
+  // It's a digest of every path and all contents.
+  claim result[..] == sha256.sha256_of(hashed_form(@files))
+
+  var hashed = List<u8>()
+  for at, file in @files {
+    invariant hashed == hashed_form(@files[..at])
+
+    hashed.extend(sha256.sha256(file.path))
+    hashed.extend(file.digest)
+  }
+
+  sha256.sha256(hashed)
 }
