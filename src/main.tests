@@ -1,6 +1,7 @@
 // These tests run the real main on a simulated machine, which has both sides' folders.
 import codec
 import sim
+import tasks
 import server/scenarios {
   CommandResult, check_all_or_nothing, check_concurrent, main_host, read_file, read_file_bytes,
   remove_file, run_command, write_file,
@@ -127,23 +128,59 @@ test "both sides are told of a file that can't be read" with scenarios {
   })
 }
 
+// Makes the change just before each of a run's file operations in turn.
+fn expect_before_or_after(change: concurrent fn()) {
+  before = code_in(run_command("--state before start clinic --as clinic"))
+  operation = each(1..=100)
+  (during, edits) = sim.pause_at_file_operation(operation, 1m, () => clinic_starts(), _ => change())
+  if operation == 100 { expect edits is none }  // So no operation was left out.
+  after = code_in(run_command("--state after start clinic --as clinic"))
+  expect during == before or during == after
+}
+
 test "a change during a survey gives the code of the folder before it or after it" with scenarios {
+  with_folders(() => expect_before_or_after(() => {
+    write_file("clinic/forms/intake", "edited first")
+    write_file("clinic/notes", "edited second")
+  }))
+}
+
+test "a survey isn't misled by edits that keep the files' sizes" with scenarios {
+  with_folders(() => expect_before_or_after(() => {
+    write_file("clinic/forms/intake", "2028")
+    write_file("clinic/notes", "LOCAL")
+  }))
+}
+
+test "a survey doesn't lose a file that's moved to where it has already looked" with scenarios {
+  with_folders(() => expect_before_or_after(() => {
+    remove_file("clinic/notes")
+    write_file("clinic/forms/annex", "local")
+  }))
+}
+
+test "a survey doesn't leave out what's denied while it runs" with scenarios {
+  path = each("clinic/forms", "clinic/notes")
+  with_folders(() => expect_before_or_after(() => {
+    main_host().edit_disk(disk => { disk.denied = [path] })
+  }))
+}
+
+test "both sides are told of a folder that never holds still" with scenarios {
   with_folders(() => {
-    before = code_in(run_command("--state before start clinic --as clinic"))
-    operation = each(1..=100)
-    (during, edits) = sim.pause_at_file_operation(
-      operation,
-      1m,
-      () => clinic_starts(),
-      _ => {
-        write_file("clinic/forms/intake", "edited first")
-        write_file("clinic/notes", "edited second")
+    opening = clinic_starts()
+    (here, _) = tasks.all(
+      () => at(:district, "reply", opening),
+      () => for n in 0..1000 {
+        write_file("district/download", "{n}")
+        _ = tasks.sleep(1ms)
       },
     )
 
-    if operation == 100 { expect edits is none }  // So no operation was left out.
-    after = code_in(run_command("--state after start clinic --as clinic"))
-    expect during == before or during == after
+    for told in [at(:clinic, "reply", code_in(here)), here] {
+      expect told.exit_code == 3
+      expect told.stdout.starts_with("Stopped: the district's folder changed")
+    }
   })
 }
 

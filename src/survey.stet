@@ -22,13 +22,18 @@ data Stamp {
   changed: system.FileTime,
 }
 
-data Walk { stamps: List<Stamp> = [], files: List<File> = [], problems: List<Text> = [] }
+data Walk {
+  stamps: List<Stamp> = [],
+  vanished: List<List<u8>> = [],  // listed but not there, which is a change unless it persists
+  files: List<File> = [],
+  problems: List<Text> = [],
+}
 
 pub fn survey(path: Path) -> Survey uses files.read {
   for _ in 0..attempts {
     reading = walk(path, reads_contents: true)
     afterward = walk(path, reads_contents: false)
-    if reading.stamps != afterward.stamps { continue }
+    if reading.stamps != afterward.stamps or reading.vanished != afterward.vanished { continue }
     if not reading.problems.is_empty() { return :unreadable(reading.problems) }
     if not afterward.problems.is_empty() { return :unreadable(afterward.problems) }
     return :complete(Inventory.of(reading.files))
@@ -57,7 +62,11 @@ fn Walk.visit(edit self, entry: file_trees.WalkEntry, reads_contents: Bool) {
     :leaving(..) => {}
     :failed(reason) => fail file_trees.error_at(entry, reason)
     :found(_) => {
-      details = file_trees.metadata_of(entry) else fail file_trees.error_at(entry, :missing)
+      details = file_trees.metadata_of(entry) else {
+        @vanished.push(entry.relative_path)
+        fail file_trees.error_at(entry, :missing)
+      }
+
       @stamps.push(Stamp {
         path: entry.relative_path,
         kind: details.kind,
