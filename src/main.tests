@@ -203,6 +203,15 @@ test "naming the wrong folder doesn't end the exchange" with scenarios {
   })
 }
 
+test "a folder that's out of reach is still known by the name that it began with" with scenarios {
+  with_folders(() => {
+    _ = run_command("start clinic/forms --as clinic")
+    expect run_command("show ./clinic/forms/").exit_code == 0
+    main_host().edit_disk(disk => { disk.denied = ["clinic"] })
+    expect run_command("show clinic/forms").exit_code == 3
+  })
+}
+
 test "the exchange is kept under HOME, never in the folder or over another file" with scenarios {
   with_folders(() => {
     expect run_command("start clinic --as clinic").stdout == run_command("show clinic").stdout
@@ -229,13 +238,22 @@ test "a missing folder isn't made, to keep the exchange in" with scenarios {
   })
 }
 
-test "cancel doesn't write a state file that has been moved into its folder" with scenarios {
+test "no command writes a state file that has been moved into its folder" with scenarios {
   with_folders(() => {
-    _ = clinic_starts()
+    answer = code_in(at(:district, "reply", clinic_starts()))
     saved = read_file_bytes("clinic.state") else panic("it has begun")
     write_file("clinic/forms/state", saved)
-    expect_state_in_folder(run_command("--state clinic/forms/state cancel"))
+    command = each("reply clinic {answer}", "show clinic", "start clinic --as clinic", "cancel")
+    expect_state_in_folder(run_command("--state clinic/forms/state {command}"))
     expect read_file_bytes("clinic/forms/state") == saved
+  })
+}
+
+test "answering a first code doesn't make a state file in the folder" with scenarios {
+  with_folders(() => {
+    expect_state_in_folder(run_command("--state district/state reply district {clinic_starts()}"))
+    expect_state_in_folder(run_command("--state district/state show district"))
+    expect read_file_bytes("district/state") is none
   })
 }
 
@@ -398,6 +416,20 @@ test "a first code that came too soon is answered once the exchange has ended" w
     _ = if each(true, false) { at(:district, "reply", last) } else { cancel_at(:district) }
     answer = at(:district, "reply", next)
     expect answer.stdout.starts_with("Send message 2") and at(:district, "reply", next) == answer
+  })
+}
+
+test "a first code that came too soon doesn't cost a later exchange's list" with scenarios {
+  with_folders(() => {
+    _ = at(:district, "reply", clinic_starts())
+    _ = cancel_at(:clinic)
+    early = clinic_starts()
+    expect at(:district, "reply", early).stderr.contains("already under way")
+    var staff = Staff {}
+    staff.compare(each(Side.all))
+    list = at(:district, "show")
+    expect_earlier(at(:district, "reply", early))
+    expect at(:district, "show") == list
   })
 }
 

@@ -71,3 +71,40 @@ test "a failing disk never gives an inventory with something missing" {
     if survey("forms") is :complete(found) { expect found == whole }
   })
 }
+
+test "a name that's always listed and never found can't be read" {
+  _ = surveyed()
+  listings = FileInfo.read_folder.calls.filter_map(call => call.result)
+  io.remove("forms/intake")
+  for listing in listings { FileInfo.read_folder.answer_next(listing) }
+  expect survey("forms") == :unreadable([`"intake": no such file or folder`])
+}
+
+// What the system says of each file in a quiet survey. The last answer is from the second walk.
+fn quiet_answers() -> List<FileInfo.stat> {
+  _ = surveyed()
+  FileInfo.stat.calls.filter_map(call => call.result)
+}
+
+test "an edit that keeps a file's size and time is noticed, and there are three tries" {
+  var answers = quiet_answers()
+  some(:ok(details)) = answers.pop() else panic("a file was found")
+  var edited = copy details
+  edited.changed = system.FileTime.from_seconds(86_400)
+  answers.push(:ok(edited))
+
+  spoiled_tries = each(2, 3)
+  for _ in 0..spoiled_tries {
+    for answer in answers { FileInfo.stat.answer_next(answer) }
+  }
+
+  found = survey("forms")
+  expect found == if spoiled_tries == 3 { :still_changing } else { :complete(surveyed()) }
+}
+
+test "a folder that can't be listed again, to see that it's still empty, can't be read" {
+  io.make_folders("empty")
+  FileInfo.read_folder.answer_next(:ok([]))
+  FileInfo.read_folder.answer_next(:failed(:denied))
+  expect survey("empty") is :unreadable(_)
+}
