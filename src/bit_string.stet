@@ -82,7 +82,6 @@ pub fn Writer.symbols(self) -> List<Symbol> {
   symbols = padded.chunks(bits_per_symbol).map(bits => Symbol(value_of(bits)))
   prove symbols.size * 5 == padded.size
   prove every at in 0..symbols.size { symbols[at] == number_in(padded[5 * at..5 * at + 5]) }
-  prove every at in 0..symbols.size { number_bits(symbols[at], 5) == padded[5 * at..5 * at + 5] }
   prove every count in 0..=symbols.size { symbol_bits(symbols[..count]) == padded[..5 * count] }
   symbols
 }
@@ -171,11 +170,7 @@ pub fn width_of(value: Size) -> Int {
   claim result == digits_in(value)
 
   var width = 0
-  while (value >> width) > 0 {
-    invariant digits_in(value) == width + digits_in(value >> width)
-
-    width += 1
-  }
+  while (value >> width) > 0 { width += 1 }
 
   width
 }

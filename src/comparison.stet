@@ -133,7 +133,6 @@ fn Comparison.begin_another_pass(edit self) {
 fn Comparison.remaining(self) -> List<Size> {
   claim result == @compared_ids()
 
-  prove @all_ids() == range_list(0, @files.size)
   @all_ids().filter(id => @marks[id] is not :only_here)
 }
 

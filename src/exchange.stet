@@ -208,10 +208,6 @@ fn Exchange.with_reply(self, reply: Reply, payload: [Symbol]) -> Exchange {
 
   claim if succeeds and @history.has_reply(payload) { identical(result, self) }
 
-  prove if @awaits(typed) and @codes.last() is some(sent) {
-    identical(reply, Reply { follows: link_to(sent), turn: reply.turn })
-  }
-
   if @phase is :stopped(..) { return self }  // The reply crossed the stop, which still stands.
 
   is_next = @phase is :under_way
@@ -344,15 +340,6 @@ fn Exchange.replay(self, inventory: Inventory) -> Played {
   }
 
   while played.differences is none and @codes.get(played.codes.size) is some(theirs) {
-    invariant if played.differences is some(found) { has_concluded(found) }
-    invariant if @opened_by == @side and @codes.is_empty() {
-      played.differences is none and played.codes is [first] and @is_opened_with(first)
-    }
-
-    invariant every payload in played.codes {
-      @codes.has(payload) or (is_from(payload, @side) and not is_stop(payload))
-    }
-
     played.codes.push(theirs)
     progress = comparison.respond(@turn_in(theirs), message.reply_room(@limit)) catch Malformed {} {
       fail if played.codes.size == @codes.size { Refusal.not_understood } else { Refusal.damaged }

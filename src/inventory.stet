@@ -32,7 +32,6 @@ pub proof fn order_is_ignored(listed: List<File>, relisted: List<File>) {
 
   if Inventory.of(listed) returns first {
     if Inventory.of(relisted) returns second {
-      prove every file in second.files { listed.has(file) }
       permutation_sorted(first.files, second.files, (a, b) => a.path < b.path)
     }
   }

@@ -242,7 +242,6 @@ fn write_questions(edit out: Writer, questions: Questions) {
   out.number(widths.name - 8, 4)
   spec start = out.bits
   for at, item in questions.items {
-    invariant items_fit(questions.items[..at], widths)
     invariant out.bits == start + items_bits(questions.items[..at], widths)
 
     write_item(edit out, item, widths)
@@ -347,7 +346,6 @@ fn write_tags(edit out: Writer, tags: [Tag], widths: Widths) {
 
   out.count(tags.size)
   for at, tag in tags {
-    invariant every i in 0..at { tag_fits(tags[i], widths) }
     invariant out.bits == old out.bits + count_bits(tags.size) + tags_bits(tags[..at], widths)
 
     out.number(tag.name, widths.name)

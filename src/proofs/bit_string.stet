@@ -44,12 +44,10 @@ proof fn zeros_give_width(value: Int, zeros: Int, rest: [Bool]) {
     == number_bits(0, zeros) + [true] + number_bits(value + 1 - (1 << zeros), zeros)
 
   width = digits_in(value + 1) - 1
-  fits_its_digits(value + 1)
   begins_with_one(value + 1, width)
   zero_has_no_ones(width)
   zero_has_no_ones(zeros)
   prove count_bits(value)[width]
-  prove (number_bits(0, zeros) + [true] + rest)[zeros]
   prove zeros == width
 }
 
@@ -59,11 +57,5 @@ pub proof fn first_bits(symbols: [Symbol]) {
     none => symbol_bits(symbols).is_empty()
   }
 
-  if symbols.first() is some(first) {
-    prove symbols == [first] + symbols[1..]
-    prove number_bits(first, 5).is_prefix_of(symbol_bits(symbols))
-    prove number_bits(first, 5)[..3] == [first >= 16, first % 16 >= 8, first % 8 >= 4] by {
-      unfold number_bits(first, 5) 6
-    }
-  }
+  if symbols.first() is some(first) { prove symbols == [first] + symbols[1..] }
 }

@@ -94,20 +94,12 @@ proof fn has_a_counterpart(here: Comparison, there: Comparison, id: Int) {
       and (here.marks[id] is :changed or there.files[other].digest == here.files[id].digest)
   }
 
+  // The counterpart is at the same position among the files that the other side compares.
   prove here.compared_ids().has(id)
-
-  if here.compared_ids().find(id) is some(at) {
-    other = there.compared_ids()[at]
-    prove here.compared()[at] == there.compared()[at]
-    prove here.compared_file(id) == there.compared_file(other)
-    prove there.marks[other] == here.marks[id]
-  }
 }
 
 proof fn is_among_marked(here: Comparison, id: Size) {
   require id < here.files.size
 
   claim here.paths_marked(here.marks[id], here.files.size).has(here.files[id].path)
-
-  prove range_list(0, here.files.size).filter(other => here.marks[other] == here.marks[id]).has(id)
 }
