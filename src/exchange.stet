@@ -263,6 +263,11 @@ pub fn Exchange.advance(edit self, survey: Survey) -> Status {
   claim every payload in @codes { (old @codes).has(payload) or is_from(payload, @side) }
   claim identical(self, Exchange { ..old self, codes: @codes, phase: @phase })
 
+  // A code to send reads back as the latest one that's kept.
+  claim if succeeds and result is :waiting(sent) | :concluded(_, some(sent)) {
+    @codes.last() is some(latest) and code.read(sent.code) == latest
+  }
+
   // A new exchange whose folder is as it was gets its message 1.
   claim if old @is_new(@side, @side, @limit, survey)
       and old @codes.is_empty()

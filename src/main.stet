@@ -43,7 +43,10 @@ const exit_stopped = 3
 // be outside the folder that's compared.
 claim never uses files except [files.read, io.update, io.make_folders]
 claim before io.update(path, _, _, _) { is_compared(path, _) returned false }
-claim before io.make_folders(_, _) { is_compared returned false }
+
+claim before io.make_folders(path, _) {
+  is_compared returned false and last state_file.default_folder returned home and home == path
+}
 
 fn main() -> u8 {
   options = cli.read<Options>("foldertext") catch e { return cli.report(e) }
