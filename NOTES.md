@@ -43,11 +43,14 @@
   answered when that exchange ends. But it counts as an earlier one once the other side's first code
   of another exchange has been taken, unless that code is a stop.
 - A message 1 that this end sent in the other role, after a wrong `--as`, is refused as an earlier one.
-  So is the very same code from the other end, whose staff then follow the refusal's steps.
+  So is the very same code from the other end, whose staff then follow the refusal's steps. A state
+  file from before these were kept only knows that of its latest exchange.
 - A reply that would by chance be the same code as an earlier exchange's is written another way. If
   only one end remembers that earlier code, the reply is refused, and the two have to cancel and start
   again.
 - An exchange that's under way has to be canceled before another can begin. But if both sides start at
   once, the district answers the clinic's code and drops its own.
 - Naming a different folder in the middle of an exchange is refused, and doesn't stop the exchange.
+- Every command refuses a state file inside the folder, even by way of a link, or if neither exists
+  yet. `cancel` goes by where the folder was when the exchange began.
 - In a list, a backslash is doubled, and a byte that can't be shown safely is written as `\xNN`.
