@@ -28,6 +28,7 @@
 - A pipe, a socket or a device in the folder counts as a file that can't be read, and so does a
   missing folder.
 - A folder that changes while it's being read is read again, and counts as changed after three tries.
+  But it counts as unreadable if something that was there couldn't be read in one of them.
 - A stop is final, even if the folder is put back. `show` withdraws a result if the folder has
   changed since, so keep a copy of the list before acting on it.
 - Folders that match take three messages and not two, so that an old opening can't give a result.

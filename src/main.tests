@@ -291,6 +291,17 @@ test "whatever fails, a code is taken, can be typed again or stops the exchange"
   })
 }
 
+test "a disk that fails differently in each try isn't called a changing folder" with scenarios {
+  with_folders(() => {
+    answer = code_in(at(:district, "reply", clinic_starts()))
+    printed = simulate(
+      replay: "error(Disk.stat_file, 5, failed(other)), error(FileInfo.stat, 6, failed(other)), error(Disk.open, 13, failed(other))",
+      () => at(:clinic, "reply", answer),
+    )
+    expect printed.stdout.starts_with("Stopped: the clinic's folder can't be fully read.")
+  })
+}
+
 test "whatever fails, the state file is the old one or the new one" with scenarios {
   with_folders(() => {
     _ = clinic_starts()

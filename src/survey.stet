@@ -26,32 +26,39 @@ data Walk {
   stamps: List<Stamp> = [],
   vanished: List<List<u8>> = [],  // listed but not there, which is a change unless it persists
   files: List<File> = [],
-  problems: List<Text> = [],
+  problems: List<io.Error> = [],
 }
 
 pub fn survey(path: Path) -> Survey uses files.read {
+  var failures = List<io.Error>()
   for _ in 0..attempts {
     reading = walk(path, reads_contents: true)
     afterward = walk(path, reads_contents: false)
-    if reading.stamps != afterward.stamps or reading.vanished != afterward.vanished { continue }
-    if not reading.problems.is_empty() { return :unreadable(reading.problems) }
-    if not afterward.problems.is_empty() { return :unreadable(afterward.problems) }
-    return :complete(Inventory.of(reading.files))
+    problems = if reading.problems.is_empty() { afterward.problems } else { reading.problems }
+    if reading.stamps == afterward.stamps and reading.vanished == afterward.vanished {
+      if not problems.is_empty() { return unreadable(problems) }
+      return :complete(Inventory.of(reading.files))
+    }
+
+    if problems.any(problem => problem.reason is not :missing | :changed) { failures = problems }
   }
 
-  :still_changing
+  // A disk that fails now and then also makes two walks differ, though nothing has changed.
+  if failures.is_empty() { :still_changing } else { unreadable(failures) }
 }
+
+fn unreadable(problems: [io.Error]) -> Survey { :unreadable(problems.map(problem => "{problem}")) }
 
 // Goes on after a problem, so that all of them can be mended before the next try.
 fn walk(path: Path, reads_contents: Bool) -> Walk {
   var found = Walk {}
   {
     file_trees.walk_in(io.Folder.open_to_read(path), entry => {
-      found.visit(entry, reads_contents) catch e { found.problems.push("{e}") }
+      found.visit(entry, reads_contents) catch e { found.problems.push(e) }
       :enter
     })
   } catch e {
-    found.problems.push("{e}")
+    found.problems.push(e)
   }
 
   found
