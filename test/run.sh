@@ -85,3 +85,15 @@ mv clinic elsewhere
 expect_stop clinic reply $(code_from district)
 expect_stop district reply $(code_from clinic)
 expect_line district "Stopped: the clinic's folder can't be fully read."
+
+# A copy with the same name, in another working folder, doesn't hide a change to the real one.
+mv elsewhere clinic
+mkdir backup
+cp -RP clinic backup
+at clinic start --as clinic
+at district reply $(code_from clinic)
+echo edited > "clinic/form 1"
+answer=$(code_from district)
+(cd backup; "$PROGRAM" --state ../clinic.state reply clinic $answer) > clinic.out 2>&1 || true
+grep -q "is about the folder" clinic.out || { echo "the copy was taken:"; cat clinic.out; exit 1; }
+expect_stop clinic reply $answer
