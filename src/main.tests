@@ -1,15 +1,22 @@
 // These tests run the real main on a simulated machine, which has both sides' folders.
 import codec
 import sim
+import system { Disks }
 import tasks
 import server/scenarios {
   CommandResult, check_all_or_nothing, check_concurrent, main_host, read_file, read_file_bytes,
   remove_file, run_command, write_file,
 }
 
+// A command runs in /here, unless it begins with PWD= and another working folder.
+fn main_in_working_folder() -> u8 {
+  _ = Disks.enters(Env.get("PWD") else "")
+  main()
+}
+
 fn with_folders(scene: fn()) {
   scenarios.run(
-    main,
+    main_in_working_folder,
     autostart: false,
     settings: ["HOME=home"],
     files: [
@@ -200,6 +207,51 @@ test "naming the wrong folder doesn't end the exchange" with scenarios {
     wrong = run_command("--state clinic.state show {each("clnic", "district")}")
     expect wrong.exit_code == 1 and wrong.stderr.contains(`about the folder "clinic"`)
     expect code_in(run_command("--state clinic.state show ./clinic/")) == opening
+  })
+}
+
+// A working folder below /here, a name that's typed in it, and where that name leads.
+data Naming { within: Text, name: Text, place: Text }
+
+const namings: List<Naming> = [
+  Naming { within: "", name: "clinic/forms", place: "clinic/forms" },
+  Naming { within: "clinic", name: "forms", place: "clinic/forms" },
+  Naming { within: "clinic", name: "./forms/", place: "clinic/forms" },
+  Naming { within: "clinic/forms", name: ".", place: "clinic/forms" },
+  Naming { within: "clinic/forms", name: "../forms", place: "clinic/forms" },
+  Naming { within: "district", name: "/here/clinic/forms", place: "clinic/forms" },
+  Naming { within: "district", name: "forms", place: "district/forms" },
+  Naming { within: "district/forms", name: ".", place: "district/forms" },
+  Naming { within: "district/guides", name: "../forms", place: "district/forms" },
+]
+
+fn Naming.run(self, command: Str, rest: Str = "") -> CommandResult {
+  run_command("PWD=/here/{@within} --state /here/state {command} {@name} {rest}")
+}
+
+test "a folder is known by where it is, however and wherever it's named" with scenarios {
+  with_folders(() => {
+    first = each(namings)
+    later = each(namings + [Naming { within: "", name: "forms", place: "nowhere" }])
+    begun = first.run("start", "--as clinic")
+    answer = code_in(at(:district, "reply", code_in(begun)))
+    (command, rest) = each(("show", ""), ("start", "--as clinic"), ("reply", answer[..]))
+    printed = later.run(command, rest)
+    if later.place == first.place {
+      expect printed.exit_code == 0
+    } else {
+      expect printed.exit_code == 1 and first.run("show") == begun
+      expect printed.stderr.contains("about the folder \"/here/{first.place}\"")
+    }
+  })
+}
+
+test "a folder that's out of reach is known by the name that a refusal gives" with scenarios {
+  with_folders(() => {
+    first = each(namings)
+    _ = first.run("start", "--as clinic")
+    main_host().edit_disk(disk => { disk.denied = ["clinic", "district"] })
+    expect run_command("--state state show /here/{first.place}").exit_code == 3
   })
 }
 
