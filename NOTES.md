@@ -52,6 +52,7 @@
 - An exchange that's under way has to be canceled before another can begin. But if both sides start at
   once, the district answers the clinic's code and drops its own.
 - Naming a different folder in the middle of an exchange is refused, and doesn't stop the exchange.
+  A folder is known by its full path, so one that has been moved counts as a different folder.
 - Every command refuses a state file inside the folder, even by way of a link, or if neither exists
   yet. `cancel` goes by where the folder was when the exchange began.
 - In a list, a backslash is doubled, and a byte that can't be shown safely is written as `\xNN`.

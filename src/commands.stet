@@ -71,7 +71,10 @@ fn advance(
   state_file.update(state, saved => {
     var next = Saved { folder: name, exchange: choose(saved?.exchange, found) }
     if saved is some(earlier) and next.exchange.continues(earlier.exchange) {
-      if not name.is_same_as(earlier.folder) { fail OtherFolder { expected: earlier.folder.given } }
+      if not name.is_same_as(earlier.folder) {
+        fail OtherFolder { expected: earlier.folder.place() }
+      }
+
       next.folder = earlier.folder
     }
 

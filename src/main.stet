@@ -116,7 +116,18 @@ fn is_compared(state: Path, command: Command) -> Bool {
 // A folder that can't be found isn't an error here. The survey finds it unreadable, and the other
 // side is told.
 fn name_of(folder: cli.File) -> FolderName {
-  FolderName { given: folder.text(), resolved: io.real_path(folder.path()) catch _ { none } }
+  FolderName {
+    given: from_root(folder.text()),
+    resolved: io.real_path(folder.path()) catch _ { none },
+  }
+}
+
+// The same name means another folder in another working folder. If that has gone, the name leads
+// nowhere, and is left as it is.
+fn from_root(name: Str) -> Text {
+  if name.starts_with("/") { return name }
+  working_folder = io.real_path(".") catch _ { return name }
+  "{working_folder.trim_suffix("/")}/{name}"
 }
 
 // A person ends the code with Enter. A file or a pipe may break it over several lines.

@@ -205,7 +205,7 @@ test "naming the wrong folder doesn't end the exchange" with scenarios {
   with_folders(() => {
     opening = clinic_starts()
     wrong = run_command("--state clinic.state show {each("clnic", "district")}")
-    expect wrong.exit_code == 1 and wrong.stderr.contains(`about the folder "clinic"`)
+    expect wrong.exit_code == 1 and wrong.stderr.contains(`about the folder "/here/clinic"`)
     expect code_in(run_command("--state clinic.state show ./clinic/")) == opening
   })
 }

@@ -4,13 +4,15 @@ import io
 import settings
 import ./exchange { Exchange, holds_no_stop, remembers }
 
-// How to recognize a folder in a later run: by the name that was given for it, or by where that
-// led. It leads nowhere if the folder is missing.
+// How to recognize a folder in a later run: by the name that was given for it, as a path from the
+// root, or by where that led. It leads nowhere if the folder is missing.
 pub data FolderName { given: Text, resolved: Text? }
 
 pub fn FolderName.is_same_as(self, other: FolderName) -> Bool {
-  @given == other.given or (@resolved is not none and @resolved == other.resolved)
+  @given == other.given or @place() == other.place()
 }
+
+pub fn FolderName.place(self) -> Str { @resolved else @given }
 
 pub data Saved { folder: FolderName, exchange: Exchange }
 pub Saved is Bytes { is_saved = true }
