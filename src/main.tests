@@ -460,6 +460,20 @@ test "a first code that this end sent in the wrong role doesn't cost it the list
   })
 }
 
+test "a first code that was refused for its role doesn't cost a later list" with scenarios {
+  with_folders(() => {
+    _ = at(:district, "start", "--as clinic")
+    refused = clinic_starts()
+    expect at(:district, "reply", refused).stderr
+      .contains("from the clinic, and this is the clinic")
+    var staff = Staff {}
+    staff.compare(:district)
+    list = at(:district, "show")
+    expect_earlier(at(:district, "reply", refused))
+    expect at(:district, "show") == list
+  })
+}
+
 test "the code that the district dropped, when both started, doesn't cost the list" with scenarios {
   with_folders(() => {
     dropped = code_in(at(:district, "start", "--as district"))
