@@ -587,6 +587,7 @@ test "the codes are those that an earlier build printed" with scenarios {
 // What staff may do at either end, in any order.
 type Step =
   | start(Side)
+  | start_in_wrong_role(Side)
   | cancel(Side)
   | edit_form(Side)
   | lose_state(Side)
@@ -653,7 +654,8 @@ fn Staff.begin_afresh(edit self, opener: Side) -> CommandResult {
 fn Staff.compare(edit self, opener: Side) {
   typed_before = @desks.map(desk => desk.typed)
   var side = opener.other(), printed = @begin_afresh(opener)
-  if @has_lost_state and printed.exit_code != 0 {
+  has_wrong_role = printed.stderr.contains("and this is the {opener.name}")
+  if has_wrong_role or (@has_lost_state and printed.exit_code != 0) {
     printed = @begin_afresh(side)  // These are the steps that the refusal gives.
     side = opener
   }
@@ -674,6 +676,7 @@ fn Staff.compare(edit self, opener: Side) {
 fn Staff.take_step(edit self, step: Step) {
   match step {
     :start(side) => @send(side, at(side, "start", "--as {side.name}"))
+    :start_in_wrong_role(side) => @send(side, at(side, "start", "--as {side.other().name}"))
     :cancel(side) => @send(side, cancel_at(side))
     :edit_form(side) => {
       edit desk = @desks[Int(side)]
