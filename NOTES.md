@@ -21,7 +21,8 @@
 9. Whatever came before, the two ends can always begin a new exchange and finish it.
 
 ## Other rules
-- The district's folder is the one to match. A side that answers an opening takes the other role.
+- The district's folder is the one to match. A new end that answers a message 1 takes the other
+  role, and only `start --as` changes an end's role.
 - Files are compared by their contents and their exact paths, byte for byte. Hidden files count.
   Empty folders, modes and owners don't. A renamed file is one missing file and one extra.
 - A symbolic link is compared by its target's name, and isn't followed. FOLDER itself may be a link.
@@ -40,9 +41,9 @@
 - Typing in the latest code again, or repeating `start` before any reply, prints the same answer, or
   the stop if there has been one since. The present exchange's message 1 is refused as an earlier one
   once the other side's next code, or its stop, has been typed in.
-- A message 1 that's refused because an exchange is under way, or because both sides started, can be
-  answered when that exchange ends. But it counts as an earlier one once the other side's first code
-  of another exchange has been taken, unless that code is a stop.
+- A message 1 that's refused because an exchange is under way, because both sides started, or because
+  both have the same role, can be answered when that's no longer so. But it counts as an earlier one
+  once the other side's first code of another exchange has been taken, unless that code is a stop.
 - A message 1 that this end sent in the other role, after a wrong `--as`, is refused as an earlier one.
   So is the very same code from the other end, whose staff then follow the refusal's steps. A state
   file from before these were kept only knows that of its latest exchange.

@@ -29,7 +29,7 @@ pub fn reply(state: Path, folder: Path, name: FolderName, typed: [u8]) -> Outcom
     name,
     (saved, survey) => exchange.receive(saved, payload, survey),
   ) catch Refusal(refusal) {
-    if refusal is :under_way | :both_started { put_off(state, payload) }
+    if refusal.puts_off() { put_off(state, payload) }
     fail refusal
   }
 }

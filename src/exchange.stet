@@ -44,11 +44,15 @@ pub type Refusal =
   | under_way
   | both_started
   | from_this_side(Side)
+  | same_role(Side)  // a message 1 in this side's role, which this end didn't send
   | out_of_turn
   | earlier_opening(from: Side)
   | unknown_stop(from: Side, reason: StopReason)
   | not_understood
   | damaged
+
+// Whether what was refused is a message 1 that could be answered later.
+pub fn Refusal.puts_off(self) -> Bool { self is :under_way | :both_started | :same_role(_) }
 
 // Begins an exchange, in place of one that has ended. Starting again before any reply has been
 // typed in just gives the same code.
@@ -112,16 +116,29 @@ pub fn receive(current: Exchange?, payload: [Symbol], survey: Survey) -> Exchang
 
   claim if succeeds and current is some(known) { remembers(result, known) }
 
+  // A new opening that's refused is put off, whatever the reason, so that it's remembered too.
+  claim if fails refusal and current is some(known) and not known.knows(payload) {
+    if message.decode(payload) returns typed and typed.body is :opening(_) { refusal.puts_off() }
+  }
+
   // A stop is never remembered or put off.
   claim if succeeds and holds_no_stop(current) { holds_no_stop(result) }
-  claim if fails :under_way | :both_started { is_opening(payload) }
+  claim if fails refusal and refusal.puts_off() { is_opening(payload) }
 
   received = message.decode(payload) catch Malformed {} { fail Refusal.not_understood }
   if current is some(known) {
     is_theirs = received.from != known.side
     if is_theirs and known.is_repeat(payload) { return known }
     if known.is_old_opening(payload) { fail Refusal.earlier_opening(received.from) }
-    if not is_theirs { fail Refusal.from_this_side(known.side) }
+    if not is_theirs {
+      is_from_elsewhere = received.body is :opening(_) and not known.has_sent_opening(payload)
+      fail if is_from_elsewhere {
+        Refusal.same_role(known.side)
+      } else {
+        Refusal.from_this_side(known.side)
+      }
+    }
+
     if known.history.has_own_opening(payload) { fail Refusal.earlier_opening(received.from) }
     if known.codes.any(earlier => earlier == payload) { fail Refusal.out_of_turn }
   }
@@ -181,6 +198,10 @@ fn Exchange.their_opening(self) -> read List<Symbol>? {
 
 fn Exchange.own_opening(self) -> read List<Symbol>? {
   if @opened_by == @side { @codes.first() } else { none }
+}
+
+fn Exchange.has_sent_opening(self, payload: [Symbol]) -> Bool {
+  @history.has_own_opening(payload) or (@own_opening() is some(opening) and opening == payload)
 }
 
 // Whether this is their latest code. An opening that they've since stopped isn't.

@@ -474,6 +474,17 @@ test "a first code that was refused for its role doesn't cost a later list" with
   })
 }
 
+test "a first code that was refused for its role is answered once that's put right" with scenarios {
+  with_folders(() => {
+    _ = at(:district, "start", "--as clinic")
+    opening = clinic_starts()
+    expect at(:district, "reply", opening).exit_code == 1
+    _ = cancel_at(:district)
+    _ = at(:district, "start", "--as district")
+    expect at(:district, "reply", opening).stdout.starts_with("Send message 2")
+  })
+}
+
 test "the code that the district dropped, when both started, doesn't cost the list" with scenarios {
   with_folders(() => {
     dropped = code_in(at(:district, "start", "--as district"))
@@ -651,14 +662,29 @@ fn Staff.begin_afresh(edit self, opener: Side) -> CommandResult {
   @type_in(opener.other(), Sms { code: code_in(started), is_first: true })
 }
 
+// Takes the steps that the refusal at that end gives, and moves to the other end.
+fn Staff.follow_refusal(edit self, edit side: Side, refused: CommandResult) -> CommandResult {
+  if refused.exit_code == 3 {
+    // It was the latest code over again, so it gets the stop that has followed it.
+    expect refused.stdout.contains("begin again with `foldertext start`")
+  } else {
+    expect refused.stderr.contains("`foldertext start FOLDER --as {side.name}` here")
+  }
+
+  side = side.other()
+  @begin_afresh(side.other())
+}
+
 fn Staff.compare(edit self, opener: Side) {
   typed_before = @desks.map(desk => desk.typed)
   var side = opener.other(), printed = @begin_afresh(opener)
-  has_wrong_role = printed.stderr.contains("and this is the {opener.name}")
-  if has_wrong_role or (@has_lost_state and printed.exit_code != 0) {
-    printed = @begin_afresh(side)  // These are the steps that the refusal gives.
-    side = opener
+
+  // A wrong role and a lost state may each cost one refusal.
+  if printed.stderr.contains("and this is the {opener.name}") {
+    printed = @follow_refusal(edit side, printed)
   }
+
+  if @has_lost_state and printed.exit_code != 0 { printed = @follow_refusal(edit side, printed) }
 
   while printed.stdout.contains("Send message") {
     side = side.other()
@@ -717,6 +743,15 @@ test "two ends that both lost their exchange can have the same one again" with s
       staff.take_step(step)
     }
 
+    staff.compare(:district)
+  })
+}
+
+test "an end that lost its exchange, and then took the wrong role, gets going" with scenarios {
+  with_folders(() => {
+    var staff = Staff {}
+    for _ in 0..2 { staff.compare(:clinic) }
+    for step in [Step.lose_state(:clinic), :start_in_wrong_role(:clinic)] { staff.take_step(step) }
     staff.compare(:district)
   })
 }

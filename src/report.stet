@@ -125,17 +125,17 @@ pub fn describe_refusal(refusal: Refusal) -> Text {
       + " To give it up for a new one, use `foldertext cancel` first."
     :both_started => "both sides have started, and the clinic's code goes first."
       + " Send it to the district, and wait for the answer. `foldertext show` prints it again."
-    :from_this_side(side) => "that code is from the {side.name}, and this is the {side.name}."
-      + " Type in the code that the {side.other().name} sent."
+    :from_this_side(side) | :same_role(side) =>
+      "that code is from the {side.name}, and this is the {side.name}."
+        + " Type in the code that the {side.other().name} sent."
+        + " If this is really the {side.other().name}, {steps_to_begin(side.other())}"
     :out_of_turn => "that isn't the answer to this side's latest code. It's an old message, or is"
       + " from another exchange. `foldertext show` prints where this one stands."
       + " A district needs a separate --state file for each clinic."
     :earlier_opening(from) =>
       "that's message 1 of an earlier exchange, so nothing here has changed."
         + " `foldertext show` prints where this side stands. If the {from.name} really has just sent"
-        + " it, begin from this end: use `foldertext cancel` at both ends, and don't send the codes"
-        + " that it prints. Then use `foldertext start FOLDER --as {from.other().name}` here, and send"
-        + " that code."
+        + " it, {steps_to_begin(from.other())}"
     :unknown_stop(from, reason) => "that code says that {cause(reason, from)}."
       + " It isn't from an exchange that's known here, so nothing here has changed."
     :not_understood => "that code is typed correctly, but makes no sense here."
@@ -143,4 +143,9 @@ pub fn describe_refusal(refusal: Refusal) -> Text {
     :damaged => "the saved exchange is damaged, or is from another version of foldertext."
       + " Use `foldertext cancel`, and start again."
   }
+}
+
+fn steps_to_begin(side: Side) -> Text {
+  "begin from this end: use `foldertext cancel` at both ends, and don't send the codes that it"
+    + " prints. Then use `foldertext start FOLDER --as {side.name}` here, and send that code."
 }
