@@ -150,6 +150,11 @@ test "whole subfolders that one side lacks take a few messages, however many fil
   expect play(folders_of(cases, is_sorted: true), limit: 60).messages <= 10
 }
 
+test "a large new subfolder takes a few messages in a folder of 100 files too" {
+  cases = List.filled(100, Case.identical) + List.filled(500, Case.second_only)
+  expect average_messages(cases, is_sorted: true) <= 5.5
+}
+
 test "an empty folder is settled at once, whichever side begins" {
   expect average_messages(List.filled(1000, each(Case.first_only, Case.second_only))) == 3.0
 }
