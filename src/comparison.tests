@@ -150,8 +150,9 @@ test "whole subfolders that one side lacks take a few messages, however many fil
   expect play(folders_of(cases, is_sorted: true), limit: 60).messages <= 10
 }
 
-test "a large new subfolder takes a few messages in a folder of 100 files too" {
-  cases = List.filled(100, Case.identical) + List.filled(500, Case.second_only)
+test "a large new subfolder takes a few messages in a folder of any size, at either end" {
+  cases = List.filled(each(0, 1, 10, 30, 40, 60, 100, 149, 150, 300), Case.identical)
+    + List.filled(each(50, 500), each(Case.first_only, Case.second_only))
   expect average_messages(cases, is_sorted: true) <= 5.5
 }
 
