@@ -35,6 +35,7 @@ pub type Comparison {
   has_proposed: Bool = false,
   has_taken_turn: Bool = false,
   their_census: Census? = none,
+  first_subject: Subject?,
 }
   claim @marks.size == @files.size
 
@@ -48,11 +49,13 @@ pub data Differences {
 
 pub type Progress = continues(Turn) | concluded(Differences, last_turn: Turn?)
 
-pub fn Comparison.new(inventory: Inventory) -> Comparison {
+// If this side's first turn has already been sent, `first_subject` is what that asked about. It
+// stands, even if it was chosen by a build that weighed it differently.
+pub fn Comparison.new(inventory: Inventory, first_subject: Subject? = none) -> Comparison {
   claim result.files == inventory.files and every mark in result.marks { mark is :unmarked }
 
   marks = List.filled(inventory.files.size, Mark.unmarked)
-  var comparison = Comparison { files: inventory.files, marks, pass: Pass.of([]) }
+  var comparison = Comparison { files: inventory.files, marks, pass: Pass.of([]), first_subject }
   comparison.begin_pass(:files)
   comparison
 }
@@ -281,9 +284,10 @@ fn Comparison.take_turn(edit self, answers: [Answer], room: Int) -> Turn {
 }
 
 fn Comparison.should_compare_subfolders(self, ours: Census, answers: [Answer]) -> Bool {
+  if @first_subject is some(subject) { return subject is :subfolders }
   @their_census is some(theirs)
     and theirs.subfolders != ours.subfolders
-    and plan.is_worth_comparing_subfolders(@queue.size, answers.size, min(ours.files, theirs.files))
+    and plan.is_worth_comparing_subfolders(@queue.size, answers.size, ours.files, theirs.files)
 }
 
 // Takes the next group off the queue, and notes what the answers will be about.

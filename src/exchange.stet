@@ -9,8 +9,8 @@ import ./comparison { Comparison, Differences }
 import ./history { History }
 import ./inventory { Digest, Inventory }
 import ./message {
-  Body, Link, Message, Opening, Reply, Side, Stop, StopReason, Turn, is_from, is_opening, is_reply,
-  is_stop,
+  Body, Link, Message, Opening, Reply, Side, Stop, StopReason, Subject, Turn, is_from, is_opening,
+  is_reply, is_stop,
 }
 import ./survey { Survey }
 
@@ -263,7 +263,7 @@ pub fn Exchange.advance(edit self, survey: Survey) -> Status {
   }
 
   // A result is the one that the comparison of that survey gave.
-  claim before Comparison.new(compared) { survey == :complete(compared) }
+  claim before Comparison.new(compared, _) { survey == :complete(compared) }
   claim if succeeds and result is :concluded(found, _) { has_concluded(found) }
 
   // If the folder isn't as it was, there's a code to tell the other side, unless they stopped
@@ -359,7 +359,7 @@ fn Exchange.replay(self, inventory: Inventory) -> Played {
     }
   }
 
-  var comparison = Comparison.new(inventory), played = Played {}
+  var comparison = Comparison.new(inventory, @first_subject()), played = Played {}
   if @opened_by == @side {
     turn = comparison.open(message.opening_room(@limit, @number))
     played.codes.push(@symbols(:opening(Opening { number: @number, limit: @limit, turn })))
@@ -382,6 +382,13 @@ fn Exchange.replay(self, inventory: Inventory) -> Played {
 
   if played.codes.first_items(@codes.size) != @codes { fail Refusal.damaged }
   played
+}
+
+// What this side's first turn asked about, if it has been sent.
+fn Exchange.first_subject(self) -> Subject? {
+  sent = try @codes.get(if @opened_by == @side { 0 } else { 1 })
+  turn = @turn_in(sent) catch Malformed {} { fail Refusal.damaged }
+  if turn.move is :ask(questions) { questions.about } else { :files }
 }
 
 // A longer code than the limit allows could ask for more answers than a reply can hold.

@@ -155,6 +155,26 @@ test "saved codes that this side couldn't have sent are noticed" {
   expect saved.advance(folder(1)) fails :damaged
 }
 
+test "an exchange goes on as it began, though this build would have compared subfolders" {
+  alike = copy forms(1)[..20]
+  guides = List.filled_by(60, n => File { path: "guides/{n}".bytes, digest: [0; 32] })
+  var clinic = End { survey: :complete(Inventory.of(alike)) }
+  var district = End { survey: :complete(Inventory.of(alike + guides)) }
+  opening = code_in(clinic.settle(start(none, :clinic, 60, clinic.survey)))
+  earlier_answer = "WJ8GK T3AHD AN581 NJBC2 FRXDF RP8D6 ATMAH 6PPCT 03V00 7DRCB"
+  expect code_in(district.enter(opening)) != earlier_answer
+  if edit district.saved is some(saved) { saved.codes[1] = code.read(earlier_answer) }
+
+  var ends = [clinic, district], status = ends[1].enter(opening)
+  while status is :waiting(sent) | :concluded(_, some(sent)) {
+    status = ends[sent.number % 2].enter(sent.code)
+  }
+
+  expect status is :concluded(found, none)
+    and found.identical == 20
+    and found.only_here.size + found.only_there == 60
+}
+
 type CodeNumber = Int where 1 <= it <= 4
 
 // Such codes pass the check for typing, as one from a faulty or hostile program would.

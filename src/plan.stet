@@ -23,8 +23,14 @@ const smallest_useful_part = 2
 
 // Comparing the names of subfolders first costs about two messages. It pays if a subfolder has been
 // added or renamed, and its files would otherwise be found one by one.
-pub fn is_worth_comparing_subfolders(differing: Size, of_groups: Size, files: Size) -> Bool {
-  differing >= min(20, of_groups) and files >= 150
+pub fn is_worth_comparing_subfolders(
+  differing: Size,
+  of_groups: Size,
+  our_files: Size,
+  their_files: Size,
+) -> Bool {
+  if differing > 0 and (our_files - their_files).abs() >= 50 { return true }
+  differing >= min(20, of_groups) and min(our_files, their_files) >= 150
 }
 
 // Short checksums let a message cover more groups, and the summary catches what they miss. Each
