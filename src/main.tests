@@ -89,6 +89,26 @@ test "a mistyped code changes nothing, and can be typed again" with scenarios {
   })
 }
 
+test "a hyphen anywhere in a code is ignored, and one in place of a character is a slip"
+    with scenarios {
+  with_folders(() => {
+    printed = "4G384 ABQ03 EQNBP NAG00 6E9ES"
+    place = each(0..printed.size)
+    expect at(:district, "reply", "{printed[..place]}-{printed[place..]}").exit_code == 0
+    replaced = at(:district, "reply", "{printed[..place]}-{printed[place + 1..]}")
+    expect replaced.stderr.contains("that code is mistyped") == (printed[place] != ' ')
+  })
+}
+
+test "an option isn't taken for part of the code" with scenarios {
+  with_folders(() => {
+    opening = clinic_starts()
+    expect at(:district, "reply", "--limit 70 {opening}").exit_code == 2
+    expect run_command("reply district {opening} --state elsewhere").exit_code == 0
+    expect read_file_bytes("elsewhere") is not none
+  })
+}
+
 test "a refusal says what kind of slip it was, and where if it can" with scenarios {
   with_folders(() => {
     (typed, mistake, place) = each(
