@@ -19,10 +19,14 @@ data Options {
 }
 
 type Command =
-  | start(folder: cli.File, Start)             // begin an exchange, and print its first code
-  | reply(folder: cli.File, code: List<Text>)  // type in the other side's code, here or when asked
-  | show(folder: cli.File)                     // print the latest code or the result again
-  | cancel                                     // give up, and print a code that says so
+  | start(folder: cli.File, Start)        // begin an exchange, and print its first code
+  | reply(folder: cli.File, code: Words)  // type in the other side's code, here or when asked
+  | show(folder: cli.File)                // print the latest code or the result again
+  | cancel                                // give up, and print a code that says so
+
+// A group may begin with a hyphen, but two make it an option.
+type Words = List<cli.AnyText>
+  where not it.any(word => word.text().starts_with("--")), "has an option that reply doesn't take"
 
 data Start {
   side: Side,          // which end this is
@@ -87,7 +91,12 @@ fn run(options: Options) -> Outcome {
       commands.start(state, folder.path(), name_of(folder), start.side, start.limit)
     }
     :reply(folder, words) => {
-      typed = if words.is_empty() { ask_for_code() } else { copy words.join(" ").bytes }
+      typed = if words.is_empty() {
+        ask_for_code()
+      } else {
+        copy words.map(word => word.text()).join(" ").bytes
+      }
+
       commands.reply(state, folder.path(), name_of(folder), typed)
     }
     :show(folder) => commands.show(state, folder.path(), name_of(folder))
