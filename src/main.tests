@@ -321,6 +321,17 @@ test "no command writes a state file that has been moved into its folder" with s
   })
 }
 
+test "an exchange keeps its folder, though another is named as it stops or after" with scenarios {
+  with_folders(() => {
+    _ = at(:district, "reply", clinic_starts())
+    stop = code_in(cancel_at(:district))
+    if each(true, false) { _ = cancel_at(:clinic) }
+    _ = run_command("--state clinic.state {each("show district", "reply clnic {stop}")}")
+    write_file("clinic/forms/state", read_file_bytes("clinic.state") else panic("it has begun"))
+    expect_state_in_folder(run_command("--state clinic/forms/state cancel"))
+  })
+}
+
 test "answering a first code doesn't make a state file in the folder" with scenarios {
   with_folders(() => {
     expect_state_in_folder(run_command("--state district/state reply district {clinic_starts()}"))
