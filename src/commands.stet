@@ -71,7 +71,8 @@ fn advance(
   state_file.update(state, saved => {
     var next = Saved { folder: name, exchange: choose(saved?.exchange, found) }
     if saved is some(earlier) and next.exchange.continues(earlier.exchange) {
-      if not name.is_same_as(earlier.folder) {
+      // A stop doesn't depend on the folder, so a wrong name mustn't hold it up.
+      if next.exchange.phase is not :stopped(..) and not name.is_same_as(earlier.folder) {
         fail OtherFolder { expected: earlier.folder.place() }
       }
 

@@ -242,9 +242,9 @@ fn Exchange.with_reply(self, reply: Reply, payload: [Symbol]) -> Exchange {
 
 fn Exchange.is_unanswered(self) -> Bool { @opened_by == @side and @codes.size == 1 }
 
-// Whether this is a later state of the same exchange, and one that still depends on its folder.
+// Whether this is a later state of the same exchange.
 pub fn Exchange.continues(self, earlier: Exchange) -> Bool {
-  @phase is not :stopped(..) and not @codes.is_empty() and @codes.first() == earlier.codes.first()
+  @number == earlier.number and @codes.first() == earlier.codes.first()
 }
 
 // The first reason to stop is the one that's kept.
