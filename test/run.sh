@@ -76,7 +76,8 @@ mkfifo clinic/pipe
 expect_stop clinic reply $(code_from district)
 expect_stop district reply $(code_from clinic)
 expect_line district "Stopped: the clinic's folder can't be fully read."
-rm clinic/pipe
+mv clinic/pipe pipe.state
+timeout 20 "$PROGRAM" --state pipe.state cancel 2>&1 | grep -q "it's a pipe"
 
 # A folder that has gone, as on a drive that was pulled out, isn't taken for an empty one.
 at clinic start --as clinic
