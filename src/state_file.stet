@@ -29,8 +29,8 @@ pub fn default_folder() -> Path {
 
 // Whether the file has been moved into the folder that its exchange is about.
 pub fn is_in_own_folder(path: Path) -> Bool {
-  contents = io.read(path) catch io.Error { reason: :missing, .. } { return false }
-  folder = bytes.try_decode<Saved>(contents)?.folder.resolved else return false
+  if io.stat(path)?.kind is not some(:file) { return false }  // Reading a pipe could block.
+  folder = bytes.try_decode<Saved>(io.read(path))?.folder.resolved else return false
   io.real_path(path).starts_with("{folder}/")
 }
 
