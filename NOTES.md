@@ -6,6 +6,23 @@
   would also refuse real codes. Staff should delete those messages from the thread.
 - **An old stop code that fits the present exchange,** by one chance in 2^18, is the very code that a
   real stop would be. Rules 5 and 8 clash there. Rule 5 is kept, so the code stops the exchange.
+- **An old reply after a lost state file.** That end counts from 1 again, so with its folder unchanged
+  it repeats an old message 1. The old message 2 then fits, and gives the old list, against rule 8.
+  A random or dated first number would prevent that, but would change the codes in the given cases.
+- **A subfolder that's a link.** If both ends have `guides -> ../guides`, the folders "match" whatever
+  is behind it. Should such a link be followed, or be named in the result?
+- **A limit at the end that answers.** Message 1 sets the limit for both. So if both sides start, the
+  district's `--limit 70` is dropped with its code, and it answers in up to 160 characters. Should an
+  end keep a limit of its own, and refuse a message 1 that allows more?
+- **The code that the district drops, when both start,** costs the clinic its list if it's first typed
+  in after that exchange. It could be refused by its number, but so would a real code after a lost state.
+- **A stop that's typed in after a new exchange has begun** gives its reason, but doesn't say that it
+  withdraws the earlier list, of which staff may have a copy. Should it?
+- **Two ways round rule 7,** in which only the state file and its default folder are written. One is a
+  FOLDER that's a link to a missing folder, above the default state. The next command is then refused.
+  The other is a state file that was moved into its folder, while the command names some other folder.
+  Refusing those would also refuse a link to an unplugged drive on first use, and a new exchange about
+  a subfolder of the old folder. Is that wanted?
 
 ## Rules that must always hold
 1. Every code fits in one text message.
