@@ -356,6 +356,32 @@ test "a lower limit holds for both sides" with scenarios {
   })
 }
 
+test "if both start, the district's lower limit isn't dropped" with scenarios {
+  scenarios.run(main, autostart: false, () => {
+    write_file("clinic/intake", "2026\n")
+    for path in ["clinic/referral", "district/intake", "district/referral"] {
+      write_file(path, "2027\n")
+    }
+
+    (lower, higher) = ("MG2HM ABQ03 EQNBP MT800 6PHMM", "4G384 ABQ03 EQNBP NAG00 6E9ES")
+    expect code_in(at(:district, "start", "--as district --limit 70")) == lower
+    expect clinic_starts() == higher
+    expect at(:district, "reply", higher) == CommandResult {
+      exit_code: 1,
+      stderr: "foldertext: both sides have started, and the district's code goes first. Send it to"
+        + " the clinic, and wait for the answer. `foldertext show` prints it again.\n",
+    }
+
+    answer = code_in(at(:clinic, "reply", lower))
+    expect answer == "9P5ZH 9EPGT WC70A NE8Y3 50000 0JBHX"
+    list = at(:district, "reply", answer)
+    expect list.exit_code == 0 and list.stdout.contains("at the clinic (1 file):\n  intake\n")
+    expect code_in(list) == "YKKGA TWC70 ANE8Y 35000 RZKG4"
+    expect_earlier(at(:district, "reply", higher))
+    expect at(:district, "show") == list
+  })
+}
+
 // A failing disk may make the folder unreadable, so there are three states that this can leave.
 test "whatever fails, a code is taken, can be typed again or stops the exchange" with scenarios {
   with_folders(() => {
