@@ -14,7 +14,7 @@ import ./message {
 }
 import ./survey { Survey }
 
-part rules/beginning, rules/old_codes, rules/replies, rules/stops
+part rules/beginning, rules/both_start, rules/old_codes, rules/replies, rules/stops
 
 pub data Exchange {
   side: Side,
@@ -80,6 +80,11 @@ pub fn start(previous: Exchange?, side: Side, limit: Limit, survey: Survey) -> E
 pub fn receive(current: Exchange?, payload: [Symbol], survey: Survey) -> Exchange {
   // This side's own codes are refused.
   claim if current is some(known) and is_from(payload, known.side) { fails }
+
+  // Until an exchange has ended, no code can raise this side's limit.
+  claim if succeeds and current is some(known) and known.phase is :under_way {
+    result.limit <= known.limit
+  }
 
   // A new opening begins an exchange, unless another is in the way.
   claim if message.decode(payload) returns typed and typed.body is :opening(opening) {
@@ -288,6 +293,13 @@ pub fn Exchange.advance(edit self, survey: Survey) -> Status {
   claim if succeeds and result is :waiting(sent) | :concluded(_, some(sent)) {
     @codes.last() is some(latest) and code.read(sent.code) == latest
   }
+
+  // And it's within this exchange's limit, as a stop is.
+  claim if succeeds and result is :waiting(sent) | :concluded(_, some(sent)) {
+    sent.code.size <= @limit
+  }
+
+  claim if succeeds and result is :stopped_here(_, text) { text.size <= @limit }
 
   // A new exchange whose folder is as it was gets its message 1.
   claim if old @is_new(@side, @side, @limit, survey)

@@ -23,7 +23,9 @@ fn End.settle(edit self, take exchange: Exchange) -> Status {
   status
 }
 
-fn End.begin(edit self, side: Side) -> Status { @settle(start(@saved, side, 160, @survey)) }
+fn End.begin(edit self, side: Side, limit: Limit = 160) -> Status {
+  @settle(start(@saved, side, limit, @survey))
+}
 
 fn End.enter(edit self, text: Str) -> Status { @settle(receive(@saved, code.read(text), @survey)) }
 
@@ -135,6 +137,40 @@ test "if both sides start, the clinic's code goes first" {
   var both = played_to(1)
   expect both.ends[0].enter(code_in(both.ends[1].begin(:district))) fails :both_started
   expect both.ends[0].enter(code_in(both.ends[1].enter(both.sent[0]))) is :waiting(_)
+}
+
+// A folder of 600 forms, of which 30 are this side's own version. So codes fill their limit.
+fn much_edited(side: Side) -> Survey {
+  :complete(Inventory.of(List.filled_by(600, n => File {
+    path: "form {n}".bytes,
+    digest: [if n < 30 { u8(Int(side)) } else { 0 }; 32],
+  })))
+}
+
+test "if both start, one gives way and they finish within both limits" (limits: [Limit; 2]) {
+  var ends = Side.all.map(side => End { survey: much_edited(side) })
+  openings = Side.all.map(side => code_in(ends[Int(side)].begin(side, limits[Int(side)])))
+
+  // Neither end sees the other's state, so it can't matter which of these comes first.
+  var answers = List<(Side, Status)>()
+  for side in Side.all {
+    answer = ends[Int(side)].enter(openings[Int(side.other())]) catch Refusal(_) { continue }
+    answers.push((side, answer))
+  }
+
+  expect answers.size == 1
+  var side = answers[0].0, status = copy answers[0].1
+  expect (side == :clinic) == (limits[1] < limits[0])
+  while status is :waiting(sent) | :concluded(_, some(sent)) {
+    expect limits.all(limit => sent.code.size <= limit)
+    side = side.other()
+    status = ends[Int(side)].enter(sent.code)
+  }
+
+  for edit end in ends {
+    expect end.settle(copy end.saved else panic("it has begun")) is :concluded(found, _)
+      and found.changed.size == 30
+  }
 }
 
 test "an exchange that's under way isn't replaced" {

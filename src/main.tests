@@ -654,7 +654,7 @@ test "the codes are those that an earlier build printed" with scenarios {
 
 // What staff may do at either end, in any order.
 type Step =
-  | start(Side)
+  | start(Side, Limit)
   | start_in_wrong_role(Side)
   | cancel(Side)
   | edit_form(Side)
@@ -758,7 +758,7 @@ fn Staff.compare(edit self, opener: Side) {
 
 fn Staff.take_step(edit self, step: Step) {
   match step {
-    :start(side) => @send(side, at(side, "start", "--as {side.name}"))
+    :start(side, limit) => @send(side, at(side, "start", "--as {side.name} --limit {limit}"))
     :start_in_wrong_role(side) => @send(side, at(side, "start", "--as {side.other().name}"))
     :cancel(side) => @send(side, cancel_at(side))
     :edit_form(side) => {
@@ -796,7 +796,7 @@ test "two ends that both lost their exchange can have the same one again" with s
     var staff = Staff {}
     staff.compare(:district)
     for side in Side.all { staff.take_step(:lose_state(side)) }
-    for step in [Step.start(:clinic), :cancel(:clinic), :type_in(:clinic, 0)] {
+    for step in [Step.start(:clinic, 160), :cancel(:clinic), :type_in(:clinic, 0)] {
       staff.take_step(step)
     }
 
