@@ -11,9 +11,6 @@
   A random or dated first number would prevent that, but would change the codes in the given cases.
 - **A subfolder that's a link.** If both ends have `guides -> ../guides`, the folders "match" whatever
   is behind it. Should such a link be followed, or be named in the result?
-- **A limit at the end that answers.** Message 1 sets the limit for both. So if both sides start, the
-  district's `--limit 70` is dropped with its code, and it answers in up to 160 characters. Should an
-  end keep a limit of its own, and refuse a message 1 that allows more?
 - **The code that the district drops, when both start,** costs the clinic its list if it's first typed
   in after that exchange. It could be refused by its number, but so would a real code after a lost state.
 - **A stop that's typed in after a new exchange has begun** gives its reason, but doesn't say that it
@@ -36,6 +33,10 @@
 8. A code that I've typed in for an earlier exchange never gives me a list, or costs me the list or
    the exchange that I have now.
 9. Whatever came before, the two ends can always begin a new exchange and finish it.
+10. If I start with a limit and the other end starts too, no code that either end prints in that
+    exchange, after taking the other's message 1, is longer than my limit.
+11. When both start, exactly one end gives way and the exchange finishes, whichever code is typed in
+    first.
 
 ## Other rules
 - The district's folder is the one to match. A new end that answers a message 1 takes the other
@@ -67,8 +68,8 @@
 - A reply that would by chance be the same code as an earlier exchange's is written another way. If
   only one end remembers that earlier code, the reply is refused, and the two have to cancel and start
   again.
-- An exchange that's under way has to be canceled before another can begin. But if both sides start at
-  once, the district answers the clinic's code and drops its own.
+- An exchange that's under way has to be canceled before another can begin. But if both sides have
+  started and neither has taken a reply, one gives way, as README.md says.
 - Naming a different folder in the middle of an exchange is refused, and doesn't stop the exchange.
   A folder is known by its full path, so one that has been moved counts as a different folder.
 - Every command refuses a state file inside the folder, even by way of a link, or if neither exists

@@ -42,7 +42,7 @@ pub type Status =
 pub type Refusal =
   | no_exchange
   | under_way
-  | both_started
+  | both_started(first: Side)
   | from_this_side(Side)
   | same_role(Side)  // a message 1 in this side's role, which this end didn't send
   | out_of_turn
@@ -52,7 +52,7 @@ pub type Refusal =
   | damaged
 
 // Whether what was refused is a message 1 that could be answered later.
-pub fn Refusal.puts_off(self) -> Bool { self is :under_way | :both_started | :same_role(_) }
+pub fn Refusal.puts_off(self) -> Bool { self is :under_way | :both_started(_) | :same_role(_) }
 
 // Begins an exchange, in place of one that has ended. Starting again before any reply has been
 // typed in just gives the same code.
@@ -88,7 +88,7 @@ pub fn receive(current: Exchange?, payload: [Symbol], survey: Survey) -> Exchang
 
   // A new opening begins an exchange, unless another is in the way.
   claim if message.decode(payload) returns typed and typed.body is :opening(opening) {
-    if is_ready_for(current, payload) {
+    if is_ready_for(current, payload, opening.limit) {
       succeeds
         and result.codes == [payload]
         and result.number == opening.number
@@ -150,7 +150,7 @@ pub fn receive(current: Exchange?, payload: [Symbol], survey: Survey) -> Exchang
 
   match received.body {
     :opening(opening) => {
-      if current is some(known) and known.opening_refusal() is some(refusal) { fail refusal }
+      if current is some(known) and known.opening_refusal(opening) is some(refusal) { fail refusal }
       var history = history_after(current)
       history.close_put_off()
       Exchange {
@@ -219,11 +219,13 @@ fn Exchange.is_old_opening(self, payload: [Symbol]) -> Bool {
   @history.has_opening(payload) or (@their_opening() is some(opening) and opening == payload)
 }
 
-// If both sides start at once, the district gives way.
-fn Exchange.opening_refusal(self) -> Refusal? {
+// If both sides start at once, the opening with the lower limit goes first, or on a tie the
+// clinic's.
+fn Exchange.opening_refusal(self, theirs: Opening) -> Refusal? {
   if @phase is not :under_way { return none }
   if not @is_unanswered() { return :under_way }
-  if @side is :clinic { :both_started } else { none }
+  goes_first = if @limit == theirs.limit { @side is :clinic } else { @limit < theirs.limit }
+  if goes_first { :both_started(@side) } else { none }
 }
 
 fn Exchange.with_reply(self, reply: Reply, payload: [Symbol]) -> Exchange {

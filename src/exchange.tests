@@ -133,9 +133,9 @@ test "another exchange's stop doesn't end this one" {
   expect both.ends[1].enter(code_in(other.begin(:clinic))) fails :unknown_stop(:clinic, :changed)
 }
 
-test "if both sides start, the clinic's code goes first" {
+test "if both sides start with the same limit, the clinic's code goes first" {
   var both = played_to(1)
-  expect both.ends[0].enter(code_in(both.ends[1].begin(:district))) fails :both_started
+  expect both.ends[0].enter(code_in(both.ends[1].begin(:district))) fails :both_started(:clinic)
   expect both.ends[0].enter(code_in(both.ends[1].enter(both.sent[0]))) is :waiting(_)
 }
 

@@ -542,14 +542,17 @@ test "a first code that was refused for its role is answered once that's put rig
   })
 }
 
-test "the code that the district dropped, when both started, doesn't cost the list" with scenarios {
+test "the code that was dropped, when both started, doesn't cost the list" with scenarios {
   with_folders(() => {
-    dropped = code_in(at(:district, "start", "--as district"))
-    opening = clinic_starts()
-    expect at(:clinic, "reply", dropped).stderr.contains("both sides have started")
-    list = at(:clinic, "reply", code_in(at(:district, "reply", opening)))
-    expect_earlier(at(:clinic, "reply", dropped))
-    expect at(:clinic, "show") == list
+    (first, limit) = each((Side.clinic, 160), (Side.clinic, 159), (Side.district, 159))
+    second = first.other()
+    dropped = code_in(at(second, "start", "--as {second.name}"))
+    opening = code_in(at(first, "start", "--as {first.name} --limit {limit}"))
+    expect at(first, "reply", dropped).stderr
+      .contains("both sides have started, and the {first.name}'s code goes first")
+    list = at(first, "reply", code_in(at(second, "reply", opening)))
+    expect_earlier(at(first, "reply", dropped))
+    expect at(first, "show") == list
   })
 }
 

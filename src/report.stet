@@ -123,8 +123,9 @@ pub fn describe_refusal(refusal: Refusal) -> Text {
     :no_exchange => "no exchange has begun here. Type in message 1, or use `foldertext start`."
     :under_way => "an exchange is already under way. To go on with it, use `foldertext show`."
       + " To give it up for a new one, use `foldertext cancel` first."
-    :both_started => "both sides have started, and the clinic's code goes first."
-      + " Send it to the district, and wait for the answer. `foldertext show` prints it again."
+    :both_started(first) => "both sides have started, and the {first.name}'s code goes first."
+      + " Send it to the {first.other().name}, and wait for the answer."
+      + " `foldertext show` prints it again."
     :from_this_side(side) | :same_role(side) =>
       "that code is from the {side.name}, and this is the {side.name}."
         + " Type in the code that the {side.other().name} sent."

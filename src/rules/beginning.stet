@@ -29,8 +29,8 @@ spec fn Exchange.is_opened_with(self, payload: [Symbol]) -> Bool {
   }
 }
 
-// Whether a side in this state has to answer that message 1.
-spec fn is_ready_for(current: Exchange?, opening: [Symbol]) -> Bool {
+// Whether a side in this state has to answer that message 1, which has that limit.
+spec fn is_ready_for(current: Exchange?, opening: [Symbol], limit: Limit) -> Bool {
   known = current else return true
-  known.makes_way() and not is_from(opening, known.side) and not known.knows(opening)
+  known.makes_way_for(limit) and not is_from(opening, known.side) and not known.knows(opening)
 }

@@ -45,18 +45,19 @@ pub proof fn joining_closes_what_was_put_off(known: Exchange, payload: [Symbol],
   }
 }
 
-// No code replaces an exchange that's under way, unless both sides started and this is the
-// district.
+// No code replaces an exchange that's under way, unless both sides started and it's the message 1
+// that goes first.
 pub proof fn no_code_replaces_a_live_exchange(known: Exchange, payload: [Symbol], survey: Survey) {
-  require not known.makes_way()
-
   claim if receive(known, payload, survey) returns next {
-    carries_on(next, known) and known.codes.is_prefix_of(next.codes)
+    (carries_on(next, known) and known.codes.is_prefix_of(next.codes))
+      or (message.decode(payload).body is :opening(opening) and known.makes_way_for(opening.limit))
   }
 }
 
-spec fn Exchange.makes_way(self) -> Bool {
-  @phase is not :under_way or (@side is :district and @opened_by is :district and @codes.size == 1)
+// Whether a new message 1 with that limit takes this exchange's place.
+spec fn Exchange.makes_way_for(self, limit: Limit) -> Bool {
+  is_behind = limit < @limit or (limit == @limit and @side is :district)
+  @phase is not :under_way or (@opened_by == @side and @codes.size == 1 and is_behind)
 }
 
 // A result is only lost to its own exchange's stop, or to a message 1 that's new here.
