@@ -98,3 +98,21 @@ answer=$(code_from district)
 (cd backup; "$PROGRAM" --state ../clinic.state reply clinic $answer) > clinic.out 2>&1 || true
 grep -q "is about the folder" clinic.out || { echo "the copy was taken:"; cat clinic.out; exit 1; }
 expect_stop clinic reply $answer
+
+# Links that are alike match, whatever is behind them, so the result names them.
+rm -r clinic district clinic.state district.state
+for side in clinic district; do
+  mkdir -p $side.disk/forms $side.disk/guides
+  echo $side > $side.disk/guides/malaria
+  ln -s ../guides $side.disk/forms/guides
+  ln -s $side.disk/forms $side
+done
+exchange
+at district show
+cmp - district.out <<END
+The folders match (1 file). There's nothing for the courier.
+
+Links here, whose targets weren't read (1 link):
+  guides
+END
+expect_line clinic "  guides"
