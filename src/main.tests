@@ -1,5 +1,6 @@
 // These tests run the real main on a simulated machine, which has both sides' folders.
 import codec
+import file_details
 import sim
 import system { Disks }
 import tasks
@@ -71,6 +72,83 @@ test "an exchange ends with the courier's list" with scenarios {
     }
 
     expect at(:district, "show") == last and at(:clinic, "show") == third
+  })
+}
+
+// These sort one way as whole paths, and another way folder by folder.
+table Place | path: Str    | printed: Str {
+  top       | "a.b"        | "a.b"
+  capital   | "Z"          | "Z"
+  hidden    | ".a"         | ".a"
+  inside    | "a/b"        | "a/b"
+  beside    | "a-/b"       | "a-/b"
+  deep      | "a/c/d/e"    | "a/c/d/e"
+  awkward   | "a/año\\\n1" | `a/año\\\x0a1`
+}
+
+type Entry = file | link_to_file | link_to_folder | link_to_nothing
+
+// What each place holds, at both ends or at the one that's given.
+type Tree = List<(Place, Entry, Side?)> where it.size <= 12
+
+fn make_link(target: Str, path: Str) {
+  main_host().edit_disk(disk => {
+    with Fs, Disk, FileInfo, FileControl = edit disk {
+      file_details.make_symlink(system.any_path(target), system.any_path(path))
+    }
+  })
+}
+
+// Makes that side's folder, which is itself a link. Returns the paragraph that should name its
+// links.
+fn plant(tree: Tree, side: Side) -> Text? {
+  var links = List<Place>()
+  for folder in ["a/c/d", "a-"] { write_file("disk/{side.name}/{folder}/form", "") }
+  make_link("disk/{side.name}", side.name)
+  for place in Place.all {
+    (_, entry, _) =
+      tree.first_where(((found, _, end)) => found == place and end != side.other()) else continue
+    path = "disk/{side.name}/{place.path}"
+    match entry {
+      :file => write_file(path, "")
+      :link_to_file => make_link("/here/disk/clinic/a-/form", path)
+      :link_to_folder => make_link("/here/disk", path)
+      :link_to_nothing => make_link("nothing", path)
+    }
+
+    if entry is not :file { links.push(place) }
+  }
+
+  if links.is_empty() { return none }
+  lines = links.sorted_by(place => place.path).map(place => "\n  {place.printed}")
+  count = if links.size == 1 { "1 link" } else { "{links.size} links" }
+  "Links here, whose targets weren't read ({count}):{lines.join("")}"
+}
+
+test "every result ends by naming this side's links, and nothing else does" (
+  tree: Tree,
+  opener: Side,
+) with scenarios {
+  scenarios.run(main, autostart: false, () => {
+    expected = Side.all.map(side => plant(tree, side))
+    var side = opener, printed = at(side, "start", "--as {side.name}"), results = 0
+    loop {
+      expect printed.exit_code == 0 and at(side, "show") == printed
+      (outcome, request) = printed.stdout.cut_text("Send message")
+      is_result = outcome.starts_with("The folders ")
+      if is_result { results += 1 }
+      if is_result and expected[Int(side)] is some(paragraph) {
+        expect outcome.trim_end().ends_with("\n\n{paragraph}")
+      } else {
+        expect not printed.stdout.contains("Links here")
+      }
+
+      if request is none { break }
+      side = side.other()
+      printed = at(side, "reply", code_in(printed))
+    }
+
+    expect results == 2
   })
 }
 
