@@ -9,8 +9,6 @@
 - **An old reply after a lost state file.** That end counts from 1 again, so with its folder unchanged
   it repeats an old message 1. The old message 2 then fits, and gives the old list, against rule 8.
   A random or dated first number would prevent that, but would change the codes in the given cases.
-- **A subfolder that's a link.** If both ends have `guides -> ../guides`, the folders "match" whatever
-  is behind it. Should such a link be followed, or be named in the result?
 - **The code that the district drops, when both start,** costs the clinic its list if it's first typed
   in after that exchange. It could be refused by its number, but so would a real code after a lost state.
 - **A stop that's typed in after a new exchange has begun** gives its reason, but doesn't say that it
@@ -37,6 +35,7 @@
     exchange, after taking the other's message 1, is longer than my limit.
 11. When both start, exactly one end gives way and the exchange finishes, whichever code is typed in
     first.
+12. A result names every link in my folder.
 
 ## Other rules
 - The district's folder is the one to match. A new end that answers a message 1 takes the other

@@ -7,7 +7,12 @@ import ./message { Side }
 import ./state_file { FolderName, Saved }
 import ./survey { Survey }
 
-pub data Outcome { side: Side, status: Status, problems: List<Text> = [] }
+pub data Outcome {
+  side: Side,
+  status: Status,
+  problems: List<Text> = [],
+  links: List<List<u8>> = [],
+}
 
 pub data Mistyped { typo: Typo, group: Int? }
 
@@ -68,6 +73,7 @@ fn advance(
 ) -> Outcome {
   found = survey.survey(folder)
   problems = if found is :unreadable(listed) { listed } else { [] }
+  links = if found is :complete(inventory) { inventory.links() } else { [] }
   state_file.update(state, saved => {
     var next = Saved { folder: name, exchange: choose(saved?.exchange, found) }
     if saved is some(earlier) and next.exchange.continues(earlier.exchange) {
@@ -80,6 +86,6 @@ fn advance(
     }
 
     status = next.exchange.advance(found)
-    (next, Outcome { side: next.exchange.side, status, problems })
+    (next, Outcome { side: next.exchange.side, status, problems, links })
   })
 }

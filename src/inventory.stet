@@ -5,7 +5,7 @@ import sha256
 pub type Digest = [u8; 32]
 
 // A file or a symbolic link. Its path is relative to the folder, in the bytes that the disk has.
-pub data File { path: List<u8>, digest: Digest }
+pub data File { path: List<u8>, digest: Digest, is_link: Bool = false }
 
 // The path of the subfolder that the file is directly in, which is empty at the top.
 pub fn File.subfolder(self) -> [u8] { @path[..@path.find_last('/') else 0] }
@@ -19,6 +19,10 @@ pub fn Inventory.of(take files: List<File>) -> Inventory {
 
   files.sort_by(file => file.path[..])
   Inventory { files }
+}
+
+pub fn Inventory.links(self) -> List<List<u8>> {
+  @files.filter(file => file.is_link).map(file => copy file.path)
 }
 
 // The order in which a folder is listed makes no difference to its inventory.

@@ -77,7 +77,8 @@ fn main() -> u8 {
     }
   }
 
-  io.write_stdout(report.describe(outcome.status, outcome.side, outcome.problems)) catch e {
+  text = report.describe(outcome.status, outcome.side, outcome.problems, outcome.links)
+  io.write_stdout(text) catch e {
     return complain(exit_trouble, "{e}. `foldertext show` prints the output again.")
   }
 

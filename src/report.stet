@@ -5,8 +5,8 @@ import ./comparison { Differences }
 import ./exchange { Outgoing, Refusal, Status }
 import ./message { Side, StopReason }
 
-// `problems` says what couldn't be read in this run.
-pub fn describe(status: Status, side: Side, problems: [Text]) -> Text {
+// `problems` says what couldn't be read in this run, and `links` has the folder's links.
+pub fn describe(status: Status, side: Side, problems: [Text], links: [List<u8>]) -> Text {
   other = side.other().name
   match status {
     :waiting(outgoing) => paragraphs([
@@ -15,6 +15,7 @@ pub fn describe(status: Status, side: Side, problems: [Text]) -> Text {
     ])
     :concluded(differences, last) => {
       var parts = conclusion(differences, side)
+      add_list(edit parts, "Links here, whose targets weren't read", links, noun: "link")
       if last is some(outgoing) {
         parts.push(request_to_send(outgoing, other))
         parts.push(
@@ -74,10 +75,11 @@ fn conclusion(found: Differences, side: Side) -> List<Text> {
   parts
 }
 
-fn add_list(edit parts: List<Text>, title: Str, paths: [List<u8>]) {
+fn add_list(edit parts: List<Text>, title: Str, paths: [List<u8>], noun: Str = "file") {
   if paths.is_empty() { return }
   lines = paths.map(path => "  {printable(path)}")
-  parts.push("{title} ({files(paths.size)}):\n{lines.join("\n")}")
+  count = paths.size.with_noun(noun, "{noun}s")
+  parts.push("{title} ({count}):\n{lines.join("\n")}")
 }
 
 fn add_count(edit parts: List<Text>, title: Str, count: Int, holder: Side) {

@@ -83,7 +83,8 @@ fn Walk.visit(edit self, entry: file_trees.WalkEntry, reads_contents: Bool) {
       })
 
       if reads_contents and details.kind is not :folder {
-        @files.push(File { path: entry.relative_path, digest: digest_of(entry, details.kind) })
+        digest = digest_of(entry, details.kind)
+        @files.push(File { path: entry.relative_path, digest, is_link: details.kind is :link })
       }
     }
   }

@@ -116,3 +116,7 @@ Links here, whose targets weren't read (1 link):
   guides
 END
 expect_line clinic "  guides"
+
+# Naming them changes no code. An earlier build printed this one.
+"$PROGRAM" --state links.state start clinic --as clinic > clinic.out
+expect_line clinic "4G384 6QE02 JCER0 C9VW0"

@@ -53,7 +53,9 @@ pub proof fn every_difference_is_listed(
   require here.compared() == there.compared() and here.is_listed_by(found) and id < here.files.size
 
   spec file = here.files[id]
-  claim found.changed.has(file.path) or found.only_here.has(file.path) or there.files.has(file)
+  claim found.changed.has(file.path)
+    or found.only_here.has(file.path)
+    or any other in there.files { other.path == file.path and other.digest == file.digest }
 
   if here.marks[id] is :unmarked {
     has_a_counterpart(here, there, id)
