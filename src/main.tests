@@ -539,6 +539,25 @@ test "an old first code costs neither the list nor a new exchange" with scenario
   })
 }
 
+test "a stop that's typed in after a new start withdraws the earlier list" with scenarios {
+  scenarios.run(main, autostart: false, () => {
+    for form in ["intake", "referral"] { write_file("district/{form}", "2027\n") }
+    _ = at(:district, "start", "--as district --limit 70")
+    list = at(:district, "reply", "9P5ZH 9EPGT WC70A NE8Y3 50000 0JBHX")
+    expect list.stdout.contains("For the courier")
+    expect code_in(at(:district, "start", "--as district")) == "MG584 ABQ03 EQNBP MT800 B21AK"
+
+    before = read_file_bytes("district.state")
+    refused = at(:district, "reply", "0V2ZG MGNM7")
+    expect refused.exit_code == 1 and refused.stdout == ""
+    expect refused.stderr.ends_with(
+      "nothing here has changed. If it's from an earlier exchange, don't use any list that you kept"
+        + " from that one.\n"
+    )
+    expect read_file_bytes("district.state") == before
+  })
+}
+
 test "a first code is refused however its exchange ended" with scenarios {
   with_folders(() => {
     old_opening = clinic_starts()
