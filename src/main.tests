@@ -891,6 +891,32 @@ test "whatever came before, an exchange works and old codes don't" (steps: Steps
   })
 }
 
+test "however late a stop comes, it warns against its exchange's list" (
+  since: Steps,
+  from: Side,
+  reason: message.StopReason,
+) with scenarios {
+  with_folders(() => {
+    var staff = Staff {}
+    staff.compare(from)
+    if reason is :changed { staff.take_step(:edit_form(from)) }
+    if reason is :unreadable {
+      main_host().edit_disk(disk => { disk.denied = [from.name] })
+    }
+
+    stop = code_in(if reason is :canceled { cancel_at(from) } else { at(from, "show") })
+    main_host().edit_disk(disk => { disk.denied = [] })
+
+    // An end in the wrong role takes the stop for its own code, and says how to put that right.
+    for step in since {
+      if step is not :start_in_wrong_role(_) { staff.take_step(step) }
+    }
+
+    told = at(from.other(), "reply", stop)
+    expect told.exit_code is 1 | 3 and (told.stdout + told.stderr).contains("don't use any list")
+  })
+}
+
 test "two ends that both lost their exchange can have the same one again" with scenarios {
   with_folders(() => {
     var staff = Staff {}
