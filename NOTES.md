@@ -11,8 +11,6 @@
   A random or dated first number would prevent that, but would change the codes in the given cases.
 - **The code that the district drops, when both start,** costs the clinic its list if it's first typed
   in after that exchange. It could be refused by its number, but so would a real code after a lost state.
-- **A stop that's typed in after a new exchange has begun** gives its reason, but doesn't say that it
-  withdraws the earlier list, of which staff may have a copy. Should it?
 - **Two ways round rule 7,** in which only the state file and its default folder are written. One is a
   FOLDER that's a link to a missing folder, above the default state. The next command is then refused.
   The other is a state file that was moved into its folder, while the command names some other folder.

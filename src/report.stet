@@ -141,6 +141,7 @@ pub fn describe_refusal(refusal: Refusal) -> Text {
         + " it, {steps_to_begin(from.other())}"
     :unknown_stop(from, reason) => "that code says that {cause(reason, from)}."
       + " It isn't from an exchange that's known here, so nothing here has changed."
+      + " If it's from an earlier exchange, don't use any list that you kept from that one."
     :not_understood => "that code is typed correctly, but makes no sense here."
       + " Check that both sides have the same version of foldertext."
     :damaged => "the saved exchange is damaged, or is from another version of foldertext."
