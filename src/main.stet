@@ -4,6 +4,7 @@ import file_details
 import io
 import settings
 import system
+import unix { FileInfo }
 import ./code { Limit }
 import ./commands { Mistyped, OtherFolder, Outcome }
 import ./exchange { Refusal }
@@ -117,11 +118,27 @@ fn is_compared(state: Path, command: Command) -> Bool {
   (:start(folder, _) | :reply(folder, _) | :show(folder)) =
     command else return state_file.is_in_own_folder(state)
   written = file_details.resolve_link(state)
+  if is_missing_elsewhere(folder, written) { return false }
   io.is_within(written, folder.path()) catch e {
     // Nothing can be written in a folder that's out of reach, and the survey will report that.
     if name_of(folder).resolved is none { false } else { fail e }
   }
 }
+
+// Whether the folder is in a missing one, as on an unplugged drive, that isn't on the way to the
+// state file. `io.is_within` would look at that one, which the limits deny with a line of their
+// own.
+fn is_missing_elsewhere(folder: cli.File, state: Path) -> Bool {
+  if not is_parent_missing(folder.path()) { return false }
+  if not is_parent_missing(state) { return true }
+
+  // Missing names are compared as they're written, so both of these would be in the state's path.
+  names = folder.text().split('/').filter(name => name is not "" | ".")
+  not names.last_items(2).all(name => state.display().split('/').has(name))
+}
+
+// Unlike a look at the parent itself, this needs no more access than the path has.
+fn is_parent_missing(path: Path) -> Bool { FileInfo.open_parent(path, :read) is :failed(:missing) }
 
 // A folder that can't be found isn't an error here. The survey finds it unreadable, and the other
 // side is told.
