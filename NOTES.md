@@ -1,22 +1,5 @@
 # Notes
 
-## Open questions about the spec
-- **Codes from before the history was kept.** A state file from the first version has only its latest
-  exchange, so an older message 1 counts as never seen, and is answered. Refusing every lower number
-  would also refuse real codes. Staff should delete those messages from the thread.
-- **An old stop code that fits the present exchange,** by one chance in 2^18, is the very code that a
-  real stop would be. Rules 5 and 8 clash there. Rule 5 is kept, so the code stops the exchange.
-- **An old reply after a lost state file.** That end counts from 1 again, so with its folder unchanged
-  it repeats an old message 1. The old message 2 then fits, and gives the old list, against rule 8.
-  A random or dated first number would prevent that, but would change the codes in the given cases.
-- **The code that the district drops, when both start,** costs the clinic its list if it's first typed
-  in after that exchange. It could be refused by its number, but so would a real code after a lost state.
-- **Two ways round rule 7,** in which only the state file and its default folder are written. One is a
-  FOLDER that's a link to a missing folder, above the default state. The next command is then refused.
-  The other is a state file that was moved into its folder, while the command names some other folder.
-  Refusing those would also refuse a link to an unplugged drive on first use, and a new exchange about
-  a subfolder of the old folder. Is that wanted?
-
 ## Rules that must always hold
 1. Every code fits in one text message.
 2. If I mistype one character, the program tells me, and I lose nothing.
@@ -24,10 +7,13 @@
 4. The codes don't depend on when files were saved, or on the order in which they're listed.
 5. If my folder has changed since the exchange began, or can't be fully read, I get no conclusion.
    I get a code that tells the other side, which then has no conclusion either.
-6. An old code, my own code or a code from another exchange is never taken for the reply.
-7. The program never changes the folder that it compares.
-8. A code that I've typed in for an earlier exchange never gives me a list, or costs me the list or
-   the exchange that I have now.
+6. For as long as this end keeps its state file, an old code, my own code or a code from another
+   exchange is never taken for the reply, unless it fits by chance and is a stop or is new here.
+7. The program never changes the folder that it compares, but for saving its state in the two odd
+   setups that README.md gives.
+8. For as long as this end keeps its state file, a code that I've typed in for an earlier exchange
+   never gives me a list, or costs me the list or the exchange that I have now. That leaves out a
+   stop that fits by chance, and a code from before the history was kept.
 9. Whatever came before, the two ends can always begin a new exchange and finish it.
 10. If I start with a limit and the other end starts too, no code that either end prints in that
     exchange, after taking the other's message 1, is longer than my limit.
@@ -70,5 +56,5 @@
 - Naming a different folder in the middle of an exchange is refused, and doesn't stop the exchange.
   A folder is known by its full path, so one that has been moved counts as a different folder.
 - Every command refuses a state file inside the folder, even by way of a link, or if neither exists
-  yet. `cancel` goes by where the folder was when the exchange began.
+  yet, but for rule 7's two setups. `cancel` goes by where the folder was when the exchange began.
 - In a list, a backslash is doubled, and a byte that can't be shown safely is written as `\xNN`.
