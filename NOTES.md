@@ -3,10 +3,11 @@
 ## Rules that must always hold
 1. Every code fits in one text message.
 2. If I mistype one character, the program tells me, and I lose nothing.
-3. The list has every file that differs, and no file that's the same at both ends.
+3. Of what isn't left out, the list has every file that differs, and no file that's the same at both
+   ends.
 4. The codes don't depend on when files were saved, or on the order in which they're listed.
-5. If my folder has changed since the exchange began, or can't be fully read, I get no conclusion.
-   I get a code that tells the other side, which then has no conclusion either.
+5. If what isn't left out of my folder has changed since the exchange began, or can't be fully read,
+   I get no conclusion. I get a code that tells the other side, which then has no conclusion either.
 6. For as long as this end keeps its state file, an old code, my own code or a code from another
    exchange is never taken for the reply, unless it fits by chance and is a stop or is new here.
 7. The program never changes the folder that it compares, but for saving its state in the two odd
@@ -14,12 +15,14 @@
 8. For as long as this end keeps its state file, a code that I've typed in for an earlier exchange
    never gives me a list, or costs me the list or the exchange that I have now. That leaves out a
    stop that fits by chance, and a code from before the history was kept.
-9. Whatever came before, the two ends can always begin a new exchange and finish it.
+9. Whatever came before, two ends whose patterns agree can always begin a new exchange and finish it.
 10. If I start with a limit and the other end starts too, no code that either end prints in that
     exchange, after taking the other's message 1, is longer than my limit.
-11. When both start, exactly one end gives way and the exchange finishes, whichever code is typed in
-    first.
-12. A result names every link in my folder.
+11. When both start and their patterns agree, exactly one end gives way and the exchange finishes,
+    whichever code is typed in first.
+12. A result names every link in my folder that isn't left out.
+13. Neither end gets a result unless both have the same patterns, as surely as the lists are right.
+14. Nothing that happens to a left-out path changes a code or a result, or stops an exchange.
 
 ## Other rules
 - The district's folder is the one to match. A new end that answers a message 1 takes the other
@@ -42,9 +45,12 @@
 - Typing in the latest code again, or repeating `start` before any reply, prints the same answer, or
   the stop if there has been one since. The present exchange's message 1 is refused as an earlier one
   once the other side's next code, or its stop, has been typed in.
-- A message 1 that's refused because an exchange is under way, because both sides started, or because
-  both have the same role, can be answered when that's no longer so. But it counts as an earlier one
-  once the other side's first code of another exchange has been taken, unless that code is a stop.
+- A message 1 that's refused because an exchange is under way, because both sides started, because
+  both have the same role, or because the patterns differ, can be answered when that's no longer so.
+  But it counts as an earlier one once the other side's first code of another exchange has been taken,
+  unless that code is a stop. That holds at an end that has had no exchange yet, too.
+- A message 1 is only refused for its patterns if it would otherwise begin an exchange. That refusal
+  comes before the stop for a folder that can't be read.
 - A message 1 that this end sent in the other role, after a wrong `--as`, is refused as an earlier one.
   So is the very same code from the other end, whose staff then follow the refusal's steps. A state
   file from before these were kept only knows that of its latest exchange.
@@ -58,3 +64,9 @@
 - Every command refuses a state file inside the folder, even by way of a link, or if neither exists
   yet, but for rule 7's two setups. `cancel` goes by where the folder was when the exchange began.
 - In a list, a backslash is doubled, and a byte that can't be shown safely is written as `\xNN`.
+- Patterns belong to the state file, and not to a folder, so `skip` may name any folder. While an
+  exchange is under way, even setting the same patterns again is refused.
+- `skip` goes by the patterns that it would leave in force, and only lists names. So a file that can't
+  be read, or a pipe, doesn't refuse it, but a missing folder does.
+- A matching subfolder is sorted with its final `/`. A link to a folder has none.
+- A state file inside the folder is refused even in a place that's left out.
