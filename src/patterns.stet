@@ -1,0 +1,52 @@
+// What an end leaves out of its folder. Patterns are bytes, as paths are, and only `*` is special.
+import bytes { Bytes }
+
+// They're sorted, and none is repeated, so the same patterns are always the same value.
+pub type Patterns { pub readonly sorted: List<List<u8>> }
+pub Patterns is Bytes
+
+pub const no_patterns = Patterns { sorted: [] }
+
+// Returns none if one of them could never match, since it has an empty, `.` or `..` part.
+pub fn Patterns.of(typed: [List<u8>]) -> Patterns? {
+  var sorted = typed.map(pattern => copy (pattern.strip_suffix("/") else pattern[..]))
+  if sorted.any(pattern => pattern.split('/').any(part => part is "" | "." | "..")) { return none }
+  sorted.sort()
+  sorted.dedup()
+  Patterns { sorted }
+}
+
+pub fn Patterns.is_empty(self) -> Bool { @sorted.is_empty() }
+
+// Whether the path itself matches, whatever is above it. The folder's own path is empty.
+pub fn Patterns.matches(self, path: [u8]) -> Bool {
+  if path.is_empty() { return false }
+  name = path.cut_last('/').1 else path
+  @sorted.any(pattern => {
+    if pattern.has('/') { matches_path(pattern, path) } else { matches_name(pattern, name) }
+  })
+}
+
+fn matches_path(pattern: [u8], path: [u8]) -> Bool {
+  var names = path.split('/')
+  for part in pattern.split('/') {
+    name = names.next() else return false
+    if not matches_name(part, name) { return false }
+  }
+
+  names.next() is none
+}
+
+// Taking the first place for each piece between stars leaves the most room for the next, so there's
+// no need to go back.
+fn matches_name(pattern: [u8], name: [u8]) -> Bool {
+  (head, some(starred)) = pattern.cut('*') else return pattern == name
+  var rest = name.strip_prefix(head) else return false
+  (middle, some(tail)) = starred.cut_last('*') else return rest.ends_with(starred)
+  for piece in middle.split('*') {
+    at = rest.find_bytes(piece) else return false
+    rest = rest[at + piece.size..]
+  }
+
+  rest.ends_with(tail)
+}
