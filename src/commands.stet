@@ -4,6 +4,7 @@ import io
 import ./code { Limit, Symbol, Typo }
 import ./exchange { Exchange, Refusal, Status }
 import ./message { Side }
+import ./patterns { no_patterns }
 import ./state_file { FolderName, Saved }
 import ./survey { Survey }
 
@@ -71,7 +72,7 @@ fn advance(
   name: FolderName,
   choose: pure fn(Exchange?, Survey) -> Exchange fails Refusal,
 ) -> Outcome {
-  found = survey.survey(folder)
+  found = survey.survey(folder, no_patterns)
   problems = if found is :unreadable(listed) { listed } else { [] }
   links = if found is :complete(inventory) { inventory.links() } else { [] }
   state_file.update(state, saved => {

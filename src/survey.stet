@@ -1,16 +1,20 @@
 // Reads a folder into an inventory. It's all or nothing: a folder that can't be fully read, or that
-// won't hold still, gives no inventory.
+// won't hold still, gives no inventory. What's left out is never opened.
 import file_trees
 import io
 import sha256
 import system
 import ./inventory { Digest, File, Inventory }
+import ./patterns { Patterns }
 
 pub type Survey = complete(Inventory) | unreadable(problems: List<Text>) | still_changing
 
 // A folder that changes while it's read is read again, so that one saved file doesn't end an
 // exchange before it has begun.
 const attempts = 3
+
+// How many more walks have to agree, if subfolders' own times keep changing.
+const extra_walks = 8
 
 // What the system says of an entry. If the stamps are the same after a walk as during it, then
 // there was a moment when the folder held just what was read.
@@ -29,13 +33,13 @@ data Walk {
   problems: List<io.Error> = [],
 }
 
-pub fn survey(path: Path) -> Survey uses files.read {
+pub fn survey(path: Path, patterns: Patterns) -> Survey uses files.read {
   var failures = List<io.Error>()
   for _ in 0..attempts {
-    reading = walk(path, reads_contents: true)
-    afterward = walk(path, reads_contents: false)
+    reading = walk(path, patterns, reads_contents: true)
+    (afterward, has_held_still) = look_again(path, patterns, reading)
     problems = if reading.problems.is_empty() { afterward.problems } else { reading.problems }
-    if reading.stamps == afterward.stamps and reading.vanished == afterward.vanished {
+    if has_held_still {
       if not problems.is_empty() { return unreadable(problems) }
       return :complete(Inventory.of(reading.files))
     }
@@ -47,13 +51,50 @@ pub fn survey(path: Path) -> Survey uses files.read {
   if failures.is_empty() { :still_changing } else { unreadable(failures) }
 }
 
+// Returns a later walk, and whether it shows that the folder held still while it was read.
+//
+// A subfolder's own size and times show a file that's moved about so that both walks miss it. But
+// they also change when something that's left out comes or goes, which mustn't count. So if that
+// may be the cause, it's enough that two walks running are the same, or that many agree on the
+// rest.
+fn look_again(path: Path, patterns: Patterns, reading: Walk) -> (Walk, Bool) {
+  var latest = walk(path, patterns, reads_contents: false)
+  if latest.is_same_as(reading) { return (latest, true) }
+  if patterns.is_empty() { return (latest, false) }
+
+  for _ in 0..extra_walks {
+    if not latest.has_entries_of(reading) or not latest.problems.is_empty() { break }
+    previous = replace(edit latest, walk(path, patterns, reads_contents: false))
+    if latest.is_same_as(previous) { break }
+  }
+
+  has_held_still = latest.has_entries_of(reading)
+  (latest, has_held_still)
+}
+
+fn Walk.is_same_as(self, other: Walk) -> Bool {
+  @stamps == other.stamps and @vanished == other.vanished
+}
+
+// Whether they're the same but for subfolders' own sizes and times.
+fn Walk.has_entries_of(self, other: Walk) -> Bool {
+  @vanished == other.vanished
+    and @stamps.size == other.stamps.size
+    and every at in 0..@stamps.size { @stamps[at].is_entry_of(other.stamps[at]) }
+}
+
+fn Stamp.is_entry_of(self, other: Stamp) -> Bool {
+  if @kind is :folder { other.kind is :folder and @path == other.path } else { self == other }
+}
+
 fn unreadable(problems: [io.Error]) -> Survey { :unreadable(problems.map(problem => "{problem}")) }
 
 // Goes on after a problem, so that all of them can be mended before the next try.
-fn walk(path: Path, reads_contents: Bool) -> Walk {
+fn walk(path: Path, patterns: Patterns, reads_contents: Bool) -> Walk {
   var found = Walk {}
   {
     file_trees.walk_in(io.Folder.open_to_read(path), entry => {
+      if patterns.matches(entry.relative_path) { return :skip }
       found.visit(entry, reads_contents) catch e { found.problems.push(e) }
       :enter
     })

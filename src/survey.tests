@@ -1,6 +1,7 @@
 import file_details
 import sim
 import system { FakeDisk }
+import ./patterns { no_patterns, patterns_of }
 
 fn clinic_disk() -> FakeDisk {
   var disk = FakeDisk.new()
@@ -13,8 +14,8 @@ fn clinic_disk() -> FakeDisk {
 
 with Fs, Disk, FileInfo, FileControl = clinic_disk()
 
-fn surveyed() -> Inventory {
-  :complete(found) = survey("forms") else panic("the survey wasn't complete")
+fn surveyed(patterns: Patterns = no_patterns) -> Inventory {
+  :complete(found) = survey("forms", patterns) else panic("the survey wasn't complete")
   found
 }
 
@@ -50,25 +51,26 @@ test "a link is compared by its target, and isn't followed" {
 
 test "every file and folder that can't be read is named" {
   Fs.denied = ["forms/intake", "forms/guides"]
-  expect survey("forms") is :unreadable([first, second])
+  expect survey("forms", no_patterns) is :unreadable([first, second])
     and first.contains("guides")
     and second.contains("intake")
 }
 
 test "a missing folder isn't an empty one" {
-  expect survey("froms") == :unreadable([`"froms": no such file or folder`])
-  expect survey("outside") is :unreadable(_)
+  expect survey("froms", no_patterns) == :unreadable([`"froms": no such file or folder`])
+  expect survey("outside", no_patterns) is :unreadable(_)
 }
 
 test "a pipe can't be read" {
   file_details.make_pipe("forms/guides/pipe", 0o600)
-  expect survey("forms") is :unreadable([problem]) and problem.starts_with(`"guides/pipe": `)
+  expect survey("forms", no_patterns) is :unreadable([problem])
+    and problem.starts_with(`"guides/pipe": `)
 }
 
 test "a failing disk never gives an inventory with something missing" {
   whole = surveyed()
   simulate(() => {
-    if survey("forms") is :complete(found) { expect found == whole }
+    if survey("forms", no_patterns) is :complete(found) { expect found == whole }
   })
 }
 
@@ -77,7 +79,7 @@ test "a name that's always listed and never found can't be read" {
   listings = FileInfo.read_folder.calls.filter_map(call => call.result)
   io.remove("forms/intake")
   for listing in listings { FileInfo.read_folder.answer_next(listing) }
-  expect survey("forms") == :unreadable([`"intake": no such file or folder`])
+  expect survey("forms", no_patterns) == :unreadable([`"intake": no such file or folder`])
 }
 
 // What the system says of each file in a quiet survey. The last answer is from the second walk.
@@ -98,7 +100,7 @@ test "an edit that keeps a file's size and time is noticed, and there are three 
     for answer in answers { FileInfo.stat.answer_next(answer) }
   }
 
-  found = survey("forms")
+  found = survey("forms", no_patterns)
   expect found == if spoiled_tries == 3 { :still_changing } else { :complete(surveyed()) }
 }
 
@@ -106,5 +108,23 @@ test "a folder that can't be listed again, to see that it's still empty, can't b
   io.make_folders("empty")
   FileInfo.read_folder.answer_next(:ok([]))
   FileInfo.read_folder.answer_next(:failed(:denied))
-  expect survey("empty") is :unreadable(_)
+  expect survey("empty", no_patterns) is :unreadable(_)
+}
+
+test "what's left out isn't found, though it's denied, a pipe or a link" {
+  before = surveyed()
+  io.make_folders("forms/guides/filled/2026")
+  for path in ["guides/filled/2026/amina", "draft.tmp"] { Fs.files["forms/{path}"] = [] }
+  file_details.make_pipe("forms/guides/pipe.tmp", 0o600)
+  file_details.make_symlink("../outside", "forms/link.tmp")
+  Fs.denied = ["forms/draft.tmp", each("forms/guides/filled", "forms/guides/filled/2026")]
+  expect surveyed(patterns_of(["filled", "*.tmp"])) == before
+}
+
+test "the folder itself is never left out" {
+  expect surveyed(patterns_of(["forms"])) == surveyed()
+  expect surveyed(patterns_of(["*"])).files.is_empty()
+  FileInfo.read_folder.answer_next(:failed(:denied))
+  FileInfo.read_folder.answer_next(:failed(:denied))
+  expect survey("forms", patterns_of(["*"])) is :unreadable(_)
 }
