@@ -17,8 +17,9 @@ pub data Message { from: Side, body: Body }
 
 pub type Body = opening(Opening) | reply(Reply) | stop(Stop)
 
-// `number` counts the exchanges, so that last month's codes don't fit this month's.
-pub data Opening { number: u32, limit: Limit, turn: Turn }
+// `number` counts the exchanges, so that last month's codes don't fit this month's. `patterns` is a
+// checksum of the sender's, and is none if it leaves nothing out.
+pub data Opening { number: u32, limit: Limit, patterns: u16? = none, turn: Turn }
 
 // `follows` comes from a hash of the code that this one answers.
 pub data Reply { follows: Link, turn: Turn }
@@ -67,17 +68,30 @@ pub data Tag { name: Int, contents: Int }
 pub type Answer = same | differs | absent
 
 // Use new ones with any change to what codes mean, so that two versions refuse each other's
-// openings. These two differ only in the width of the exchange's number.
+// openings. These differ only in the width of the exchange's number, and in whether there's a
+// checksum of patterns.
 const short_version = 1
 const long_version = 2
+const short_patterns_version = 3
+const long_patterns_version = 4
 
-fn version_for(number: u32) -> Int {
-  if number < 256 { short_version } else { long_version }
+fn version_for(number: u32, patterns: u16?) -> Int {
+  if patterns is none {
+    if number < 256 { short_version } else { long_version }
+  } else {
+    if number < 256 { short_patterns_version } else { long_patterns_version }
+  }
 }
 
 fn number_width(version: Int) -> Width {
-  if version == short_version { 8 } else { 32 }
+  if version == short_version or version == short_patterns_version { 8 } else { 32 }
 }
+
+fn has_patterns(version: Int) -> Bool {
+  version == short_patterns_version or version == long_patterns_version
+}
+
+const patterns_width = 16
 
 // A code's first symbol says who sent it and what kind it is, so claims needn't decode the rest.
 pub spec fn is_from(symbols: [Symbol], side: Side) -> Bool {
@@ -113,13 +127,16 @@ pub fn Turn.bit_size(self) -> Int {
 }
 
 // The number of bits that a turn may take in a code of this length.
-pub fn opening_room(limit: Limit, number: u32) -> Int {
-  bit_capacity(limit) - opening_header_bits(number)
+pub fn opening_room(limit: Limit, number: u32, patterns: u16? = none) -> Int {
+  bit_capacity(limit) - opening_header_bits(version_for(number, patterns))
 }
 
 pub fn reply_room(limit: Limit) -> Int { bit_capacity(limit) - reply_header_bits }
 
-fn opening_header_bits(number: u32) -> Int { 3 + 3 + number_width(version_for(number)) + 8 }
+fn opening_header_bits(version: Int) -> Int {
+  3 + 3 + number_width(version) + 8 + (if has_patterns(version) { patterns_width } else { 0 })
+}
+
 const reply_header_bits = 2 + link_bits
 
 fn bit_capacity(limit: Limit) -> Int { code.capacity(limit) * code.bits_per_symbol }
@@ -148,10 +165,11 @@ spec fn body_bits(body: Body) -> [Bool] {
 }
 
 spec fn opening_bits(opening: Opening) -> [Bool] {
-  version = version_for(opening.number)
+  version = version_for(opening.number, opening.patterns)
   number_bits(version, 3)
     + number_bits(opening.number, number_width(version))
     + number_bits(opening.limit, 8)
+    + (if opening.patterns is some(checksum) { number_bits(checksum, patterns_width) } else { [] })
     + turn_bits(opening.turn)
 }
 
@@ -180,10 +198,11 @@ fn Message.written(self) -> Writer {
     }
     :opening(opening) => {
       out.flag(true)
-      version = version_for(opening.number)
+      version = version_for(opening.number, opening.patterns)
       out.number(version, 3)
       out.number(opening.number, number_width(version))
       out.number(opening.limit, 8)
+      if opening.patterns is some(checksum) { out.number(checksum, patterns_width) }
       write_turn(edit out, opening.turn)
     }
     :stop(stop) => {
@@ -246,7 +265,8 @@ fn read_opening(edit input: Reader) -> Opening {
 
   version = input.number(3)
   number = u32(input.number(number_width(version)))
-  if version != version_for(number) { fail Malformed {} }
   limit = Limit.of(input.number(8)) else fail Malformed {}
-  Opening { number, limit, turn: read_turn(edit input) }
+  patterns: u16? = if has_patterns(version) { u16(input.number(patterns_width)) } else { none }
+  if version != version_for(number, patterns) { fail Malformed {} }
+  Opening { number, limit, patterns, turn: read_turn(edit input) }
 }

@@ -39,11 +39,11 @@ test "a question's size is known before it's written" (question: Question, width
   }
 }
 
-test "a turn has all the room that its header leaves" (limit: Limit, number: u32) {
+test "a turn has all the room that its header leaves" (limit: Limit, number: u32, patterns: u16?) {
   turn = Turn { move: :propose([0; 8]) }
-  opening = Message { from: :clinic, body: :opening(Opening { number, limit, turn }) }
+  opening = Message { from: :clinic, body: :opening(Opening { number, limit, patterns, turn }) }
   reply = Message { from: :clinic, body: :reply(Reply { follows: 0, turn }) }
-  expect opening.written().size() - turn.bit_size() + opening_room(limit, number)
+  expect opening.written().size() - turn.bit_size() + opening_room(limit, number, patterns)
     == bit_capacity(limit)
   expect reply.written().size() - turn.bit_size() + reply_room(limit) == bit_capacity(limit)
 }
@@ -62,4 +62,12 @@ test "an opening from another version is refused" {
   var symbols = Message { from: :clinic, body: :opening(opening) }.symbols()
   symbols[0] ^= 1
   expect decode(symbols) fails Malformed {}
+}
+
+// Earlier builds refuse every version but 1 and 2.
+test "an opening has a new version just if it has patterns" (number: u32, patterns: u16?) {
+  opening = Opening { number, limit: 160, patterns, turn: Turn { move: :propose([0; 8]) } }
+  var input = Reader.new(Message { from: :clinic, body: :opening(opening) }.symbols())
+  _ = input.number(3)
+  expect (input.number(3) is 1 | 2) == (patterns is none)
 }
