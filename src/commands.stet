@@ -2,7 +2,7 @@
 // there's anything to print, so a code that's shown is never one that this side has forgotten.
 import io
 import ./code { Limit, Symbol, Typo }
-import ./exchange { Exchange, Refusal, Status }
+import ./exchange { Exchange, Refusal, Setup, Status }
 import ./message { Side }
 import ./patterns { no_patterns }
 import ./state_file { FolderName, Saved }
@@ -21,7 +21,12 @@ pub data Mistyped { typo: Typo, group: Int? }
 pub data OtherFolder { expected: Text }
 
 pub fn start(state: Path, folder: Path, name: FolderName, side: Side, limit: Limit) -> Outcome {
-  advance(state, folder, name, (saved, survey) => exchange.start(saved, side, limit, survey))
+  advance(
+    state,
+    folder,
+    name,
+    (saved, survey) => exchange.start(saved, Setup {}, side, limit, survey),
+  )
 }
 
 pub fn reply(state: Path, folder: Path, name: FolderName, typed: [u8]) -> Outcome {
@@ -33,7 +38,7 @@ pub fn reply(state: Path, folder: Path, name: FolderName, typed: [u8]) -> Outcom
     state,
     folder,
     name,
-    (saved, survey) => exchange.receive(saved, payload, survey),
+    (saved, survey) => exchange.receive(saved, Setup {}, payload, survey),
   ) catch Refusal(refusal) {
     if refusal.puts_off() { put_off(state, payload) }
     fail refusal

@@ -12,6 +12,7 @@ import ./message {
   Body, Link, Message, Opening, Reply, Side, Stop, StopReason, Subject, Turn, is_from, is_opening,
   is_reply, is_stop,
 }
+import ./patterns { Patterns, no_patterns }
 import ./survey { Survey }
 
 part rules/beginning, rules/both_start, rules/old_codes, rules/replies, rules/stops
@@ -24,7 +25,13 @@ pub data Exchange {
   fingerprint: Digest?,            // none if the folder couldn't be read when the exchange began
   codes: List<List<Symbol>> = [],  // both sides' codes in order, apart from a stop
   phase: Phase = :under_way,
-  history: History = History {},  // of the exchanges other than this one
+  history: History = History {},     // of the exchanges other than this one
+  patterns: Patterns = no_patterns,  // this end's, when the exchange began
+}
+
+// What an end keeps apart from its exchange.
+pub data Setup {
+  patterns: Patterns = no_patterns,  // for each exchange that begins from now on
 }
 
 pub type Phase = under_way | concluded | stopped(by: Side, reason: StopReason)
@@ -45,6 +52,7 @@ pub type Refusal =
   | both_started(first: Side)
   | from_this_side(Side)
   | same_role(Side)  // a message 1 in this side's role, which this end didn't send
+  | other_patterns(from: Side, ours: Patterns, has_started: Bool)
   | out_of_turn
   | earlier_opening(from: Side)
   | unknown_stop(from: Side, reason: StopReason)
@@ -52,14 +60,25 @@ pub type Refusal =
   | damaged
 
 // Whether what was refused is a message 1 that could be answered later.
-pub fn Refusal.puts_off(self) -> Bool { self is :under_way | :both_started(_) | :same_role(_) }
+pub fn Refusal.puts_off(self) -> Bool {
+  self is :under_way | :both_started(_) | :same_role(_) | :other_patterns(..)
+}
 
 // Begins an exchange, in place of one that has ended. Starting again before any reply has been
 // typed in just gives the same code.
-pub fn start(previous: Exchange?, side: Side, limit: Limit, survey: Survey) -> Exchange {
+pub fn start(
+  previous: Exchange?,
+  setup: Setup,
+  side: Side,
+  limit: Limit,
+  survey: Survey,
+) -> Exchange {
   // Only an exchange that's under way can keep a new one from beginning.
   claim if previous?.phase is not some(:under_way) {
-    succeeds and result.is_new(side, side, limit, survey) and result.codes.is_empty()
+    succeeds
+      and result.is_new(side, side, limit, survey)
+      and result.codes.is_empty()
+      and result.patterns == setup.patterns
   }
 
   claim if succeeds and previous is some(earlier) { remembers(result, earlier) }
@@ -72,12 +91,20 @@ pub fn start(previous: Exchange?, side: Side, limit: Limit, survey: Survey) -> E
 
   history = history_after(previous)
   number = history.highest_number + 1
-  Exchange { side, opened_by: side, number, limit, fingerprint: fingerprint_of(survey), history }
+  Exchange {
+    side,
+    opened_by: side,
+    number,
+    limit,
+    fingerprint: fingerprint_of(survey),
+    history,
+    patterns: setup.patterns,
+  }
 }
 
 // Returns the exchange with the other side's code added, or a new one if that's an opening. A code
 // that's typed in twice running is only added once.
-pub fn receive(current: Exchange?, payload: [Symbol], survey: Survey) -> Exchange {
+pub fn receive(current: Exchange?, setup: Setup, payload: [Symbol], survey: Survey) -> Exchange {
   // This side's own codes are refused.
   claim if current is some(known) and is_from(payload, known.side) { fails }
 
@@ -86,13 +113,15 @@ pub fn receive(current: Exchange?, payload: [Symbol], survey: Survey) -> Exchang
     result.limit <= known.limit
   }
 
-  // A new opening begins an exchange, unless another is in the way.
+  // A new opening begins an exchange, unless another is in the way or the patterns differ.
   claim if message.decode(payload) returns typed and typed.body is :opening(opening) {
-    if is_ready_for(current, payload, opening.limit) {
+    if is_ready_for(current, payload, opening.limit)
+        and opening.patterns == setup.patterns.checksum(opening.number) {
       succeeds
         and result.codes == [payload]
         and result.number == opening.number
         and result.is_new(typed.from.other(), typed.from, opening.limit, survey)
+        and result.patterns == setup.patterns
     }
   }
 
@@ -151,6 +180,11 @@ pub fn receive(current: Exchange?, payload: [Symbol], survey: Survey) -> Exchang
   match received.body {
     :opening(opening) => {
       if current is some(known) and known.opening_refusal(opening) is some(refusal) { fail refusal }
+      if opening.patterns != setup.patterns.checksum(opening.number) {
+        has_started = current?.phase is some(:under_way)
+        fail Refusal.other_patterns(received.from, setup.patterns, has_started)
+      }
+
       var history = history_after(current)
       history.close_put_off()
       Exchange {
@@ -161,6 +195,7 @@ pub fn receive(current: Exchange?, payload: [Symbol], survey: Survey) -> Exchang
         fingerprint: fingerprint_of(survey),
         codes: [copy payload],
         history,
+        patterns: setup.patterns,
       }
     }
     :reply(reply) => {
@@ -375,8 +410,14 @@ fn Exchange.replay(self, inventory: Inventory) -> Played {
 
   var comparison = Comparison.new(inventory, @first_subject()), played = Played {}
   if @opened_by == @side {
-    turn = comparison.open(message.opening_room(@limit, @number))
-    played.codes.push(@symbols(:opening(Opening { number: @number, limit: @limit, turn })))
+    patterns = @patterns.checksum(@number)
+    turn = comparison.open(message.opening_room(@limit, @number, patterns))
+    played.codes.push(@symbols(:opening(Opening {
+      number: @number,
+      limit: @limit,
+      patterns,
+      turn,
+    })))
   }
 
   while played.differences is none and @codes.get(played.codes.size) is some(theirs) {

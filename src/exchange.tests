@@ -1,7 +1,8 @@
 import ./inventory { File }
+import ./patterns { patterns_of }
 
 // One end of an exchange, which keeps it between calls as the program does.
-type End { survey: Survey, saved: Exchange? = none }
+type End { survey: Survey, saved: Exchange? = none, setup: Setup = Setup {} }
 
 // A folder of 300 forms, which are alike at both ends but for the first.
 fn folder(first_form: u8) -> Survey { :complete(Inventory.of(forms(first_form))) }
@@ -24,10 +25,12 @@ fn End.settle(edit self, take exchange: Exchange) -> Status {
 }
 
 fn End.begin(edit self, side: Side, limit: Limit = 160) -> Status {
-  @settle(start(@saved, side, limit, @survey))
+  @settle(start(@saved, @setup, side, limit, @survey))
 }
 
-fn End.enter(edit self, text: Str) -> Status { @settle(receive(@saved, code.read(text), @survey)) }
+fn End.enter(edit self, text: Str) -> Status {
+  @settle(receive(@saved, @setup, code.read(text), @survey))
+}
 
 fn End.cancel(edit self) {
   edit exchange = @saved else panic("it has begun")
@@ -196,7 +199,7 @@ test "an exchange goes on as it began, though this build would have compared sub
   guides = List.filled_by(60, n => File { path: "guides/{n}".bytes, digest: [0; 32] })
   var clinic = End { survey: :complete(Inventory.of(alike)) }
   var district = End { survey: :complete(Inventory.of(alike + guides)) }
-  opening = code_in(clinic.settle(start(none, :clinic, 60, clinic.survey)))
+  opening = code_in(clinic.settle(start(none, Setup {}, :clinic, 60, clinic.survey)))
   earlier_answer = "WJ8GK T3AHD AN581 NJBC2 FRXDF RP8D6 ATMAH 6PPCT 03V00 7DRCB"
   expect code_in(district.enter(opening)) != earlier_answer
   if edit district.saved is some(saved) { saved.codes[1] = code.read(earlier_answer) }
@@ -320,4 +323,60 @@ test "an old reply is refused even if its hash fits, and the real one is taken" 
   expect clinic.enter(answer) is :concluded(found, some(last))
     and found.only_here.is_empty() == is_mended
     and district.enter(last.code) is :concluded(..)
+}
+
+fn leaving_out(typed: [Str], survey: Survey = one_form("a")) -> End {
+  End { survey, setup: Setup { patterns: patterns_of(typed) } }
+}
+
+const pattern_lists: List<List<Str>> = [[], ["filled"], ["Filled"], ["filled", "*.tmp"]]
+
+test "a first code is answered just if the patterns are the same" {
+  var clinic = leaving_out(each(pattern_lists)), district = leaving_out(each(pattern_lists))
+  opening = code_in(clinic.begin(:clinic))
+  if clinic.setup != district.setup {
+    expect district.enter(opening) fails :other_patterns(:clinic, ours, false)
+      and ours == district.setup.patterns
+    district.setup = clinic.setup
+  }
+
+  expect clinic.enter(code_in(district.enter(opening))) is :concluded(_, some(last))
+    and district.enter(last.code) is :concluded(_, none)
+}
+
+test "every other refusal of a first code comes before the one for its patterns" {
+  var clinic = leaving_out(["filled"]), district = leaving_out([])
+  opening = code_in(clinic.begin(:clinic))
+  expect clinic.enter(code_in(district.begin(:district))) fails :both_started(:clinic)
+  expect district.enter(opening) fails :other_patterns(:clinic, _, true)
+
+  var twin = leaving_out([]), both = played_to(2)
+  expect clinic.enter(code_in(twin.begin(:clinic))) fails :same_role(:clinic)
+  expect both.ends[1].enter(opening) fails :under_way
+  both.ends[1].cancel()
+  _ = both.ends[1].begin(:district)
+  both.ends[1].setup = clinic.setup
+  expect both.ends[1].enter(both.sent[0]) fails :earlier_opening(:clinic)
+}
+
+test "with any number of patterns, every code fits" (limit: Limit, number: u32) {
+  typed = List.filled_by(100, n => "filled {n}")
+  var ends = Side.all.map(side => leaving_out(typed.map(text => text[..]), much_edited(side)))
+  fingerprint = fingerprint_of(ends[0].survey)
+  patterns = ends[0].setup.patterns
+  var status = ends[0].settle(Exchange {
+    side: :clinic,
+    opened_by: :clinic,
+    number,
+    limit,
+    fingerprint,
+    patterns,
+  })
+
+  while status is :waiting(sent) | :concluded(_, some(sent)) {
+    expect sent.code.size <= limit
+    status = ends[sent.number % 2].enter(sent.code)
+  }
+
+  expect status is :concluded(found, none) and found.changed.size == 30
 }

@@ -1,5 +1,6 @@
 // What an end leaves out of its folder. Patterns are bytes, as paths are, and only `*` is special.
 import bytes { Bytes }
+import sha256
 
 // They're sorted, and none is repeated, so the same patterns are always the same value.
 pub type Patterns { pub readonly sorted: List<List<u8>> }
@@ -17,6 +18,23 @@ pub fn Patterns.of(typed: [List<u8>]) -> Patterns? {
 }
 
 pub fn Patterns.is_empty(self) -> Bool { @sorted.is_empty() }
+
+// Stands for the patterns in a hash. With none it's empty, which leaves the hash as it was before
+// there were patterns.
+pub fn Patterns.digest(self) -> List<u8> {
+  if @is_empty() { return [] }
+  copy sha256.sha256(@sorted.flat_map(pattern => copy sha256.sha256(pattern)[..]))[..]
+}
+
+// What message 1 says of the patterns. It's short, to leave room. The exchange's number goes into
+// it, so that patterns whose checksums agree by chance don't do so in the next exchange too.
+pub fn Patterns.checksum(self, number: u32) -> u16? {
+  claim (result is none) == @sorted.is_empty()
+
+  if @is_empty() { return none }
+  hash = sha256.sha256(concat([number.be_bytes(), @digest()]))
+  hash.be16(0) else panic("a digest has 32 bytes")
+}
 
 // Whether the path itself matches, whatever is above it. The folder's own path is empty.
 pub fn Patterns.matches(self, path: [u8]) -> Bool {

@@ -37,6 +37,12 @@ test "only a star is special, and case counts" {
   expect patterns_of([pattern]).matches(path) == is_match
 }
 
+test "patterns that are written differently have different digests" {
+  lists: List<List<Text>> = [[], ["ab"], ["a", "b"], ["a/b"], ["a*"], ["a**"], ["A*"], ["a", "a*"]]
+  expect Set.of(lists.map(typed => patterns_of(typed.map(text => text[..])).digest())).size
+    == lists.size
+}
+
 test "many stars don't take long" {
   expect not patterns_of(["*a".repeat(100) + "*b*"]).matches("a".repeat(255))
 }

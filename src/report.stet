@@ -4,6 +4,7 @@ import ./code { Typo }
 import ./comparison { Differences }
 import ./exchange { Outgoing, Refusal, Status }
 import ./message { Side, StopReason }
+import ./patterns { Patterns }
 
 // `problems` says what couldn't be read in this run, and `links` has the folder's links.
 pub fn describe(status: Status, side: Side, problems: [Text], links: [List<u8>]) -> Text {
@@ -75,11 +76,19 @@ fn conclusion(found: Differences, side: Side) -> List<Text> {
   parts
 }
 
+fn left_out(patterns: Patterns) -> Text {
+  if patterns.is_empty() { return "Nothing is left out." }
+  listing("Left out", patterns.sorted, "pattern")
+}
+
 fn add_list(edit parts: List<Text>, title: Str, paths: [List<u8>], noun: Str = "file") {
-  if paths.is_empty() { return }
+  if not paths.is_empty() { parts.push(listing(title, paths, noun)) }
+}
+
+fn listing(title: Str, paths: [List<u8>], noun: Str) -> Text {
   lines = paths.map(path => "  {printable(path)}")
   count = paths.size.with_noun(noun, "{noun}s")
-  parts.push("{title} ({count}):\n{lines.join("\n")}")
+  "{title} ({count}):\n{lines.join("\n")}"
 }
 
 fn add_count(edit parts: List<Text>, title: Str, count: Int, holder: Side) {
@@ -132,6 +141,7 @@ pub fn describe_refusal(refusal: Refusal) -> Text {
       "that code is from the {side.name}, and this is the {side.name}."
         + " Type in the code that the {side.other().name} sent."
         + " If this is really the {side.other().name}, {steps_to_begin(side.other())}"
+    :other_patterns(from, ours, has_started) => describe_mismatch(from, ours, has_started)
     :out_of_turn => "that isn't the answer to this side's latest code. It's an old message, or is"
       + " from another exchange. `foldertext show` prints where this one stands."
       + " A district needs a separate --state file for each clinic."
@@ -147,6 +157,19 @@ pub fn describe_refusal(refusal: Refusal) -> Text {
     :damaged => "the saved exchange is damaged, or is from another version of foldertext."
       + " Use `foldertext cancel`, and start again."
   }
+}
+
+// Patterns can't be changed while an exchange is under way, as it is here if both sides started.
+fn describe_mismatch(from: Side, ours: Patterns, has_started: Bool) -> Text {
+  cancel = "use `foldertext cancel`, and don't send the code that it prints. Then"
+  skip = "use `foldertext skip FOLDER PATTERN...`, or `--none` in place of the patterns,"
+  [
+    "the two ends don't leave out the same things, so that code wasn't answered. At this end:",
+    left_out(ours),
+    "Agree on the patterns with the {from.name}, where `foldertext skip FOLDER` prints theirs.",
+    "To change them here,{if has_started { " {cancel}" } else { "" }} {skip} and type this code in again.",
+    "To change them at the {from.name}, staff there {cancel} they {skip} and `foldertext start`, and send the new code.",
+  ].join("\n\n")
 }
 
 fn steps_to_begin(side: Side) -> Text {

@@ -2,10 +2,16 @@
 part of exchange
 
 // Once an exchange has ended, `start` begins another, with a number above all that came before.
-pub proof fn start_takes_a_new_number(ended: Exchange, side: Side, limit: Limit, survey: Survey) {
+pub proof fn start_takes_a_new_number(
+  ended: Exchange,
+  setup: Setup,
+  side: Side,
+  limit: Limit,
+  survey: Survey,
+) {
   require ended.phase is not :under_way
 
-  claim if start(ended, side, limit, survey) returns next {
+  claim if start(ended, setup, side, limit, survey) returns next {
     next.number == ended.highest_number() + 1 and next.highest_number() == next.number
   }
 }
@@ -18,13 +24,18 @@ spec fn Exchange.is_new(self, side: Side, opened_by: Side, limit: Limit, survey:
     and @began_with(survey)
 }
 
-// Whether that's a message 1 with this exchange's number and limit. No other exchange of this
-// side's has the number, so none has that code.
+// Whether that's a message 1 with this exchange's number, limit and patterns. No other exchange of
+// this side's has the number, so none has that code.
 spec fn Exchange.is_opened_with(self, payload: [Symbol]) -> Bool {
   any turn: Turn {
     Message {
       from: @side,
-      body: :opening(Opening { number: @number, limit: @limit, turn }),
+      body: :opening(Opening {
+        number: @number,
+        limit: @limit,
+        patterns: @patterns.checksum(@number),
+        turn,
+      }),
     }.is_written_as(payload)
   }
 }

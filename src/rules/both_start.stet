@@ -11,6 +11,8 @@ spec fn Exchange.has_only_sent(self, opening: [Symbol]) -> Bool {
 pub proof fn exactly_one_end_gives_way(
   here: Exchange,
   there: Exchange,
+  our_setup: Setup,
+  their_setup: Setup,
   ours: [Symbol],
   theirs: [Symbol],
   our_survey: Survey,
@@ -19,16 +21,19 @@ pub proof fn exactly_one_end_gives_way(
   require here.side != there.side and here.has_only_sent(ours) and there.has_only_sent(theirs)
   require not here.knows(theirs) and not there.knows(ours)
 
-  // They don't both refuse, and they don't both answer.
-  claim if receive(here, theirs, our_survey) fails _
-      and receive(there, ours, their_survey) fails _ {
+  // If their patterns agree, they don't both refuse. And they never both answer.
+  claim if [there.patterns, our_setup.patterns, their_setup.patterns].all(
+    each => each == here.patterns
+  )
+      and receive(here, our_setup, theirs, our_survey) fails _
+      and receive(there, their_setup, ours, their_survey) fails _ {
     false
   }
 
-  claim if receive(here, theirs, our_survey) returns next {
+  claim if receive(here, our_setup, theirs, our_survey) returns next {
     next.codes == [theirs]
       and next.limit == there.limit
       and there.limit <= here.limit
-      and not receive(there, ours, their_survey) returns _
+      and not receive(there, their_setup, ours, their_survey) returns _
   }
 }

@@ -37,18 +37,28 @@ spec fn Exchange.highest_number(self) -> Int {
 }
 
 // An opening that was put off counts as an old one once the other side joins another exchange.
-pub proof fn joining_closes_what_was_put_off(known: Exchange, payload: [Symbol], survey: Survey) {
+pub proof fn joining_closes_what_was_put_off(
+  known: Exchange,
+  setup: Setup,
+  payload: [Symbol],
+  survey: Survey,
+) {
   require is_opening(payload) or (known.opened_by == known.side and known.codes.size == 1)
 
-  claim if receive(known, payload, survey) returns next and next.codes != known.codes {
+  claim if receive(known, setup, payload, survey) returns next and next.codes != known.codes {
     every opening in known.history.put_off { next.is_old_opening(opening) }
   }
 }
 
 // No code replaces an exchange that's under way, unless both sides started and it's the message 1
 // that goes first.
-pub proof fn no_code_replaces_a_live_exchange(known: Exchange, payload: [Symbol], survey: Survey) {
-  claim if receive(known, payload, survey) returns next {
+pub proof fn no_code_replaces_a_live_exchange(
+  known: Exchange,
+  setup: Setup,
+  payload: [Symbol],
+  survey: Survey,
+) {
+  claim if receive(known, setup, payload, survey) returns next {
     (carries_on(next, known) and known.codes.is_prefix_of(next.codes))
       or (message.decode(payload).body is :opening(opening) and known.makes_way_for(opening.limit))
   }
@@ -61,10 +71,15 @@ spec fn Exchange.makes_way_for(self, limit: Limit) -> Bool {
 }
 
 // A result is only lost to its own exchange's stop, or to a message 1 that's new here.
-pub proof fn no_other_code_costs_the_list(known: Exchange, payload: [Symbol], survey: Survey) {
+pub proof fn no_other_code_costs_the_list(
+  known: Exchange,
+  setup: Setup,
+  payload: [Symbol],
+  survey: Survey,
+) {
   require known.phase is :concluded
 
-  claim if receive(known, payload, survey) returns next and not identical(next, known) {
+  claim if receive(known, setup, payload, survey) returns next and not identical(next, known) {
     match message.decode(payload).body {
       :stop(stop) => stop.exchange == known.id()
       :opening(_) => not known.is_old_opening(payload)

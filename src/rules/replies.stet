@@ -3,10 +3,15 @@
 part of exchange
 
 // A code of this exchange, or a message 1 that this end sent in either role, changes nothing.
-pub proof fn no_code_is_taken_twice(known: Exchange, payload: [Symbol], survey: Survey) {
+pub proof fn no_code_is_taken_twice(
+  known: Exchange,
+  setup: Setup,
+  payload: [Symbol],
+  survey: Survey,
+) {
   require known.codes.has(payload) or known.history.own_openings.has(payload)
 
-  claim if receive(known, payload, survey) returns next { identical(next, known) }
+  claim if receive(known, setup, payload, survey) returns next { identical(next, known) }
 }
 
 // A reply carries the link to the code that it answers, unless that would make it an old reply.
@@ -19,13 +24,14 @@ spec fn Exchange.is_answer(self, reply: Reply, from: Side, answered: [Symbol]) -
 // A reply only has an effect if it answers the latest code, and is then added after that code.
 pub proof fn a_reply_answers_the_latest_code(
   known: Exchange,
+  setup: Setup,
   payload: [Symbol],
   reply: Reply,
   survey: Survey,
 ) {
   require message.decode(payload) returns typed and typed.body == :reply(reply)
 
-  claim if receive(known, payload, survey) returns next and not identical(next, known) {
+  claim if receive(known, setup, payload, survey) returns next and not identical(next, known) {
     known.phase is :under_way
       and next.codes == known.codes + [payload]
       and known.codes.last() is some(latest)

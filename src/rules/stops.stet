@@ -11,9 +11,11 @@ pub spec fn holds_no_stop(current: Exchange?) -> Bool {
     and (every payload in known.history.put_off { not is_stop(payload) })
 }
 
-// Whether `later` has the fingerprint that `earlier` began with, and its stop if it had one.
+// Whether `later` has the fingerprint and the patterns that `earlier` began with, and its stop if
+// it had one.
 spec fn carries_on(later: Exchange, earlier: Exchange) -> Bool {
   later.fingerprint == earlier.fingerprint
+    and later.patterns == earlier.patterns
     and later.side == earlier.side
     and later.limit == earlier.limit
     and later.codes.first() == earlier.codes.first()
@@ -28,10 +30,15 @@ spec fn Exchange.began_with(self, survey: Survey) -> Bool {
   }
 }
 
-// A code can only change the fingerprint or lift a stop by being message 1 of another exchange,
-// which then has the folder's present fingerprint.
-pub proof fn a_code_keeps_fingerprint_and_stop(known: Exchange, payload: [Symbol], survey: Survey) {
-  claim if receive(known, payload, survey) returns next {
+// A code can only change the fingerprint or the patterns, or lift a stop, by being message 1 of
+// another exchange, which then has the folder's present fingerprint.
+pub proof fn a_code_keeps_fingerprint_and_stop(
+  known: Exchange,
+  setup: Setup,
+  payload: [Symbol],
+  survey: Survey,
+) {
+  claim if receive(known, setup, payload, survey) returns next {
     carries_on(next, known)
       or (is_opening(payload)
         and not known.codes.has(payload)
@@ -41,8 +48,14 @@ pub proof fn a_code_keeps_fingerprint_and_stop(known: Exchange, payload: [Symbol
 }
 
 // Repeating `start` doesn't take a changed folder for the first one.
-pub proof fn start_keeps_fingerprint(known: Exchange, side: Side, limit: Limit, survey: Survey) {
-  claim if start(known, side, limit, survey) returns next {
+pub proof fn start_keeps_fingerprint(
+  known: Exchange,
+  setup: Setup,
+  side: Side,
+  limit: Limit,
+  survey: Survey,
+) {
+  claim if start(known, setup, side, limit, survey) returns next {
     if known.phase is :under_way { identical(next, known) } else { next.began_with(survey) }
   }
 }
@@ -57,6 +70,7 @@ spec fn Exchange.stop_message(self, reason: StopReason) -> Message {
 pub proof fn a_stop_reaches_the_other_side(
   here: Exchange,
   there: Exchange,
+  setup: Setup,
   payload: [Symbol],
   reason: StopReason,
   survey: Survey,
@@ -65,7 +79,7 @@ pub proof fn a_stop_reaches_the_other_side(
   require holds_no_stop(there)
   require message.decode(payload) returns typed and typed == here.stop_message(reason)
 
-  claim receive(there, payload, survey).phase
+  claim receive(there, setup, payload, survey).phase
     == if there.phase is :stopped(..) { there.phase } else { :stopped(here.side, reason) }
 
   prove here.id() == there.id()
