@@ -12,6 +12,7 @@ import ./bit_string { Malformed }
 import ./inventory { File, Inventory }
 import ./message { Answer, Census, Question, Questions, Subject, Summary, Tag, Turn, Widths }
 import ./pass { Group, Item, Pass, empty_checksum, every_path, look_up }
+import ./patterns { Patterns, no_patterns }
 import ./plan
 
 part rules/lists
@@ -26,6 +27,7 @@ type Asked = part(Group) | item(id: Size)
 pub type Comparison {
   files: List<File>,
   marks: List<Mark>,
+  patterns: Patterns,  // what was left out of the files
   subject: Subject = :files,
   pass: Pass,
   subfolders: List<List<Size>> = [],  // the files behind each item of a pass over subfolders
@@ -51,11 +53,23 @@ pub type Progress = continues(Turn) | concluded(Differences, last_turn: Turn?)
 
 // If this side's first turn has already been sent, `first_subject` is what that asked about. It
 // stands, even if it was chosen by a build that weighed it differently.
-pub fn Comparison.new(inventory: Inventory, first_subject: Subject? = none) -> Comparison {
+pub fn Comparison.new(
+  inventory: Inventory,
+  first_subject: Subject? = none,
+  patterns: Patterns = no_patterns,
+) -> Comparison {
+  claim result.patterns == patterns
   claim result.files == inventory.files and every mark in result.marks { mark is :unmarked }
 
   marks = List.filled(inventory.files.size, Mark.unmarked)
-  var comparison = Comparison { files: inventory.files, marks, pass: Pass.of([]), first_subject }
+  var comparison = Comparison {
+    files: inventory.files,
+    marks,
+    patterns,
+    pass: Pass.of([]),
+    first_subject,
+  }
+
   comparison.begin_pass(:files)
   comparison
 }
@@ -75,7 +89,7 @@ pub fn Comparison.respond(edit self, turn: Turn, room: Int) -> Progress {
     if sent.move is :propose(ours) | :agree(ours) { @has_summary(ours) }
   }
 
-  claim @files == old @files
+  claim @files == old @files and @patterns == old @patterns
 
   if (turn.census is none) == (@their_census is none) { fail Malformed {} }
   @their_census = @their_census else turn.census
@@ -157,14 +171,14 @@ fn Comparison.census(self) -> Census {
   Census { files: @files.size, subfolders: hash.digest()[0] }
 }
 
-// A strong hash of all that another pass would compare.
+// A strong hash of the patterns, and of all that another pass would compare.
 fn Comparison.summary(self) -> Summary {
   claim @has_summary(result)
 
-  var hashed = List<u8>()
+  var hashed = @patterns.digest()
   remaining = @remaining()
   for at, id in remaining {
-    invariant hashed == hashed_form(@compared()[..at])
+    invariant hashed == @patterns.hashed() + hashed_form(@compared()[..at])
 
     prove @compared()[at] == @compared_file(id)
     hashed.extend(sha256.sha256(@files[id].path))

@@ -1,4 +1,5 @@
 import ./code { Limit }
+import ./patterns { patterns_of }
 
 // How one path stands between the two folders.
 type Case = identical | changed | first_only | second_only
@@ -182,4 +183,17 @@ test "a proposal can only be agreed to with its own summary" {
     and turn.move is :propose(_)
   wrong = each(message.Move.agree([0; 8]), message.Move.propose(second.summary()))
   expect second.respond(Turn { move: wrong }, 600) fails Malformed {}
+}
+
+test "sides with other patterns never conclude, though their files are the same" {
+  same = folders_of(scattered(each(0, 5, 100), 0)).first
+  others = each(no_patterns, patterns_of(["*.tmp"]))
+  var sides =
+    [patterns_of(["filled"]), others].map(patterns => Comparison.new(same, none, patterns))
+  var turn = sides[0].open(600)
+  for number in 1..30 {
+    progress = sides[number % 2].respond(turn, 600)
+    expect progress is :continues(_)
+    if progress is :continues(next) { turn = next }
+  }
 }

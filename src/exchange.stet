@@ -304,8 +304,11 @@ pub fn Exchange.advance(edit self, survey: Survey) -> Status {
     survey is :complete(inventory) and old @fingerprint == inventory.fingerprint()
   }
 
-  // A result is the one that the comparison of that survey gave.
-  claim before Comparison.new(compared, _) { survey == :complete(compared) }
+  // A result is the one that the comparison of that survey gave, with this exchange's patterns.
+  claim before Comparison.new(compared, _, patterns) {
+    survey == :complete(compared) and patterns == old @patterns
+  }
+
   claim if succeeds and result is :concluded(found, _) { has_concluded(found) }
 
   // If the folder isn't as it was, there's a code to tell the other side, unless they stopped
@@ -408,7 +411,7 @@ fn Exchange.replay(self, inventory: Inventory) -> Played {
     }
   }
 
-  var comparison = Comparison.new(inventory, @first_subject()), played = Played {}
+  var comparison = Comparison.new(inventory, @first_subject(), @patterns), played = Played {}
   if @opened_by == @side {
     patterns = @patterns.checksum(@number)
     turn = comparison.open(message.opening_room(@limit, @number, patterns))
@@ -468,10 +471,10 @@ fn Exchange.reply_from(self, from: Side, answered: [Symbol], turn: Turn) -> List
     and reply.turn == turn
     and @is_answer(reply, from, answered)
 
-  spec plain = Message { from, body: :reply(Reply { follows: link_to(answered), turn }) }
+  spec plain = Message { from, body: :reply(Reply { follows: @link_after(answered), turn }) }
   claim if plain.symbols() returns first { result == first or @history.has_reply(first) }
 
-  link = link_to(answered)
+  link = @link_after(answered)
   for skipped in 0..link_count {
     invariant if skipped > 0 {
       any earlier in @history.replies { plain.is_written_as(earlier) }
@@ -493,8 +496,12 @@ fn Exchange.symbols(self, body: Body) -> List<Symbol> { Message { from: @side, b
 
 fn Exchange.id(self) -> Link { link_to(@codes.first() else []) }
 
-fn link_to(payload: [Symbol]) -> Link {
-  digest = sha256.sha256(concat(["link", payload.map(symbol => u8(symbol))]))
+// The link in a reply to that code. It depends on the patterns, so that ends whose checksums agreed
+// by chance refuse each other's replies. Their summaries never agree, so they'd go on for ever.
+fn Exchange.link_after(self, answered: [Symbol]) -> Link { link_to(answered, @patterns.digest()) }
+
+fn link_to(payload: [Symbol], salt: [u8] = []) -> Link {
+  digest = sha256.sha256(concat(["link", salt, payload.map(symbol => u8(symbol))]))
   Int(digest.be32(0) else panic("a digest has 32 bytes")) % link_count
 }
 

@@ -380,3 +380,44 @@ test "with any number of patterns, every code fits" (limit: Limit, number: u32) 
 
   expect status is :concluded(found, none) and found.changed.size == 30
 }
+
+// Two patterns that the first exchange's message 1 doesn't tell apart.
+fn patterns_with_one_checksum() -> (Text, Text) {
+  var seen = Map<u16, Text>()
+  for n in 0..5000 {
+    checksum = patterns_of(["{n}"]).checksum(1) else panic("there's a pattern")
+    if seen.get(checksum) is some(earlier) { return (earlier, "{n}") }
+    seen[checksum] = "{n}"
+  }
+
+  panic("no two checksums agreed")
+}
+
+test "other patterns that get past message 1 are refused at message 2, and in the next exchange" {
+  (ours, theirs) = patterns_with_one_checksum()
+  survey = each(one_form("a"), folder(1))
+  var clinic = leaving_out([ours], survey), district = leaving_out([theirs], survey)
+  answer = district.enter(code_in(clinic.begin(:clinic)))
+  expect answer is :waiting(_)
+  expect clinic.enter(code_in(answer)) fails :out_of_turn
+
+  clinic.cancel()
+  expect district.enter(code_in(clinic.settle(copy clinic.saved else panic("it has begun"))))
+    == :stopped_there(:canceled)
+  expect district.enter(code_in(clinic.begin(:clinic))) fails :other_patterns(..)
+}
+
+test "other patterns give no result even if the reply's link fits too" {
+  (ours, theirs) = patterns_with_one_checksum()
+  var clinic = leaving_out([ours]), district = leaving_out([theirs])
+  opening = code_in(clinic.begin(:clinic))
+  answer = message.decode(code.read(code_in(district.enter(opening))))
+  :reply(reply) = answer.body else panic("it was answered")
+  expect reply.turn.move is :propose(_)
+
+  waiting = copy clinic.saved else panic("it has begun")
+  fitting = waiting.reply_from(:district, code.read(opening), reply.turn)
+  next = clinic.enter(code.write(fitting, 160))
+  expect next is :waiting(_)
+  expect district.enter(code_in(next)) fails :out_of_turn
+}

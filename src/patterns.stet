@@ -19,11 +19,28 @@ pub fn Patterns.of(typed: [List<u8>]) -> Patterns? {
 
 pub fn Patterns.is_empty(self) -> Bool { @sorted.is_empty() }
 
+pub spec fn Patterns.hashed(self) -> [u8] {
+  if @sorted.is_empty() {
+    []
+  } else {
+    sha256.sha256_of(@sorted.flat_map(pattern => sha256.sha256_of(pattern)))
+  }
+}
+
 // Stands for the patterns in a hash. With none it's empty, which leaves the hash as it was before
 // there were patterns.
 pub fn Patterns.digest(self) -> List<u8> {
+  claim result == @hashed()
+
   if @is_empty() { return [] }
-  copy sha256.sha256(@sorted.flat_map(pattern => copy sha256.sha256(pattern)[..]))[..]
+  var digests = List<u8>()
+  for at, pattern in @sorted {
+    invariant digests == @sorted[..at].flat_map(each => sha256.sha256_of(each))
+
+    digests.extend(sha256.sha256(pattern))
+  }
+
+  copy sha256.sha256(digests)[..]
 }
 
 // What message 1 says of the patterns. It's short, to leave room. The exchange's number goes into

@@ -39,7 +39,7 @@ spec fn hashed_form(files: [Compared]) -> [u8] {
 }
 
 spec fn Comparison.has_summary(self, summary: Summary) -> Bool {
-  summary[..] == sha256.sha256_of(hashed_form(@compared()))[..8]
+  summary[..] == sha256.sha256_of(@patterns.hashed() + hashed_form(@compared()))[..8]
 }
 
 // If two summaries stand for the same thing, as equal ones do unless hashes collide, then a file is

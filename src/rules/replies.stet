@@ -16,8 +16,8 @@ pub proof fn no_code_is_taken_twice(
 
 // A reply carries the link to the code that it answers, unless that would make it an old reply.
 spec fn Exchange.is_answer(self, reply: Reply, from: Side, answered: [Symbol]) -> Bool {
-  plain = Message { from, body: :reply(Reply { ..reply, follows: link_to(answered) }) }
-  reply.follows == link_to(answered)
+  plain = Message { from, body: :reply(Reply { ..reply, follows: @link_after(answered) }) }
+  reply.follows == @link_after(answered)
     or any earlier in @history.replies { plain.is_written_as(earlier) }
 }
 
@@ -49,5 +49,5 @@ spec fn Exchange.awaits(self, typed: Message) -> Bool {
     and typed.from != @side
     and typed.body is :reply(reply)
     and @codes.last() is some(latest)
-    and reply.follows == link_to(latest)
+    and reply.follows == @link_after(latest)
 }
