@@ -2,7 +2,7 @@
 // there's anything to print, so a code that's shown is never one that this side has forgotten.
 import io
 import ./code { Limit, Symbol, Typo }
-import ./exchange { Exchange, Refusal, Setup, Status }
+import ./exchange { Exchange, Refusal, Status }
 import ./message { Side }
 import ./patterns { no_patterns }
 import ./state_file { FolderName, Saved }
@@ -25,7 +25,7 @@ pub fn start(state: Path, folder: Path, name: FolderName, side: Side, limit: Lim
     state,
     folder,
     name,
-    (saved, survey) => exchange.start(saved, Setup {}, side, limit, survey),
+    (saved, survey) => exchange.start(saved.exchange, saved.setup, side, limit, survey),
   )
 }
 
@@ -38,7 +38,7 @@ pub fn reply(state: Path, folder: Path, name: FolderName, typed: [u8]) -> Outcom
     state,
     folder,
     name,
-    (saved, survey) => exchange.receive(saved, Setup {}, payload, survey),
+    (saved, survey) => exchange.receive(saved.exchange, saved.setup, payload, survey),
   ) catch Refusal(refusal) {
     if refusal.puts_off() { put_off(state, payload) }
     fail refusal
@@ -50,23 +50,28 @@ fn put_off(state: Path, opening: [Symbol]) {
   proved require message.is_opening(opening)
 
   state_file.update(state, found => {
-    var saved = found else fail Refusal.no_exchange
-    saved.exchange.history.put_off.push_unique(copy opening)
+    var saved = copy found
+    if edit saved.exchange is some(known) {
+      known.history.put_off.push_unique(copy opening)
+    } else {
+      saved.setup.put_off.push_unique(copy opening)
+    }
+
     (saved, ())
   })
 }
 
 pub fn show(state: Path, folder: Path, name: FolderName) -> Outcome {
-  advance(state, folder, name, (saved, _) => saved else fail Refusal.no_exchange)
+  advance(state, folder, name, (saved, _) => saved.exchange else fail Refusal.no_exchange)
 }
 
 pub fn cancel(state: Path) -> Outcome {
-  state_file.update(state, found => {
-    var saved = found else fail Refusal.no_exchange
-    side = saved.exchange.side
-    saved.exchange.stop(side, :canceled)
-    status = saved.exchange.stopped_status() else panic("it has just been stopped")
-    (saved, Outcome { side, status })
+  state_file.update(state, saved => {
+    var current = saved.exchange else fail Refusal.no_exchange
+    side = current.side
+    current.stop(side, :canceled)
+    status = current.stopped_status() else panic("it has just been stopped")
+    (Saved { ..saved, exchange: current }, Outcome { side, status })
   })
 }
 
@@ -75,23 +80,29 @@ fn advance(
   state: Path,
   folder: Path,
   name: FolderName,
-  choose: pure fn(Exchange?, Survey) -> Exchange fails Refusal,
+  choose: pure fn(Saved, Survey) -> Exchange fails Refusal,
 ) -> Outcome {
   found = survey.survey(folder, no_patterns)
   problems = if found is :unreadable(listed) { listed } else { [] }
   links = if found is :complete(inventory) { inventory.links() } else { [] }
   state_file.update(state, saved => {
-    var next = Saved { folder: name, exchange: choose(saved?.exchange, found) }
-    if saved is some(earlier) and next.exchange.continues(earlier.exchange) {
-      // A stop doesn't depend on the folder, so a wrong name mustn't hold it up.
-      if next.exchange.phase is not :stopped(..) and not name.is_same_as(earlier.folder) {
-        fail OtherFolder { expected: earlier.folder.place() }
-      }
-
-      next.folder = earlier.folder
-    }
-
-    status = next.exchange.advance(found)
-    (next, Outcome { side: next.exchange.side, status, problems, links })
+    var next = choose(saved, found)
+    next_folder = folder_of(next, saved, name)
+    status = next.advance(found)
+    outcome = Outcome { side: next.side, status, problems, links }
+    (Saved { ..saved, folder: next_folder, exchange: next }, outcome)
   })
+}
+
+// An exchange keeps the folder that it began with.
+fn folder_of(next: Exchange, saved: Saved, named: FolderName) -> FolderName {
+  (some(earlier), some(folder)) = (saved.exchange, saved.folder) else return named
+  if not next.continues(earlier) { return named }
+
+  // A stop doesn't depend on the folder, so a wrong name mustn't hold it up.
+  if next.phase is not :stopped(..) and not named.is_same_as(folder) {
+    fail OtherFolder { expected: folder.place() }
+  }
+
+  folder
 }

@@ -32,6 +32,8 @@ pub data Exchange {
 // What an end keeps apart from its exchange.
 pub data Setup {
   patterns: Patterns = no_patterns,  // for each exchange that begins from now on
+  // openings from before the first exchange, which takes them over
+  put_off: List<List<Symbol>> = [],
 }
 
 pub type Phase = under_way | concluded | stopped(by: Side, reason: StopReason)
@@ -82,14 +84,15 @@ pub fn start(
   }
 
   claim if succeeds and previous is some(earlier) { remembers(result, earlier) }
-  claim if succeeds and holds_no_stop(previous) { holds_no_stop(result) }
+  claim if succeeds and previous is none { remembers_put_off(result, setup) }
+  claim if succeeds and holds_no_stop(previous) and setup.holds_no_stop() { holds_no_stop(result) }
 
   if previous is some(earlier) and earlier.phase is :under_way {
     is_repeat = earlier.is_unanswered() and earlier.side == side and earlier.limit == limit
     return if is_repeat { earlier } else { fail Refusal.under_way }
   }
 
-  history = history_after(previous)
+  history = history_after(previous, setup)
   number = history.highest_number + 1
   Exchange {
     side,
@@ -149,14 +152,15 @@ pub fn receive(current: Exchange?, setup: Setup, payload: [Symbol], survey: Surv
   }
 
   claim if succeeds and current is some(known) { remembers(result, known) }
+  claim if succeeds and current is none { remembers_put_off(result, setup) }
 
   // A new opening that's refused is put off, whatever the reason, so that it's remembered too.
-  claim if fails refusal and current is some(known) and not known.knows(payload) {
+  claim if fails refusal and not (current is some(known) and known.knows(payload)) {
     if message.decode(payload) returns typed and typed.body is :opening(_) { refusal.puts_off() }
   }
 
   // A stop is never remembered or put off.
-  claim if succeeds and holds_no_stop(current) { holds_no_stop(result) }
+  claim if succeeds and holds_no_stop(current) and setup.holds_no_stop() { holds_no_stop(result) }
   claim if fails refusal and refusal.puts_off() { is_opening(payload) }
 
   received = message.decode(payload) catch Malformed {} { fail Refusal.not_understood }
@@ -185,7 +189,7 @@ pub fn receive(current: Exchange?, setup: Setup, payload: [Symbol], survey: Surv
         fail Refusal.other_patterns(received.from, setup.patterns, has_started)
       }
 
-      var history = history_after(current)
+      var history = history_after(current, setup)
       history.close_put_off()
       Exchange {
         side: received.from.other(),
@@ -217,8 +221,8 @@ pub fn receive(current: Exchange?, setup: Setup, payload: [Symbol], survey: Surv
 const highest_followed = 1 << 31
 
 // What a new exchange has to remember, when it takes this one's place.
-fn history_after(previous: Exchange?) -> History {
-  ended = previous else return History {}
+fn history_after(previous: Exchange?, setup: Setup) -> History {
+  ended = previous else return History { put_off: setup.put_off }
   var history = ended.history
   if ended.their_opening() is some(opening) { history.openings.push(opening) }
   if ended.own_opening() is some(opening) { history.own_openings.push(opening) }

@@ -58,6 +58,7 @@ fn main() -> u8 {
   outcome = run(options) catch e {
     return match e {
       Mistyped(slip) => complain(exit_refused, report.describe_typo(slip.typo, slip.group))
+      Refusal(refusal) if refusal is :other_patterns(..) => refuse(report.describe_refusal(refusal))
       Refusal(refusal) => complain(exit_refused, report.describe_refusal(refusal))
       OtherFolder(other) => complain(
         exit_refused,
@@ -166,4 +167,10 @@ fn ask_for_code() -> List<u8> {
 
 fn complain(exit_code: u8, message: Str) -> u8 {
   io.report(exit_code, "foldertext: {system.unquoted_line(message)}")
+}
+
+// For a refusal that has several lines.
+fn refuse(message: Str) -> u8 {
+  io.print_error("foldertext: {message}")
+  exit_refused
 }

@@ -8,6 +8,9 @@ import server/scenarios {
   CommandResult, check_all_or_nothing, check_concurrent, main_host, read_file, read_file_bytes,
   remove_file, run_command, write_file,
 }
+import ./inventory
+import ./patterns
+import ./survey
 
 // A command runs in /here, unless it begins with PWD= and another working folder.
 fn main_in_working_folder() -> u8 {
@@ -936,5 +939,33 @@ test "an end that lost its exchange, and then took the wrong role, gets going" w
     for _ in 0..2 { staff.compare(:clinic) }
     for step in [Step.lose_state(:clinic), :start_in_wrong_role(:clinic)] { staff.take_step(step) }
     staff.compare(:district)
+  })
+}
+
+// The clinic's first code, from a folder that leaves out `filled`.
+fn opening_with_patterns() -> Text {
+  setup = exchange.Setup { patterns: patterns.patterns_of(["filled"]) }
+  found = survey.Survey.complete(inventory.Inventory.of([]))
+  var begun = exchange.start(none, setup, :clinic, 160, found)
+  :waiting(first) = begun.advance(found) else panic("the folder can be read")
+  first.code
+}
+
+test "an end with no exchange yet remembers a first code that it refused" with scenarios {
+  with_folders(() => {
+    opening = opening_with_patterns()
+    refused = at(:district, "reply", opening)
+    expect refused.exit_code == 1 and refused.stdout == ""
+    expect refused.stderr.starts_with("foldertext: the two ends don't leave out the same things")
+    expect refused.stderr.contains("At this end:\n\nNothing is left out.\n\n")
+    for printed in [at(:district, "show"), cancel_at(:district)] {
+      expect printed.exit_code == 1 and printed.stderr.contains("no exchange has begun")
+    }
+
+    var staff = Staff {}
+    staff.compare(each(Side.all))
+    list = at(:district, "show")
+    expect_earlier(at(:district, "reply", opening))
+    expect at(:district, "show") == list
   })
 }

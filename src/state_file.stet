@@ -1,8 +1,8 @@
-// The file that keeps an exchange between runs. Nothing else is ever written.
+// The file that keeps an exchange and the patterns between runs. Nothing else is ever written.
 import bytes { Bytes }
 import io
 import settings
-import ./exchange { Exchange, holds_no_stop, remembers }
+import ./exchange { Exchange, Setup, holds_no_stop, remembers, remembers_put_off }
 
 // How to recognize a folder in a later run: by the name that was given for it, as a path from the
 // root, or by where that led. It leads nowhere if the folder is missing.
@@ -14,7 +14,8 @@ pub fn FolderName.is_same_as(self, other: FolderName) -> Bool {
 
 pub fn FolderName.place(self) -> Str { @resolved else @given }
 
-pub data Saved { folder: FolderName, exchange: Exchange }
+// There's no folder or exchange until this end's first exchange begins.
+pub data Saved { folder: FolderName?, exchange: Exchange?, setup: Setup = Setup {} }
 pub Saved is Bytes { is_saved = true }
 
 // The file holds something else, which is left as it is.
@@ -30,20 +31,16 @@ pub fn default_folder() -> Path {
 // Whether the file has been moved into the folder that its exchange is about.
 pub fn is_in_own_folder(path: Path) -> Bool {
   if io.stat(path)?.kind is not some(:file) { return false }  // Reading a pipe could block.
-  folder = bytes.try_decode<Saved>(io.read(path))?.folder.resolved else return false
+  folder = bytes.try_decode<Saved>(io.read(path))?.folder?.resolved else return false
   io.real_path(path).starts_with("{folder}/")
 }
 
 // Saves what `change` makes of the exchange, unless it fails, and returns its other result. Runs
 // that overlap take turns.
-pub fn update<T: Owned, E>(path: Path, change: pure fn(Saved?) -> (Saved, T) fails E) -> T {
+pub fn update<T: Owned, E>(path: Path, change: pure fn(Saved) -> (Saved, T) fails E) -> T {
   var answer: T? = none
   io.update(path, contents => {
-    var saved: Saved? = none
-    if contents is some(found) and not found.is_empty() {
-      saved = bytes.try_decode<Saved>(found) else fail NotAStateFile { name: "{path}" }
-    }
-
+    saved = decode(path, contents else [])
     (next, result) = change(saved)
     answer = result
     replacement(saved, next)
@@ -52,10 +49,23 @@ pub fn update<T: Owned, E>(path: Path, change: pure fn(Saved?) -> (Saved, T) fai
   answer else panic("an update that succeeds has called its closure")
 }
 
+fn decode(path: Path, contents: [u8]) -> Saved {
+  if contents.is_empty() { return Saved { folder: none, exchange: none } }
+  bytes.try_decode<Saved>(contents) else fail NotAStateFile { name: "{path}" }
+}
+
 // Every command saves through here, so none can forget a code or a number.
-fn replacement(saved: Saved?, next: Saved) -> List<u8> {
-  proved require if saved is some(earlier) { remembers(next.exchange, earlier.exchange) }
-  proved require if holds_no_stop(saved?.exchange) { holds_no_stop(next.exchange) }
+fn replacement(saved: Saved, next: Saved) -> List<u8> {
+  proved require match (saved.exchange, next.exchange) {
+    (some(earlier), some(later)) => remembers(later, earlier)
+    (some(_), none) => false
+    (none, some(first)) => remembers_put_off(first, saved.setup)
+    (none, none) => every opening in saved.setup.put_off { next.setup.put_off.has(opening) }
+  }
+
+  proved require if holds_no_stop(saved.exchange) and saved.setup.holds_no_stop() {
+    holds_no_stop(next.exchange) and next.setup.holds_no_stop()
+  }
 
   bytes.encode(next)
 }

@@ -29,6 +29,13 @@ spec fn remembers_replies(later: Exchange, earlier: Exchange) -> Bool {
     })
 }
 
+// Whether an end's first exchange knows the openings that were put off before it.
+pub spec fn remembers_put_off(first: Exchange, setup: Setup) -> Bool {
+  every opening in setup.put_off {
+    first.history.put_off.has(opening) or first.history.openings.has(opening)
+  }
+}
+
 // The highest number of any exchange that this side has begun, or of any sound one that it has
 // answered.
 spec fn Exchange.highest_number(self) -> Int {
@@ -47,6 +54,17 @@ pub proof fn joining_closes_what_was_put_off(
 
   claim if receive(known, setup, payload, survey) returns next and next.codes != known.codes {
     every opening in known.history.put_off { next.is_old_opening(opening) }
+  }
+}
+
+// So does one that was put off before this end had any exchange.
+pub proof fn a_first_answer_closes_what_was_put_off(
+  setup: Setup,
+  payload: [Symbol],
+  survey: Survey,
+) {
+  claim if receive(none, setup, payload, survey) returns first {
+    every opening in setup.put_off { first.is_old_opening(opening) }
   }
 }
 

@@ -11,6 +11,10 @@ pub spec fn holds_no_stop(current: Exchange?) -> Bool {
     and (every payload in known.history.put_off { not is_stop(payload) })
 }
 
+pub spec fn Setup.holds_no_stop(self) -> Bool {
+  every payload in @put_off { not is_stop(payload) }
+}
+
 // Whether `later` has the fingerprint and the patterns that `earlier` began with, and its stop if
 // it had one.
 spec fn carries_on(later: Exchange, earlier: Exchange) -> Bool {
