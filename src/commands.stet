@@ -4,7 +4,7 @@ import io
 import ./code { Limit, Symbol, Typo }
 import ./exchange { Exchange, Refusal, Status }
 import ./message { Side }
-import ./patterns { no_patterns }
+import ./patterns { Patterns, no_patterns }
 import ./state_file { FolderName, Saved }
 import ./survey { Survey }
 
@@ -14,6 +14,9 @@ pub data Outcome {
   problems: List<Text> = [],
   links: List<List<u8>> = [],
 }
+
+// This end's patterns, and the paths that they match in the folder.
+pub data LeftOut { patterns: Patterns, paths: List<List<u8>> }
 
 pub data Mistyped { typo: Typo, group: Int? }
 
@@ -73,6 +76,34 @@ pub fn cancel(state: Path) -> Outcome {
     status = current.stopped_status() else panic("it has just been stopped")
     (Saved { ..saved, exchange: current }, Outcome { side, status })
   })
+}
+
+// Replaces this end's patterns, if there are new ones.
+pub fn skip(state: Path, folder: Path, replacement: Patterns?) -> LeftOut {
+  // Nothing is saved just to look, or for a folder that can't be listed.
+  claim if replacement is none { io.update never called }
+  claim before io.update(_, _, _, _) { survey.find_left_out returned _ }
+
+  patterns = replacement else state_file.read(state).setup.patterns
+  paths = survey.find_left_out(folder, patterns)
+  if replacement is not none {
+    state_file.update(state, saved => (with_patterns(saved, patterns), ()))
+  }
+
+  LeftOut { patterns, paths }
+}
+
+fn with_patterns(saved: Saved, patterns: Patterns) -> Saved {
+  // They're refused just while an exchange is under way, and don't touch one that has ended.
+  claim fails == (saved.exchange?.phase is some(:under_way))
+  claim if succeeds {
+    result.setup.patterns == patterns and identical(result.exchange, saved.exchange)
+  }
+
+  if saved.exchange?.phase is some(:under_way) { fail Refusal.under_way }
+  var next = copy saved
+  next.setup.patterns = patterns
+  next
 }
 
 // `choose` gives the exchange to go on with, which may be the saved one or a new one.

@@ -9,8 +9,10 @@ import ./code { Limit }
 import ./commands { Mistyped, OtherFolder, Outcome }
 import ./exchange { Refusal }
 import ./message { Side }
+import ./patterns { Patterns }
 import ./report
 import ./state_file { FolderName, NotAStateFile }
+import ./survey { Unlisted }
 
 // Finds where a clinic's folder differs from the district's, by codes that fit in text messages.
 // One side runs start. Then each types in the other's codes with reply, until there's a list.
@@ -24,6 +26,7 @@ type Command =
   | reply(folder: cli.File, code: Words)  // type in the other side's code, here or when asked
   | show(folder: cli.File)                // print the latest code or the result again
   | cancel                                // give up, and print a code that says so
+  | skip(folder: cli.File, Skip)          // set what's left out of exchanges, or print that
 
 // A group may begin with a hyphen, but two make it an option.
 type Words = List<cli.AnyText>
@@ -34,8 +37,22 @@ data Start {
   limit: Limit = 160,  // the most characters in a message
 }
 
+data Skip {
+  patterns: Typed,  // a name at any depth, or with a / a whole path; * stands for any characters
+  clears: Bool,     // leave nothing out
+} where patterns.is_empty() or not clears, "--none can't be given with patterns"
+
+type Typed = List<Text> where read_patterns(it) is not none, "can't have an empty, . or .. part"
+
+fn read_patterns(typed: [Text]) -> Patterns? {
+  Patterns.of(typed.map(pattern => system.raw_name_bytes(pattern)))
+}
+
 Options is cli.Cli { state as "--state FILE", command as "COMMAND" }
 Start is cli.Cli { side as "--as" }
+Skip is cli.Cli { patterns as "PATTERN", clears as "--none" }
+
+data Output { text: Text, exit_code: u8 = 0 }
 
 // Saving the exchange would change the folder that it's about.
 data StateInFolder {}
@@ -55,11 +72,12 @@ claim before io.make_folders(path, _) {
 
 fn main() -> u8 {
   options = cli.read<Options>("foldertext") catch e { return cli.report(e) }
-  outcome = run(options) catch e {
+  output = run(options) catch e {
     return match e {
       Mistyped(slip) => complain(exit_refused, report.describe_typo(slip.typo, slip.group))
       Refusal(refusal) if refusal is :other_patterns(..) => refuse(report.describe_refusal(refusal))
       Refusal(refusal) => complain(exit_refused, report.describe_refusal(refusal))
+      Unlisted(unlisted) => refuse(report.describe_unlisted(unlisted.problems))
       OtherFolder(other) => complain(
         exit_refused,
         "this exchange is about the folder \"{other.expected}\". Name that one, or use --state for"
@@ -79,17 +97,17 @@ fn main() -> u8 {
     }
   }
 
-  text = report.describe(outcome.status, outcome.side, outcome.problems, outcome.links)
-  io.write_stdout(text) catch e {
-    return complain(exit_trouble, "{e}. `foldertext show` prints the output again.")
+  io.write_stdout(output.text) catch e {
+    again = if options.command is :skip(..) { "skip FOLDER" } else { "show" }
+    return complain(exit_trouble, "{e}. `foldertext {again}` prints the output again.")
   }
 
-  if outcome.status is :stopped_here(..) | :stopped_there(_) { exit_stopped } else { 0 }
+  output.exit_code
 }
 
-fn run(options: Options) -> Outcome {
+fn run(options: Options) -> Output {
   state = prepare_state(options)
-  match options.command {
+  outcome = match options.command {
     :start(folder, start) => {
       commands.start(state, folder.path(), name_of(folder), start.side, start.limit)
     }
@@ -104,7 +122,25 @@ fn run(options: Options) -> Outcome {
     }
     :show(folder) => commands.show(state, folder.path(), name_of(folder))
     :cancel => commands.cancel(state)
+    :skip(folder, skip) => {
+      left_out = commands.skip(state, folder.path(), skip.replacement())
+      return Output { text: report.describe_left_out(left_out.patterns, left_out.paths) }
+    }
   }
+
+  Output {
+    text: report.describe(outcome.status, outcome.side, outcome.problems, outcome.links),
+    exit_code: if outcome.status is :stopped_here(..) | :stopped_there(_) {
+      exit_stopped
+    } else {
+      0
+    },
+  }
+}
+
+fn Skip.replacement(self) -> Patterns? {
+  if @patterns.is_empty() and not @clears { return none }
+  read_patterns(@patterns) else panic("the command line has been checked")
 }
 
 fn prepare_state(options: Options) -> Path {
@@ -116,7 +152,7 @@ fn prepare_state(options: Options) -> Path {
 
 // Whether saving the state would write in the folder that's compared. Neither has to exist yet.
 fn is_compared(state: Path, command: Command) -> Bool {
-  (:start(folder, _) | :reply(folder, _) | :show(folder)) =
+  (:start(folder, _) | :reply(folder, _) | :show(folder) | :skip(folder, _)) =
     command else return state_file.is_in_own_folder(state)
   written = file_details.resolve_link(state)
   if is_missing_elsewhere(folder, written) { return false }

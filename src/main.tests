@@ -8,9 +8,6 @@ import server/scenarios {
   CommandResult, check_all_or_nothing, check_concurrent, main_host, read_file, read_file_bytes,
   remove_file, run_command, write_file,
 }
-import ./inventory
-import ./patterns
-import ./survey
 
 // A command runs in /here, unless it begins with PWD= and another working folder.
 fn main_in_working_folder() -> u8 {
@@ -396,7 +393,13 @@ test "no command writes a state file that has been moved into its folder" with s
     answer = code_in(at(:district, "reply", clinic_starts()))
     saved = read_file_bytes("clinic.state") else panic("it has begun")
     write_file("clinic/forms/state", saved)
-    command = each("reply clinic {answer}", "show clinic", "start clinic --as clinic", "cancel")
+    command = each(
+      "reply clinic {answer}",
+      "show clinic",
+      "start clinic --as clinic",
+      "cancel",
+      "skip clinic state",
+    )
     expect_state_in_folder(run_command("--state clinic/forms/state {command}"))
     expect read_file_bytes("clinic/forms/state") == saved
   })
@@ -942,18 +945,10 @@ test "an end that lost its exchange, and then took the wrong role, gets going" w
   })
 }
 
-// The clinic's first code, from a folder that leaves out `filled`.
-fn opening_with_patterns() -> Text {
-  setup = exchange.Setup { patterns: patterns.patterns_of(["filled"]) }
-  found = survey.Survey.complete(inventory.Inventory.of([]))
-  var begun = exchange.start(none, setup, :clinic, 160, found)
-  :waiting(first) = begun.advance(found) else panic("the folder can be read")
-  first.code
-}
-
 test "an end with no exchange yet remembers a first code that it refused" with scenarios {
   with_folders(() => {
-    opening = opening_with_patterns()
+    _ = at(:clinic, "skip", "filled")
+    opening = clinic_starts()
     refused = at(:district, "reply", opening)
     expect refused.exit_code == 1 and refused.stdout == ""
     expect refused.stderr.starts_with("foldertext: the two ends don't leave out the same things")
@@ -962,10 +957,124 @@ test "an end with no exchange yet remembers a first code that it refused" with s
       expect printed.exit_code == 1 and printed.stderr.contains("no exchange has begun")
     }
 
+    _ = at(:district, "skip", "filled")
     var staff = Staff {}
     staff.compare(each(Side.all))
     list = at(:district, "show")
     expect_earlier(at(:district, "reply", opening))
     expect at(:district, "show") == list
+  })
+}
+
+test "skip prints the patterns and what they match, and keeps them" with scenarios {
+  scenarios.run(main, autostart: false, () => {
+    for path in [
+      "intake", "filled/amina", "filled/2026/joseph", "filled/draft.tmp", "guides/draft.tmp",
+      "guides/filled", "guides/old/notes.tmp", "unfilled", "notes.TMP", ".tmp", "a.tmp.pdf",
+    ] {
+      write_file("clinic/{path}", "2026\n")
+    }
+
+    printed = at(:clinic, "skip", "filled/ '*.tmp' filled")
+    expect at(:clinic, "skip") == printed
+    expect printed == CommandResult {
+      stdout: """
+        Left out (2 patterns):
+          *.tmp
+          filled
+
+        Matching here (5 paths):
+          .tmp
+          filled/
+          guides/draft.tmp
+          guides/filled
+          guides/old/notes.tmp
+
+        """,
+    }
+
+    expect at(:clinic, "skip", "'old/*' 'guides/*.tmp' '*/2026' 'intak?'") == CommandResult {
+      stdout: """
+        Left out (4 patterns):
+          */2026
+          guides/*.tmp
+          intak?
+          old/*
+
+        Matching here (2 paths):
+          filled/2026/
+          guides/draft.tmp
+
+        """,
+    }
+  })
+}
+
+test "a first code that's refused for its patterns is answered once they agree" with scenarios {
+  scenarios.run(main, autostart: false, () => {
+    for form in ["intake", "referral"] { write_file("district/{form}", "2027\n") }
+    opening = "4G384 ABQ03 EQNBP NAG00 6E9ES"
+    expect at(:district, "skip", "filled")
+      == CommandResult { stdout: "Left out (1 pattern):\n  filled\n\nNothing here matches.\n" }
+
+    refused = at(:district, "reply", opening)
+    expect refused.exit_code == 1 and refused.stdout == ""
+    expect refused.stderr.contains("don't leave out the same things")
+    expect refused.stderr.contains("\n\nLeft out (1 pattern):\n  filled\n\n")
+
+    expect at(:district, "skip", "--none") == CommandResult { stdout: "Nothing is left out.\n" }
+    expect at(:district, "reply", opening) == CommandResult {
+      stdout: "Send message 2 to the clinic:\n\nWTQ5H 9EPGT WC70A NE8Y3 50000 8Q8WS\n\n"
+        + "When the clinic answers, type its code in with `foldertext reply`.\n",
+    }
+
+    before = read_file_bytes("district.state")
+    too_soon = at(:district, "skip", each("filled", "--none"))
+    expect too_soon.exit_code == 1
+      and too_soon.stdout == ""
+      and too_soon.stderr.contains("under way")
+    expect at(:district, "skip") == CommandResult { stdout: "Nothing is left out.\n" }
+    expect read_file_bytes("district.state") == before
+  })
+}
+
+test "a look at the patterns, or a wrong one, saves nothing" with scenarios {
+  with_folders(() => {
+    expect at(:clinic, "skip") == CommandResult { stdout: "Nothing is left out.\n" }
+    wrong = at(
+      :clinic,
+      "skip",
+      each("a /home/forms", "a/../b", "./a", "''", "--none a", "a --none", "--non"),
+    )
+    expect wrong.exit_code == 2 and wrong.stdout == ""
+    expect read_file_bytes("clinic.state") is none
+    expect run_command("--state clinic/notes skip district").stderr.contains("is damaged")
+  })
+}
+
+test "skip is refused if what it wouldn't leave out can't be listed" with scenarios {
+  with_folders(() => {
+    main_host().edit_disk(disk => { disk.denied = ["clinic/forms", "clinic/notes"] })
+    kept = at(:clinic, "skip", "forms")
+    expect kept.stdout.ends_with("Matching here (1 path):\n  forms/\n")
+
+    before = read_file_bytes("clinic.state")
+    refused = run_command(
+      "--state clinic.state skip {each("clinic notes", "clinic --none", "clnic", "clnic forms")}"
+    )
+    expect refused.exit_code == 1 and refused.stdout == ""
+    expect refused.stderr.contains("can't be fully listed")
+    expect read_file_bytes("clinic.state") == before and at(:clinic, "skip") == kept
+  })
+}
+
+test "whatever fails or runs with it, skip is done whole or not at all" with scenarios {
+  with_folders(() => {
+    skip = "--state clinic.state skip clinic notes"
+    match each(0..3) {
+      0 => check_all_or_nothing(skip)
+      1 => check_concurrent(skip, "--state clinic.state skip clinic forms")
+      else => check_concurrent(skip, "--state clinic.state start clinic --as clinic")
+    }
   })
 }

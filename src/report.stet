@@ -29,12 +29,32 @@ pub fn describe(status: Status, side: Side, problems: [Text], links: [List<u8>])
       paragraphs(parts)
     }
     :stopped_here(reason, code) => paragraphs([
-      (["Stopped: {cause(reason, side)}."] + problems.map(problem => "  {problem}")).join("\n"),
+      with_problems("Stopped: {cause(reason, side)}.", problems),
       "Send this to the {other}, so that they know:\n\n{code}",
       no_result,
     ])
     :stopped_there(reason) => paragraphs(["Stopped: {cause(reason, side.other())}.", no_result])
   }
+}
+
+// `paths` are those that the patterns match.
+pub fn describe_left_out(patterns: Patterns, paths: [List<u8>]) -> Text {
+  if patterns.is_empty() { return paragraphs([left_out(patterns)]) }
+  matching = if paths.is_empty() {
+    "Nothing here matches."
+  } else {
+    listing("Matching here", paths, "path")
+  }
+
+  paragraphs([left_out(patterns), matching])
+}
+
+pub fn describe_unlisted(problems: [Text]) -> Text {
+  with_problems("the folder can't be fully listed, so nothing here has changed.", problems)
+}
+
+fn with_problems(heading: Text, problems: [Text]) -> Text {
+  ([heading] + problems.map(problem => "  {problem}")).join("\n")
 }
 
 const no_result = "This exchange has no result, so don't use any list that it gave.\n"

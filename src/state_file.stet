@@ -35,6 +35,14 @@ pub fn is_in_own_folder(path: Path) -> Bool {
   io.real_path(path).starts_with("{folder}/")
 }
 
+// What's saved now, though another run may be about to change it.
+pub fn read(path: Path) -> Saved {
+  kind = io.stat(path)?.kind else return decode(path, [])
+  if kind is :folder { fail io.error(path, :is_folder) }
+  if kind is not :file { fail io.error(path, :not_file) }  // Reading a pipe could block.
+  decode(path, io.read(path))
+}
+
 // Saves what `change` makes of the exchange, unless it fails, and returns its other result. Runs
 // that overlap take turns.
 pub fn update<T: Owned, E>(path: Path, change: pure fn(Saved) -> (Saved, T) fails E) -> T {

@@ -87,6 +87,32 @@ fn Stamp.is_entry_of(self, other: Stamp) -> Bool {
   if @kind is :folder { other.kind is :folder and @path == other.path } else { self == other }
 }
 
+pub data Unlisted { problems: List<Text> }
+
+// The paths that are left out, in order, without what's under them. A subfolder's ends in a slash.
+// This only lists names, and fails if it can't list all that isn't left out.
+pub fn find_left_out(path: Path, patterns: Patterns) -> List<List<u8>> uses files.read {
+  var paths = List<List<u8>>(), problems = List<Text>()
+  {
+    file_trees.walk_in(io.Folder.open_to_read(path), entry => {
+      if patterns.matches(entry.relative_path) {
+        // The walk looks no further than the listing but for a subfolder, so only that can fail.
+        is_folder = entry.event is :found(:folder) | :failed(_)
+        paths.push(concat([entry.relative_path, if is_folder { "/" } else { "" }]))
+        return :skip
+      }
+
+      if entry.event is :failed(reason) { problems.push("{file_trees.error_at(entry, reason)}") }
+      :enter
+    })
+  } catch e {
+    problems.push("{e}")
+  }
+
+  if not problems.is_empty() { fail Unlisted { problems } }
+  paths.sorted()
+}
+
 fn unreadable(problems: [io.Error]) -> Survey { :unreadable(problems.map(problem => "{problem}")) }
 
 // Goes on after a problem, so that all of them can be mended before the next try.
