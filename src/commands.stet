@@ -13,6 +13,7 @@ pub data Outcome {
   status: Status,
   problems: List<Text> = [],
   links: List<List<u8>> = [],
+  patterns: Patterns = no_patterns,  // the exchange's
 }
 
 // This end's patterns, and the paths that they match in the folder.
@@ -113,14 +114,42 @@ fn advance(
   name: FolderName,
   choose: pure fn(Saved, Survey) -> Exchange fails Refusal,
 ) -> Outcome {
-  found = survey.survey(folder, no_patterns)
+  // A survey is slow, so it's made before this run takes its turn with the state file. Which
+  // exchange is chosen doesn't depend on the folder, so an early look tells what to leave out. The
+  // update has the last word, and reports any trouble with the file.
+  early = state_file.read(state) catch _ { state_file.nothing_saved }
+  var patterns = choose(early, :still_changing).patterns catch _ { early.setup.patterns }
+  loop {
+    return advance_with(state, folder, name, patterns, choose) catch Resurvey(again) {
+      patterns = again.patterns
+      continue
+    }
+  }
+}
+
+// The chosen exchange has these patterns, and the survey had others.
+data Resurvey { patterns: Patterns }
+
+fn advance_with(
+  state: Path,
+  folder: Path,
+  name: FolderName,
+  patterns: Patterns,
+  choose: pure fn(Saved, Survey) -> Exchange fails Refusal,
+) -> Outcome {
+  // An exchange only goes on with a survey that left out just what its own patterns match.
+  claim before survey.survey(_, left_out) { left_out == patterns }
+  claim before Exchange.advance(chosen, _) { chosen.patterns == patterns }
+
+  found = survey.survey(folder, patterns)
   problems = if found is :unreadable(listed) { listed } else { [] }
   links = if found is :complete(inventory) { inventory.links() } else { [] }
   state_file.update(state, saved => {
     var next = choose(saved, found)
     next_folder = folder_of(next, saved, name)
+    if next.patterns != patterns { fail Resurvey { patterns: next.patterns } }
     status = next.advance(found)
-    outcome = Outcome { side: next.side, status, problems, links }
+    outcome = Outcome { side: next.side, status, problems, links, patterns }
     (Saved { ..saved, folder: next_folder, exchange: next }, outcome)
   })
 }

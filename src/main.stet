@@ -129,7 +129,9 @@ fn run(options: Options) -> Output {
   }
 
   Output {
-    text: report.describe(outcome.status, outcome.side, outcome.problems, outcome.links),
+    text: report.describe(
+      outcome.status, outcome.side, outcome.problems, outcome.links, outcome.patterns,
+    ),
     exit_code: if outcome.status is :stopped_here(..) | :stopped_there(_) {
       exit_stopped
     } else {

@@ -1,4 +1,5 @@
 // These tests run the real main on a simulated machine, which has both sides' folders.
+import bytes
 import codec
 import file_details
 import sim
@@ -1076,5 +1077,103 @@ test "whatever fails or runs with it, skip is done whole or not at all" with sce
       1 => check_concurrent(skip, "--state clinic.state skip clinic forms")
       else => check_concurrent(skip, "--state clinic.state start clinic --as clinic")
     }
+  })
+}
+
+fn both_skip(patterns: Str) {
+  for side in Side.all { expect at(side, "skip", patterns).exit_code == 0 }
+}
+
+// Plays a whole exchange that the clinic begins, and returns all that's printed. `between` runs
+// before each command, and is given its number.
+fn transcript(between: fn(Int)) -> List<CommandResult> {
+  between(0)
+  var printed: List<CommandResult> = [at(:clinic, "start", "--as clinic")]
+  while printed.last() is some(latest) and latest.stdout.contains("Send message") {
+    between(printed.size)
+    next = at(Side.all[printed.size % 2], "reply", code_in(latest))
+    printed.push(next)
+  }
+
+  printed
+}
+
+test "the patterns are printed before message 1, and in each result" with scenarios {
+  with_folders(() => {
+    for link in ["clinic/link", "clinic/link.tmp"] { make_link("nothing", link) }
+    both_skip("guides '*.tmp'")
+    paragraph = "Left out (2 patterns):\n  *.tmp\n  guides\n"
+    [first, second, third, last] = transcript(_ => {}) else panic("it takes three messages")
+    expect first.stdout.starts_with("{paragraph}\nSend message 1 to the district:\n\n")
+    expect second.stdout.starts_with("Send message 2")
+    expect third.stdout.contains("weren't read (1 link):\n  link\n\n{paragraph}\nSend message 3")
+    expect last.stdout == """
+      The folders differ, with 1 file alike at both ends.
+
+      For the courier, different at the clinic (1 file):
+        forms/intake
+
+      Only at the clinic: 2 files, named in the clinic's list.
+
+      {paragraph}
+      """
+  })
+}
+
+test "a later skip is for the next exchange, and doesn't alter this one's result" with scenarios {
+  with_folders(() => {
+    (earlier, later) = each(("guides", "--none"), ("--none", "guides"), ("guides", "forms"))
+    both_skip(earlier)
+    [_, _, third, last] = transcript(_ => {}) else panic("it takes three messages")
+    both_skip(later)
+    expect at(:clinic, "show") == third and at(:district, "show") == last
+    expect at(:district, "reply", code_in(third)) == last
+
+    _ = transcript(_ => {})
+    list = at(:district, "show").stdout
+    expect list.contains("  guides/malaria\n") == (later != "guides")
+    expect list.contains("  forms/intake\n") == (later != "forms")
+  })
+}
+
+test "a first code with other patterns costs no result, and no exchange" with scenarios {
+  with_folders(() => {
+    _ = transcript(_ => {})
+    has_started = each(true, false)
+    if has_started { _ = at(:district, "start", "--as district") }
+    standing = at(:district, "show")
+    _ = at(:clinic, "skip", "notes")
+    opening = clinic_starts()
+    refused = at(:district, "reply", opening)
+    expect refused.exit_code == 1 and refused.stderr.contains("don't leave out the same things")
+    expect at(:district, "show") == standing
+
+    expect refused.stderr.contains("here, use `foldertext cancel`") == has_started
+    if has_started { _ = cancel_at(:district) }
+    _ = at(:district, "skip", "notes")
+    expect at(:clinic, "reply", code_in(at(:district, "reply", opening))).stdout.contains("differ")
+  })
+}
+
+test "a start surveys with the patterns that are saved with it" with scenarios {
+  with_folders(() => {
+    operation = each(1..=100)
+    (begun, skipped) = sim.pause_at_file_operation(
+      operation,
+      1m,
+      () => at(:clinic, "start", "--as clinic"),
+      _ => {
+        saved = state_file.Saved {
+          ..state_file.nothing_saved,
+          setup: exchange.Setup { patterns: patterns.patterns_of(["notes"]) },
+        }
+
+        if read_file_bytes("clinic.state") is none {
+          write_file("clinic.state", bytes.encode(saved))
+        }
+      },
+    )
+    if operation == 100 { expect skipped is none }  // So no operation was left out.
+    expect begun.exit_code == 0 and at(:clinic, "show") == begun
   })
 }

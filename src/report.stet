@@ -4,19 +4,30 @@ import ./code { Typo }
 import ./comparison { Differences }
 import ./exchange { Outgoing, Refusal, Status }
 import ./message { Side, StopReason }
-import ./patterns { Patterns }
+import ./patterns { Patterns, no_patterns }
 
-// `problems` says what couldn't be read in this run, and `links` has the folder's links.
-pub fn describe(status: Status, side: Side, problems: [Text], links: [List<u8>]) -> Text {
+// `problems` says what couldn't be read in this run, `links` has the folder's links, and
+// `patterns` are the exchange's.
+pub fn describe(
+  status: Status,
+  side: Side,
+  problems: [Text],
+  links: [List<u8>],
+  patterns: Patterns = no_patterns,
+) -> Text {
   other = side.other().name
   match status {
-    :waiting(outgoing) => paragraphs([
-      request_to_send(outgoing, other),
-      "When the {other} answers, type its code in with `foldertext reply`.",
-    ])
+    :waiting(outgoing) => {
+      var parts = List<Text>()
+      if outgoing.number == 1 and not patterns.is_empty() { parts.push(left_out(patterns)) }
+      parts.push(request_to_send(outgoing, other))
+      parts.push("When the {other} answers, type its code in with `foldertext reply`.")
+      paragraphs(parts)
+    }
     :concluded(differences, last) => {
       var parts = conclusion(differences, side)
       add_list(edit parts, "Links here, whose targets weren't read", links, noun: "link")
+      if not patterns.is_empty() { parts.push(left_out(patterns)) }
       if last is some(outgoing) {
         parts.push(request_to_send(outgoing, other))
         parts.push(

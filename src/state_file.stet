@@ -18,6 +18,8 @@ pub fn FolderName.place(self) -> Str { @resolved else @given }
 pub data Saved { folder: FolderName?, exchange: Exchange?, setup: Setup = Setup {} }
 pub Saved is Bytes { is_saved = true }
 
+pub const nothing_saved = Saved { folder: none, exchange: none }
+
 // The file holds something else, which is left as it is.
 pub data NotAStateFile { name: Text }
 
@@ -37,7 +39,7 @@ pub fn is_in_own_folder(path: Path) -> Bool {
 
 // What's saved now, though another run may be about to change it.
 pub fn read(path: Path) -> Saved {
-  kind = io.stat(path)?.kind else return decode(path, [])
+  kind = io.stat(path)?.kind else return nothing_saved
   if kind is :folder { fail io.error(path, :is_folder) }
   if kind is not :file { fail io.error(path, :not_file) }  // Reading a pipe could block.
   decode(path, io.read(path))
@@ -58,7 +60,7 @@ pub fn update<T: Owned, E>(path: Path, change: pure fn(Saved) -> (Saved, T) fail
 }
 
 fn decode(path: Path, contents: [u8]) -> Saved {
-  if contents.is_empty() { return Saved { folder: none, exchange: none } }
+  if contents.is_empty() { return nothing_saved }
   bytes.try_decode<Saved>(contents) else fail NotAStateFile { name: "{path}" }
 }
 
