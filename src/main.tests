@@ -489,7 +489,7 @@ test "a disk that fails differently in each try isn't called a changing folder" 
   with_folders(() => {
     answer = code_in(at(:district, "reply", clinic_starts()))
     printed = simulate(
-      replay: "error(Disk.stat_file, 5, failed(other)), error(FileInfo.stat, 6, failed(other)), error(Disk.open, 13, failed(other))",
+      replay: "error(Disk.stat_file, 5, failed(other)), error(FileInfo.stat, 7, failed(other)), error(Disk.open, 13, failed(other))",
       () => at(:clinic, "reply", answer),
     )
     expect printed.stdout.starts_with("Stopped: the clinic's folder can't be fully read.")
@@ -1175,5 +1175,91 @@ test "a start surveys with the patterns that are saved with it" with scenarios {
     )
     if operation == 100 { expect skipped is none }  // So no operation was left out.
     expect begun.exit_code == 0 and at(:clinic, "show") == begun
+  })
+}
+
+// Each of these is left out by `filled`, `*.tmp` or `forms/old*`.
+table Spot | path: Str {
+  top      | "draft.tmp"
+  beside   | "forms/draft.tmp"
+  by_path  | "forms/old intake"
+  under    | "filled/amina"
+  deep     | "forms/filled/2026/joseph"
+}
+
+type Mishap = save(u8) | remove | link | deny | deny_subfolder
+
+// `number` gives a link a name of its own.
+fn Mishap.befall(self, path: Str, number: Int) {
+  main_host().edit_disk(disk => { disk.denied = [] })
+  write_file(path, "")
+  match self {
+    :save(contents) => write_file(path, "{contents}")
+    :remove => remove_file(path)
+    :link => make_link("/here/clinic", "{path} {number}.tmp")
+    :deny | :deny_subfolder => {
+      denied = if self is :deny_subfolder and path.contains("filled") {
+        path.cut_last('/').0
+      } else {
+        path
+      }
+
+      main_host().edit_disk(disk => { disk.denied = [denied] })
+    }
+  }
+}
+
+type Mishaps = List<(Side, Spot, Mishap)> where it.size <= 4
+
+test "nothing that happens to a left-out path changes what's printed" (rounds: [Mishaps; 4])
+    with scenarios {
+  with_folders(() => {
+    both_skip("filled '*.tmp' 'forms/old*'")
+    fresh = Side.all.map(side => read_file_bytes("{side.name}.state") else panic("it's saved"))
+    quiet = transcript(_ => {})
+    for side in Side.all { write_file("{side.name}.state", fresh[Int(side)]) }
+    expect quiet == transcript(
+      round => for n, (side, spot, mishap) in rounds[round] {
+        mishap.befall("{side.name}/{spot.path}", 4 * round + n)
+      }
+    )
+  })
+}
+
+// Runs a command while a change is made every millisecond.
+fn during(change: concurrent fn(Int), command: concurrent fn() -> CommandResult) -> CommandResult {
+  (printed, _) = tasks.all(
+    command,
+    () => for n in 0..1000 {
+      change(n)
+      _ = tasks.sleep(1ms)
+    },
+  )
+
+  printed
+}
+
+test "left-out files that never stop coming and going don't stop an exchange" with scenarios {
+  with_folders(() => {
+    both_skip("filled '*.tmp' 'forms/old*'")
+    answer = code_in(at(:district, "reply", clinic_starts()))
+    list = at(:clinic, "reply", answer)
+    path = "clinic/{each(Spot.all).path}"
+    expect list == during(
+      n => if n % 2 == 0 { write_file(path, "") } else { remove_file(path) },
+      () => at(:clinic, "show"),
+    )
+  })
+}
+
+test "with patterns, a file that never holds still still stops an exchange" with scenarios {
+  with_folders(() => {
+    both_skip("filled")
+    opening = clinic_starts()
+    here = during(
+      n => write_file("district/forms/download", "{n}"),
+      () => at(:district, "reply", opening),
+    )
+    expect here.stdout.starts_with("Stopped: the district's folder changed")
   })
 }

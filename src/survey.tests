@@ -128,3 +128,17 @@ test "the folder itself is never left out" {
   FileInfo.read_folder.answer_next(:failed(:denied))
   expect survey("forms", patterns_of(["*"])) is :unreadable(_)
 }
+
+test "with patterns, a file that two walks miss as a subfolder changes is still noticed" {
+  patterns = patterns_of(["*.tmp"])
+  _ = surveyed()
+  some(:ok(names)) = copy FileInfo.read_folder.calls[0].result else panic("it was listed")
+  without_intake = names.filter(entry => entry.name != "intake")
+  for _ in 0..2 { FileInfo.read_folder.answer_next(:ok(without_intake)) }
+
+  reading = walk("forms", patterns, reads_contents: true)
+  long_ago = system.FileTime.from_seconds(86_400)
+  file_details.set_times("forms/guides", long_ago, long_ago)
+  (_, has_held_still) = look_again("forms", patterns, reading)
+  expect reading.files.size == 2 and not has_held_still
+}
