@@ -766,8 +766,15 @@ type Step =
   | cancel(Side)
   | edit_form(Side)
   | lose_state(Side)
+  | skip(Side, Choice)
   | type_in(Side, age: u8)  // any code in the phone's thread, counting back from the latest
   | compare(opener: Side)   // a whole exchange
+
+table Choice | typed: Str {
+  nothing    | "--none"
+  notes      | "notes"
+  two        | "notes guides"
+}
 
 type Steps = List<Step> where it.size <= 16
 
@@ -780,13 +787,14 @@ type Desk {
   taken: List<Sms> = [],
   outdated: List<Sms> = [],  // typed in before the latest whole exchange
   is_edited: Bool = false,
+  skipped: Choice = :nothing,
 }
 
 type Staff { desks: [Desk; 2] = [Desk {}, Desk {}], has_lost_state: Bool = false }
 
 fn Staff.send(edit self, from: Side, printed: CommandResult) {
   if printed.stdout.contains("Send ") {
-    sms = Sms { code: code_in(printed), is_first: printed.stdout.starts_with("Send message 1 ") }
+    sms = Sms { code: code_in(printed), is_first: printed.stdout.contains("Send message 1 ") }
     @desks[Int(from.other())].thread.push_unique(sms)
   }
 }
@@ -818,12 +826,30 @@ fn Staff.type_in(edit self, side: Side, sms: Sms) -> CommandResult {
   printed
 }
 
-// Cancels at both ends and starts at one. Returns what the other end says to message 1.
+// A later `skip` doesn't alter where this side stands.
+fn Staff.skip(edit self, side: Side, choice: Choice) {
+  standing = at(side, "show")
+  printed = at(side, "skip", choice.typed)
+  expect printed.exit_code == 0 or printed.stderr.contains("under way")
+  expect at(side, "show") == standing
+  if printed.exit_code == 0 { @desks[Int(side)].skipped = choice }
+}
+
+// Cancels at both ends and starts at one. Returns what the other end says to message 1, once it has
+// the same patterns.
 fn Staff.begin_afresh(edit self, opener: Side) -> CommandResult {
   for side in Side.all { _ = cancel_at(side) }
   started = at(opener, "start", "--as {opener.name}")
   @send(opener, started)
-  @type_in(opener.other(), Sms { code: code_in(started), is_first: true })
+  opening = Sms { code: code_in(started), is_first: true }
+  printed = @type_in(opener.other(), opening)
+  theirs = @desks[Int(opener)].skipped
+  if @desks[Int(opener.other())].skipped == theirs { return printed }
+
+  expect printed.exit_code != 0
+  if not printed.stderr.contains("don't leave out the same things") { return printed }
+  @skip(opener.other(), theirs)
+  @type_in(opener.other(), opening)
 }
 
 // Takes the steps that the refusal at that end gives, and moves to the other end.
@@ -858,6 +884,7 @@ fn Staff.compare(edit self, opener: Side) {
   for end in Side.all {
     list = at(end, "show").stdout
     expect list.contains("  forms/intake\n")
+    expect list.contains("Left out") == (@desks[Int(end.other())].skipped != :nothing)
     expect list.contains("  forms/referral\n") == (@desks[0].is_edited != @desks[1].is_edited)
     @desks[Int(end)].outdated = typed_before[Int(end)]
   }
@@ -875,9 +902,17 @@ fn Staff.take_step(edit self, step: Step) {
     }
     :lose_state(side) => {
       write_file("{side.name}.state", "")
-      @desks[Int(side)] = Desk { ..@desks[Int(side)], typed: [], taken: [], outdated: [] }
+      @desks[Int(side)] = Desk {
+        ..@desks[Int(side)],
+        typed: [],
+        taken: [],
+        outdated: [],
+        skipped: :nothing,
+      }
+
       @has_lost_state = true
     }
+    :skip(side, choice) => @skip(side, choice)
     :type_in(side, age) => {
       thread = @desks[Int(side)].thread.reversed()
       if not thread.is_empty() { _ = @type_in(side, thread[Int(age) % thread.size]) }
@@ -948,7 +983,8 @@ test "an end that lost its exchange, and then took the wrong role, gets going" w
 
 test "an end with no exchange yet remembers a first code that it refused" with scenarios {
   with_folders(() => {
-    _ = at(:clinic, "skip", "filled")
+    var staff = Staff {}
+    staff.skip(:clinic, :notes)
     opening = clinic_starts()
     refused = at(:district, "reply", opening)
     expect refused.exit_code == 1 and refused.stdout == ""
@@ -958,8 +994,7 @@ test "an end with no exchange yet remembers a first code that it refused" with s
       expect printed.exit_code == 1 and printed.stderr.contains("no exchange has begun")
     }
 
-    _ = at(:district, "skip", "filled")
-    var staff = Staff {}
+    staff.skip(:district, :notes)
     staff.compare(each(Side.all))
     list = at(:district, "show")
     expect_earlier(at(:district, "reply", opening))

@@ -85,3 +85,19 @@ deny 400 district/forms/guides guides/malaria  # It can be listed, but not enter
 deny 000 district/forms/empty empty            # Nobody can tell that it's empty.
 deny 000 district/forms district/forms
 deny 000 district district/forms
+
+# What's left out may be denied, but `skip` has to be able to list the rest.
+for mode in 000 100 400; do
+  path=district/forms/guides
+  mkdir -p $path/old
+  chmod $mode $path
+  at district 1 skip intake 2> refusal
+  for end in clinic district; do at $end 0 skip guides; done
+  expect_line "  guides/"
+  at clinic 0 start --as clinic
+  at district 0 reply $(code_from clinic)
+  at clinic 0 reply $(code_from district)
+  at district 0 reply $(code_from clinic)
+  expect_line "The folders match (1 file). There's nothing for the courier."
+  chmod 700 $path
+done

@@ -1,0 +1,64 @@
+#!/bin/sh
+# Has the built program, $PROGRAM, leave things out of real folders, while they're being written.
+set -eu
+
+at() {
+  side=$1 command=$2
+  shift 2
+  "$PROGRAM" --state "$side.state" "$command" "$side" "$@" > "$side.out" \
+    || { echo "$command at the $side gave exit code $?, and:"; cat "$side.out"; exit 1; }
+}
+
+# Plays a first exchange with the patterns that are given, and prints all that's printed.
+exchange() {
+  rm -f clinic.state district.state
+  for end in clinic district; do at $end skip "$@"; done
+  at clinic start --as clinic
+  cat clinic.out
+  from=clinic to=district
+  while code=$(grep -E '^[0-9A-Z]{5}( [0-9A-Z]{5})+$' $from.out); do
+    at $to reply $code
+    cat $to.out
+    was=$from from=$to to=$was
+  done
+}
+
+# 600 shared files with 5 edits take 5 messages.
+mkdir -p clinic/forms
+(cd clinic/forms; seq 1 600 | split -l 1 -a 3 -d)
+cp -R clinic district
+for n in 007 123 300 456 599; do echo new > district/forms/x$n; done
+exchange filled '*.tmp' > quiet
+[ "$(grep -c '^Send message' quiet)" -le 5 ] || { cat quiet; exit 1; }
+grep -qxF "For the courier, different at the clinic (5 files):" quiet
+
+# Forms, a pipe and a link that are left out change nothing, and nor do drafts that come and go.
+mkdir clinic/forms/filled district/filled
+(cd clinic/forms/filled; seq 1 200 | split -l 1 -a 3 -d)
+mkfifo clinic/pipe.tmp clinic/forms/filled/pipe
+ln -s forms district/link.tmp
+timeout 60 sh -c 'while :; do
+  for draft in clinic/forms/draft.tmp district/forms/draft.tmp clinic/forms/filled/new; do
+    : > $draft; rm $draft
+  done
+done' &
+writer=$!
+trap 'kill $writer' EXIT
+for _ in 1 2 3 4 5; do exchange filled '*.tmp' | cmp quiet -; done
+
+# An empty subfolder is named, a link to one has no slash, and a pattern needn't be UTF-8. A pipe
+# that isn't left out can be listed.
+: > "district/$(printf 'a\377\\b')"
+mkfifo district/pipe
+at district skip filled 'link*' "$(printf '*\377*')"
+cmp - district.out <<'END'
+Left out (3 patterns):
+  *\xff*
+  filled
+  link*
+
+Matching here (3 paths):
+  a\xff\\b
+  filled/
+  link.tmp
+END
