@@ -137,10 +137,6 @@ fn advance_with(
   patterns: Patterns,
   choose: pure fn(Saved, Survey) -> Exchange fails Refusal,
 ) -> Outcome {
-  // An exchange only goes on with a survey that left out just what its own patterns match.
-  claim before survey.survey(_, left_out) { left_out == patterns }
-  claim before Exchange.advance(chosen, _) { chosen.patterns == patterns }
-
   found = survey.survey(folder, patterns)
   problems = if found is :unreadable(listed) { listed } else { [] }
   links = if found is :complete(inventory) { inventory.links() } else { [] }

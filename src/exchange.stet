@@ -15,7 +15,7 @@ import ./message {
 import ./patterns { Patterns, no_patterns }
 import ./survey { Survey }
 
-part rules/beginning, rules/both_start, rules/old_codes, rules/replies, rules/stops
+part rules/agreement, rules/beginning, rules/both_start, rules/old_codes, rules/replies, rules/stops
 
 pub data Exchange {
   side: Side,

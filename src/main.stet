@@ -7,7 +7,7 @@ import system
 import unix { FileInfo }
 import ./code { Limit }
 import ./commands { Mistyped, OtherFolder, Outcome }
-import ./exchange { Refusal }
+import ./exchange { Exchange, Refusal }
 import ./message { Side }
 import ./patterns { Patterns }
 import ./report
@@ -68,6 +68,11 @@ claim before io.update(path, _, _, _) { is_compared(path, _) returned false }
 
 claim before io.make_folders(path, _) {
   is_compared returned false and last state_file.default_folder returned home and home == path
+}
+
+// An exchange only goes on with a survey that was made with its own patterns.
+claim before Exchange.advance(chosen, found) {
+  last survey.survey(_, chosen.patterns) returned surveyed and surveyed == found
 }
 
 fn main() -> u8 {

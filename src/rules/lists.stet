@@ -42,6 +42,26 @@ spec fn Comparison.has_summary(self, summary: Summary) -> Bool {
   summary[..] == sha256.sha256_of(@patterns.hashed() + hashed_form(@compared()))[..8]
 }
 
+// Rule 13 of NOTES.md. If two summaries hash the same bytes, as equal ones do unless hashes
+// collide, then they have the same digest of patterns. No files can pass for patterns.
+pub proof fn a_summary_covers_the_patterns(here: Comparison, there: Comparison) {
+  require here.patterns.hashed() + hashed_form(here.compared())
+    == there.patterns.hashed() + hashed_form(there.compared())
+
+  claim here.patterns.hashed() == there.patterns.hashed()
+  claim here.patterns.sorted.is_empty() == there.patterns.sorted.is_empty()
+  claim hashed_form(here.compared()) == hashed_form(there.compared())
+
+  each_file_takes_64_bytes(here.compared())
+  each_file_takes_64_bytes(there.compared())
+}
+
+proof fn each_file_takes_64_bytes(files: [Compared]) {
+  claim hashed_form(files).size == 64 * files.size
+
+  if not files.is_empty() { each_file_takes_64_bytes(files[..files.size - 1]) }
+}
+
 // If two summaries stand for the same thing, as equal ones do unless hashes collide, then a file is
 // listed unless the other side has it too, with the same digest.
 pub proof fn every_difference_is_listed(
