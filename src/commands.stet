@@ -114,17 +114,26 @@ fn advance(
   name: FolderName,
   choose: pure fn(Saved, Survey) -> Exchange fails Refusal,
 ) -> Outcome {
-  // A survey is slow, so it's made before this run takes its turn with the state file. Which
-  // exchange is chosen doesn't depend on the folder, so an early look tells what to leave out. The
-  // update has the last word, and reports any trouble with the file.
-  early = state_file.read(state) catch _ { state_file.nothing_saved }
-  var patterns = choose(early, :still_changing).patterns catch _ { early.setup.patterns }
+  var patterns = expected_patterns(state, choose)
   loop {
     return advance_with(state, folder, name, patterns, choose) catch Resurvey(again) {
       patterns = again.patterns
       continue
     }
   }
+}
+
+// A survey is slow, so it's made before this run takes its turn with the state file. Which exchange
+// is chosen doesn't depend on the folder, so an early look tells what to leave out. The update has
+// the last word, and reports any trouble with the file.
+fn expected_patterns(
+  state: Path,
+  choose: pure fn(Saved, Survey) -> Exchange fails Refusal,
+) -> Patterns {
+  claim io.update never called
+
+  saved = state_file.read(state) catch _ { return no_patterns }
+  choose(saved, :still_changing).patterns catch _ { saved.setup.patterns }
 }
 
 // The chosen exchange has these patterns, and the survey had others.
