@@ -55,8 +55,8 @@ pub fn Patterns.checksum(self, number: u32) -> u16? {
 
 // Whether the path itself matches, whatever is above it. The folder's own path is empty.
 pub fn Patterns.matches(self, path: [u8]) -> Bool {
-  if path.is_empty() { return false }
   name = path.cut_last('/').1 else path
+  if name.is_empty() { return false }
   @sorted.any(pattern => {
     if pattern.has('/') { matches_path(pattern, path) } else { matches_name(pattern, name) }
   })

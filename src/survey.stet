@@ -92,57 +92,90 @@ pub data Unlisted { problems: List<Text> }
 // The paths that are left out, in order, without what's under them. A subfolder's ends in a slash.
 // This only lists names, and fails if it can't list all that isn't left out.
 pub fn find_left_out(path: Path, patterns: Patterns) -> List<List<u8>> uses files.read {
-  var paths = List<List<u8>>(), problems = List<Text>()
-  {
-    file_trees.walk_in(io.Folder.open_to_read(path), entry => {
-      if patterns.matches(entry.relative_path) {
-        // The walk looks no further than the listing but for a subfolder, so only that can fail.
-        is_folder = entry.event is :found(:folder) | :failed(_)
-        paths.push(concat([entry.relative_path, if is_folder { "/" } else { "" }]))
-        return :skip
-      }
+  var paths = List<List<u8>>()
+  problems = walk_tree(path, patterns, (entry, whole_path, is_left_out) => {
+    if is_left_out {
+      // The walk looks no further than the listing but for a subfolder, so only that can fail.
+      is_folder = entry.event is :found(:folder) | :failed(_)
+      paths.push(concat([whole_path, if is_folder { "/" } else { "" }]))
+    } else if entry.event is :failed(reason) {
+      fail file_trees.error_at(entry, reason)
+    }
+  })
 
-      if entry.event is :failed(reason) { problems.push("{file_trees.error_at(entry, reason)}") }
-      :enter
-    })
-  } catch e {
-    problems.push("{e}")
+  if not problems.is_empty() {
+    fail Unlisted { problems: problems.map(problem => "{problem}") }
   }
 
-  if not problems.is_empty() { fail Unlisted { problems } }
   paths.sorted()
 }
 
 fn unreadable(problems: [io.Error]) -> Survey { :unreadable(problems.map(problem => "{problem}")) }
 
-// Goes on after a problem, so that all of them can be mended before the next try.
 fn walk(path: Path, patterns: Patterns, reads_contents: Bool) -> Walk {
   var found = Walk {}
-  {
-    file_trees.walk_in(io.Folder.open_to_read(path), entry => {
-      if patterns.matches(entry.relative_path) { return :skip }
-      found.visit(entry, reads_contents) catch e { found.problems.push(e) }
-      :enter
-    })
-  } catch e {
-    found.problems.push(e)
-  }
+  problems = walk_tree(path, patterns, (entry, whole_path, is_left_out) => {
+    if not is_left_out { found.visit(entry, whole_path, reads_contents) }
+  })
 
+  found.problems = problems
   found
 }
 
-fn Walk.visit(edit self, entry: file_trees.WalkEntry, reads_contents: Bool) {
+// `walk_in` keeps about 64 levels open, and gives up on a subfolder above those if anything in it
+// has come or gone, even if that's left out. So with patterns, it's given fewer levels at a time.
+const levels_at_once = 32
+
+// Visits each entry that isn't under a left-out one, with its path from the top and whether it's
+// left out itself. Goes on after a problem, so that all of them can be mended before the next try.
+fn walk_tree(
+  path: Path,
+  patterns: Patterns,
+  visit: fn(file_trees.WalkEntry, [u8], Bool) fails io.Error,
+) -> List<io.Error> {
+  var problems = List<io.Error>(), pending: List<List<u8>> = [[]]
+  while pending.pop() is some(above) {
+    {
+      var folder = io.Folder.open_to_read(path)
+      if not above.is_empty() { folder = folder.subfolder(system.decode_file_name(above)) }
+      prefix = if above.is_empty() { above } else { concat([above, "/"]) }
+      file_trees.walk_in(folder, entry => {
+        whole_path = concat([prefix, entry.relative_path])
+        is_left_out = patterns.matches(whole_path)
+        visit(entry, whole_path, is_left_out) catch e {
+          problems.push(io.Error { ..e, path: system.decode_file_name(prefix) + e.path })
+        }
+
+        if is_left_out { return :skip }
+        if entry.event is :found(:folder)
+            and entry.depth >= levels_at_once
+            and not patterns.is_empty() {
+          pending.push(whole_path)
+          return :skip
+        }
+
+        :enter
+      })
+    } catch e {
+      problems.push(e)
+    }
+  }
+
+  problems
+}
+
+fn Walk.visit(edit self, entry: file_trees.WalkEntry, path: [u8], reads_contents: Bool) {
   match entry.event {
     :leaving(..) => {}
     :failed(reason) => fail file_trees.error_at(entry, reason)
     :found(_) => {
       details = file_trees.metadata_of(entry) else {
-        @vanished.push(entry.relative_path)
+        @vanished.push(copy path)
         fail file_trees.error_at(entry, :missing)
       }
 
       @stamps.push(Stamp {
-        path: entry.relative_path,
+        path,
         kind: details.kind,
         size: details.size,
         modified: details.modified,
@@ -151,7 +184,7 @@ fn Walk.visit(edit self, entry: file_trees.WalkEntry, reads_contents: Bool) {
 
       if reads_contents and details.kind is not :folder {
         digest = digest_of(entry, details.kind)
-        @files.push(File { path: entry.relative_path, digest, is_link: details.kind is :link })
+        @files.push(File { path, digest, is_link: details.kind is :link })
       }
     }
   }

@@ -142,3 +142,16 @@ test "with patterns, a file that two walks miss as a subfolder changes is still 
   (_, has_held_still) = look_again("forms", patterns, reading)
   expect reading.files.size == 2 and not has_held_still
 }
+
+test "with patterns, a deep tree is still read whole, and its paths are from the top" {
+  for depth in 1..=70 { Fs.files["forms/{"d/".repeat(depth)}form"] = [] }
+  expect surveyed(patterns_of(["*.tmp"])) == surveyed()
+
+  deep = "d/".repeat(each(31, 32, 33, 64, 70)) + each("form", "")
+  patterns = patterns_of([deep])
+  expect find_left_out("forms", patterns) == [copy deep.bytes]
+
+  Fs.denied = ["forms/{deep.trim_suffix("/")}"]
+  expect survey("forms", patterns) is :complete(_)
+  expect survey("forms", patterns_of(["*.tmp"])) == survey("forms", no_patterns)
+}

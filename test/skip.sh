@@ -23,13 +23,18 @@ exchange() {
   done
 }
 
-# 600 shared files with 5 edits take 5 messages.
+# 600 shared files with 5 edits take 5 messages. One more is deeper than a walk keeps open.
 mkdir -p clinic/forms
 (cd clinic/forms; seq 1 600 | split -l 1 -a 3 -d)
 cp -R clinic district
+long=$(printf '%0100d' 0)
+for end in clinic district; do
+  (cd $end/forms; for _ in $(seq 1 100); do mkdir $long; cd -P $long; done; echo x > deep)
+done
 for n in 007 123 300 456 599; do echo new > district/forms/x$n; done
 exchange filled '*.tmp' > quiet
 [ "$(grep -c '^Send message' quiet)" -le 5 ] || { cat quiet; exit 1; }
+grep -qxF "The folders differ, with 596 files alike at both ends." quiet
 grep -qxF "For the courier, different at the clinic (5 files):" quiet
 
 # Forms, a pipe and a link that are left out change nothing, and nor do drafts that come and go.
