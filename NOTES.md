@@ -1,5 +1,10 @@
 # Notes
 
+## Open questions
+- Is a left-out hard link to a compared file an exception to rule 14? Making or removing one changes
+  the compared file's change time, which is how rule 5 notices an edit during a survey. For now rule 5
+  wins, so if that happens in all three tries of a survey, the exchange stops.
+
 ## Rules that must always hold
 1. Every code fits in one text message.
 2. If I mistype one character, the program tells me, and I lose nothing.
