@@ -1105,6 +1105,7 @@ test "skip is refused if what it wouldn't leave out can't be listed" with scenar
 }
 
 test "whatever fails or runs with it, skip is done whole or not at all" with scenarios {
+  set_time_limit(120s)
   with_folders(() => {
     skip = "--state clinic.state skip clinic notes"
     match each(0..3) {
