@@ -1,9 +1,9 @@
 # Notes
 
 ## Open questions
-- Is a left-out hard link to a compared file an exception to rule 14? Making or removing one changes
-  the compared file's change time, which is how rule 5 notices an edit during a survey. For now rule 5
-  wins, so if that happens in all three tries of a survey, the exchange stops.
+- May `--save` write inside the compared folder, or over the state file in use? The ticket replaces any
+  FILE, but the first breaks rule 7, and the second loses the result and the old codes. For now both
+  count as a FILE that can't be saved, even by way of a link, or in a place that's left out.
 
 ## Rules that must always hold
 1. Every code fits in one text message.
@@ -27,7 +27,12 @@
     whichever code is typed in first.
 12. A result names every link in my folder that isn't left out.
 13. Neither end gets a result unless both have the same patterns, as surely as the lists are right.
-14. Nothing that happens to a left-out path changes a code or a result, or stops an exchange.
+14. Nothing that happens to a left-out path changes a code or a result, or stops an exchange. The
+    exception is a left-out hard link to a compared file, where rule 5 wins. Making or removing one
+    looks like an edit to that file, so if that happens in all three tries of a survey, the exchange
+    stops.
+15. A saved list has just the paths that the same run prints for the courier, each once.
+16. The FILE of `--save` is never left with part of a list.
 
 ## Other rules
 - The district's folder is the one to match. A new end that answers a message 1 takes the other
@@ -75,3 +80,6 @@
   be read, or a pipe, doesn't refuse it, but a missing folder does.
 - A matching subfolder is sorted with its final `/`. A link to a folder has none.
 - A state file inside the folder is refused even in a place that's left out.
+- `--save` only looks at FILE once there's a list that can be written, so its exit 1 comes before its
+  exit 2. If several of the courier's paths have a line break, the first by its bytes is named.
+- If the FILE of `--save` is a link, the file that it leads to is replaced, and the link stays.
