@@ -7,10 +7,11 @@ import system
 import unix { FileInfo }
 import ./code { Limit }
 import ./commands { Mistyped, OtherFolder, Outcome }
+import ./courier { NoList }
 import ./exchange { Exchange, Refusal }
 import ./message { Side }
 import ./patterns { Patterns }
-import ./report
+import ./report { SaveProblem }
 import ./state_file { FolderName, NotAStateFile }
 import ./survey { Unlisted }
 
@@ -24,7 +25,7 @@ data Options {
 type Command =
   | start(folder: cli.File, Start)        // begin an exchange, and print its first code
   | reply(folder: cli.File, code: Words)  // type in the other side's code, here or when asked
-  | show(folder: cli.File)                // print the latest code or the result again
+  | show(folder: cli.File, Show)          // print the latest code or the result again
   | cancel                                // give up, and print a code that says so
   | skip(folder: cli.File, Skip)          // set what's left out of exchanges, or print that
 
@@ -35,6 +36,10 @@ type Words = List<cli.AnyText>
 data Start {
   side: Side,          // which end this is
   limit: Limit = 160,  // the most characters in a message
+}
+
+data Show {
+  save: cli.File?,  // also save the courier's paths in this file, one on each line
 }
 
 data Skip {
@@ -50,6 +55,7 @@ fn read_patterns(typed: [Text]) -> Patterns? {
 
 Options is cli.Cli { state as "--state FILE", command as "COMMAND" }
 Start is cli.Cli { side as "--as" }
+Show is cli.Cli { save as "--save FILE" }
 Skip is cli.Cli { patterns as "PATTERN", clears as "--none" }
 
 data Output { text: Text, exit_code: u8 = 0 }
@@ -57,13 +63,17 @@ data Output { text: Text, exit_code: u8 = 0 }
 // Saving the exchange would change the folder that it's about.
 data StateInFolder {}
 
+// The courier's list couldn't be saved in the file that was typed as `name`.
+data NotSaved { name: List<u8>, problem: SaveProblem }
+
 const exit_refused = 1
 const exit_trouble = 2
 const exit_stopped = 3
 
-// Only the state file and its folders are ever written, and only once that file has been found to
-// be outside the folder that's compared.
-claim never uses files except [files.read, io.update, io.make_folders]
+// Only the state file, its folders and the courier's list are ever written, and only once that file
+// has been found to be outside the folder that's compared.
+claim never uses files except [files.read, io.update, io.make_folders, io.save]
+claim before io.save(path, _, _) { is_compared(path, _) returned false }
 claim before io.update(path, _, _, _) { is_compared(path, _) returned false }
 
 claim before io.make_folders(path, _) {
@@ -83,6 +93,8 @@ fn main() -> u8 {
       Refusal(refusal) if refusal is :other_patterns(..) => refuse(report.describe_refusal(refusal))
       Refusal(refusal) => complain(exit_refused, report.describe_refusal(refusal))
       Unlisted(unlisted) => refuse(report.describe_unlisted(unlisted.problems))
+      NoList(reason) => complain(exit_refused, report.describe_no_list(reason))
+      NotSaved(file) => complain(exit_trouble, report.describe_not_saved(file.name, file.problem))
       OtherFolder(other) => complain(
         exit_refused,
         "this exchange is about the folder \"{other.expected}\". Name that one, or use --state for"
@@ -125,7 +137,7 @@ fn run(options: Options) -> Output {
 
       commands.reply(state, folder.path(), name_of(folder), typed)
     }
-    :show(folder) => commands.show(state, folder.path(), name_of(folder))
+    :show(folder, _) => commands.show(state, folder.path(), name_of(folder))
     :cancel => commands.cancel(state)
     :skip(folder, skip) => {
       left_out = commands.skip(state, folder.path(), skip.replacement())
@@ -133,16 +145,32 @@ fn run(options: Options) -> Output {
     }
   }
 
-  Output {
-    text: report.describe(
-      outcome.status, outcome.side, outcome.problems, outcome.links, outcome.patterns,
-    ),
-    exit_code: if outcome.status is :stopped_here(..) | :stopped_there(_) {
-      exit_stopped
-    } else {
-      0
-    },
+  text =
+    report.describe(outcome.status, outcome.side, outcome.problems, outcome.links, outcome.patterns)
+
+  if outcome.status is :stopped_here(..) | :stopped_there(_) {
+    return Output { text, exit_code: exit_stopped }
   }
+
+  :show(_, Show { save: some(file) }) = options.command else return Output { text }
+  paths = courier.paths_to_send(outcome.status, outcome.side)
+  name = system.raw_name_bytes(file.text())
+  save_list(file.path(), paths, state, options.command) catch e {
+    problem = match e {
+      SaveProblem(found) => found
+      io.Error(failure) => SaveProblem.failed(failure.reason)
+    }
+
+    fail NotSaved { name, problem }
+  }
+
+  Output { text: "{text}\n{report.describe_saved(name, paths.size)}" }
+}
+
+fn save_list(file: Path, paths: [List<u8>], state: Path, command: Command) {
+  if is_compared(file, command) { fail SaveProblem.in_folder }
+  if io.is_same_file(file, state) { fail SaveProblem.is_state_file }
+  io.save(file, courier.as_lines(paths))
 }
 
 fn Skip.replacement(self) -> Patterns? {
@@ -157,11 +185,11 @@ fn prepare_state(options: Options) -> Path {
   state
 }
 
-// Whether saving the state would write in the folder that's compared. Neither has to exist yet.
-fn is_compared(state: Path, command: Command) -> Bool {
-  (:start(folder, _) | :reply(folder, _) | :show(folder) | :skip(folder, _)) =
-    command else return state_file.is_in_own_folder(state)
-  written = file_details.resolve_link(state)
+// Whether saving the file would write in the folder that's compared. Neither has to exist yet.
+fn is_compared(file: Path, command: Command) -> Bool {
+  (:start(folder, _) | :reply(folder, _) | :show(folder, _) | :skip(folder, _)) =
+    command else return state_file.is_in_own_folder(file)
+  written = file_details.resolve_link(file)
   if is_missing_elsewhere(folder, written) { return false }
   io.is_within(written, folder.path()) catch e {
     // Nothing can be written in a folder that's out of reach, and the survey will report that.

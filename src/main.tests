@@ -1299,3 +1299,180 @@ test "with patterns, a file that never holds still still stops an exchange" with
     expect here.stdout.starts_with("Stopped: the district's folder changed")
   })
 }
+
+fn save(file: Str, side: Side = :district) -> CommandResult { at(side, "show", "--save {file}") }
+
+fn expect_no_list(refused: CommandResult) {
+  expect refused.exit_code == 1 and refused.stdout == ""
+  expect refused.stderr.contains("there's no courier's list here")
+}
+
+fn not_saved(file: Str, why: Str) -> CommandResult {
+  CommandResult {
+    exit_code: 2,
+    stderr: "foldertext: the list can't be saved to \"{file}\": {why}.\n",
+  }
+}
+
+test "the district saves the courier's list, once it has a result" with scenarios {
+  scenarios.run(main, autostart: false, () => {
+    for path in ["intake", "referral", "guides/malaria care", "stock"] {
+      write_file("district/{path}", "2027\n")
+    }
+
+    for path in ["intake", "rota"] { write_file("clinic/{path}", "2026\n") }
+    write_file("clinic/referral", "2027\n")
+
+    first = "4G384 BBQ03 4NXAX NAMT8 V0000 DDJ6E"
+    second = "ZF0VH SN92R TWC70 ANE8Y 35000 PCTVT"
+    third = "DWHRA TWC70 ANE8Y 35000 W2CK3"
+    expect code_in(at(:district, "reply", first)) == second
+    expect_no_list(save("courier.txt"))
+    expect read_file("courier.txt") is none
+
+    list = at(:district, "reply", third).stdout
+    expect list == """
+      The folders differ, with 1 file alike at both ends.
+
+      For the courier, missing at the clinic (2 files):
+        guides/malaria care
+        stock
+
+      For the courier, different at the clinic (1 file):
+        intake
+
+      Only at the clinic: 1 file, named in the clinic's list.
+
+      """
+    expect save("nowhere/courier.txt") == not_saved("nowhere/courier.txt", "no such file or folder")
+    expect save("courier.txt")
+      == CommandResult { stdout: "{list}\nSaved 3 paths to courier.txt.\n" }
+
+    expect clinic_starts() == first
+    expect_no_list(save("courier.txt", :clinic))
+    expect code_in(at(:clinic, "reply", second)) == third
+    expect_no_list(save("courier.txt", :clinic))
+    expect read_file("courier.txt") == "guides/malaria care\nintake\nstock\n"
+  })
+}
+
+const old_list = "an earlier list, which is longer than the new one\n"
+const new_list = "forms/intake\nguides/malaria\n"
+
+fn finish_exchange() {
+  _ = transcript(_ => {})
+}
+
+fn with_result(scene: fn()) {
+  with_folders(() => {
+    write_file("list", old_list)
+    finish_exchange()
+    scene()
+  })
+}
+
+test "a list replaces the whole file, even with one path or none" with scenarios {
+  with_result(() => {
+    expect save("list").exit_code == 0 and read_file("list") == new_list
+
+    write_file("clinic/forms/intake", "2027")
+    finish_exchange()
+    expect save("list").stdout.ends_with(".\n\nSaved 1 path to list.\n")
+    expect read_file("list") == "guides/malaria\n"
+
+    both_skip(each("guides", "guides notes"))
+    finish_exchange()
+    expect save("list").stdout == at(:district, "show").stdout + "\nSaved 0 paths to list.\n"
+    expect read_file("list") == ""
+  })
+}
+
+test "a list's file is from the working folder, and is named like a listed path" with scenarios {
+  with_result(() => {
+    write_file("desk/memo", "")
+    saved = run_command(`PWD=/here/desk --state ../district.state show ../district --save './a\b'`)
+    expect saved.stdout.ends_with("Saved 2 paths to ./a\\\\b.\n")
+    expect read_file(`desk/a\b`) == new_list
+  })
+}
+
+test "a saved list has just the paths that are printed for the courier" (tree: Tree)
+    with scenarios {
+  scenarios.run(main, autostart: false, () => {
+    for side in Side.all { _ = plant(tree, side) }
+    write_file("list", old_list)
+    finish_exchange()
+    shown = at(:district, "show").stdout
+    lines = shown.split_text("\n\n")
+      .filter(paragraph => paragraph.starts_with("For the courier"))
+      .flat_map(paragraph => paragraph.lines())
+    places =
+      Place.all.filter(place => lines.has("  {place.printed}")).sorted_by(place => place.path)
+
+    saved = save("list")
+    if places.has(:awkward) {
+      expect saved.exit_code == 1 and saved.stdout == ""
+      expect saved.stderr.contains(Place.awkward.printed) and read_file("list") == old_list
+    } else {
+      expect saved.exit_code == 0 and saved.stdout.starts_with("{shown}\nSaved {places.size} path")
+      expect read_file("list") == places.map(place => "{place.path}\n").join("")
+    }
+  })
+}
+
+test "a stop or another refusal comes before a save, and is as without one" with scenarios {
+  with_result(() => {
+    var folder = "district"
+    match each(0..6) {
+      0 => write_file("district/added", "")
+      1 => main_host().edit_disk(disk => { disk.denied = ["district/guides/malaria"] })
+      2 => { _ = at(:district, "reply", code_in(cancel_at(:clinic))) }
+      3 => remove_file("district.state")
+      4 => write_file("district.state", "damaged")
+      else => folder = "clinic"
+    }
+
+    show = "--state district.state show {folder}"
+    printed = run_command("{show} --save {each("list", "nowhere/list", "district/list", ".")}")
+    expect printed.exit_code != 0 and printed == run_command(show)
+    expect read_file("list") == old_list
+  })
+}
+
+test "a list isn't saved in the folder, or over the exchange" with scenarios {
+  with_result(() => {
+    both_skip("*.tmp")
+    finish_exchange()
+    shown = at(:district, "show")
+    make_link("district/list", "to_file")
+    make_link("district", "to_folder")
+    make_link("district.state", "to_state")
+    for file in [
+      "district/list", "district/forms/intake", "district/a.tmp", "to_file", "to_folder/list",
+    ] {
+      expect save(file) == not_saved(file, "it's inside the folder that's compared")
+    }
+
+    for file in ["district.state", "clinic/../district.state", "to_state"] {
+      expect save(file) == not_saved(file, "that file keeps the exchange")
+    }
+
+    expect at(:district, "show") == shown and read_file("district/a.tmp") is none
+  })
+}
+
+test "whatever fails, the list's file is the old one or the new one" with scenarios {
+  with_result(() => {
+    printed = simulate(() => save("list"))
+    expect read_file("list") == new_list or read_file("list") == old_list
+    if printed.exit_code == 0 { expect read_file("list") == new_list }
+    if printed.exit_code is 1 | 3 { expect read_file("list") == old_list }
+  })
+}
+
+test "a save and another command at once act as if one ran after the other" with scenarios {
+  with_result(() => {
+    show = "--state district.state show district --save list"
+    check_concurrent(show, each(show, "--state district.state cancel"))
+  })
+}

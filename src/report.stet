@@ -1,7 +1,9 @@
 // The words that staff read. A code always has a line to itself, and a path is always indented, so
 // that no file's name can pass for a code.
+import system
 import ./code { Typo }
 import ./comparison { Differences }
+import ./courier { NoList }
 import ./exchange { Outgoing, Refusal, Status }
 import ./message { Side, StopReason }
 import ./patterns { Patterns, no_patterns }
@@ -62,6 +64,31 @@ pub fn describe_left_out(patterns: Patterns, paths: [List<u8>]) -> Text {
 
 pub fn describe_unlisted(problems: [Text]) -> Text {
   with_problems("the folder can't be fully listed, so nothing here has changed.", problems)
+}
+
+pub fn describe_saved(file: [u8], count: Size) -> Text {
+  paragraphs(["Saved {count.with_noun("path", "paths")} to {printable(file)}."])
+}
+
+pub fn describe_no_list(reason: NoList) -> Text {
+  match reason {
+    :at_the_clinic => "there's no courier's list here. Only the district gets one."
+    :no_result => "there's no courier's list here, since the exchange is still under way."
+    :line_break(path) => "the list wasn't saved, since \"{printable(path)}\" has a line feed or a"
+      + " carriage return. `foldertext show FOLDER` still prints the list."
+  }
+}
+
+pub type SaveProblem = in_folder | is_state_file | failed(system.FsError)
+
+pub fn describe_not_saved(file: [u8], problem: SaveProblem) -> Text {
+  why = match problem {
+    :in_folder => "it's inside the folder that's compared"
+    :is_state_file => "that file keeps the exchange"
+    :failed(reason) => "{reason}"
+  }
+
+  "the list can't be saved to \"{printable(file)}\": {why}."
 }
 
 fn with_problems(heading: Text, problems: [Text]) -> Text {

@@ -1,4 +1,4 @@
-// The file that keeps an exchange and the patterns between runs. Nothing else is ever written.
+// The file that keeps an exchange and the patterns between runs.
 import bytes { Bytes }
 import io
 import settings
