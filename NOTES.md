@@ -82,4 +82,8 @@
 - A state file inside the folder is refused even in a place that's left out.
 - `--save` only looks at FILE once there's a list that can be written, so its exit 1 comes before its
   exit 2. If several of the courier's paths have a line break, the first by its bytes is named.
-- If the FILE of `--save` is a link, the file that it leads to is replaced, and the link stays.
+- If the FILE of `--save` is a link, the file that it leads to is replaced, and the link stays. A
+  folder, a pipe, a device or a name such as `/dev/stdout` can't be replaced whole, so it can't be saved.
+- If that FILE is a folder, and the way to FOLDER or the state file is denied, exit 2 comes before
+  anything else, since naming that folder may be what denied it.
+- A count in a result, or of saved paths, has commas from 1,000 on.

@@ -168,8 +168,13 @@ fn run(options: Options) -> Output {
 }
 
 fn save_list(file: Path, paths: [List<u8>], state: Path, command: Command) {
+  if is_folder(file) { fail io.error(file, :is_folder) }
   if is_compared(file, command) { fail SaveProblem.in_folder }
   if io.is_same_file(file, state) { fail SaveProblem.is_state_file }
+
+  // A name such as /dev/fd/3 would be written in place, and could be left with part of the list.
+  replaced = file_details.metadata(file_details.resolve_link(file), follow: false)
+  if replaced?.kind is not none | some(:file) { fail io.error(file, :not_file) }
   io.save(file, courier.as_lines(paths))
 }
 
@@ -180,9 +185,27 @@ fn Skip.replacement(self) -> Patterns? {
 
 fn prepare_state(options: Options) -> Path {
   state: Path = options.state?.path() else "{state_file.default_folder()}/exchange"
+  if options.command is :show(folder, Show { save: some(file) })
+      and (hides(file.path(), folder.path()) or hides(file.path(), state)) {
+    fail NotSaved { name: system.raw_name_bytes(file.text()), problem: :failed(:is_folder) }
+  }
+
   if is_compared(state, options.command) { fail StateInFolder {} }
   if options.state is none { io.make_folders(state_file.default_folder()) }
   state
+}
+
+// The limits follow no link out of a folder that `--save` names, since this run may edit it. A
+// survey would take that for a folder that can't be read, and the slip would cost the result.
+fn hides(save: Path, path: Path) -> Bool {
+  if not is_folder(save) { return false }
+  _ = io.real_path(path) catch e { return e.reason is :denied }
+  false
+}
+
+// If the path can't be looked at, saving to it says why.
+fn is_folder(path: Path) -> Bool {
+  (io.stat(path)?.kind is some(:folder)) catch _ { false }
 }
 
 // Whether saving the file would write in the folder that's compared. Neither has to exist yet.

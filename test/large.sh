@@ -28,5 +28,8 @@ LC_ALL=C diff -rq clinic district \
 sed -n 's/^  //p' district.out | sort > listed
 [ "$(wc -l < expected)" -eq 2014 ]
 cmp expected listed
+"$PROGRAM" --state district.state show district --save saved > district.out
+grep -qxF 'Saved 2,014 paths to saved.' district.out
+LC_ALL=C sort expected | cmp - saved
 grep -qx '  forms/x07777' clinic.out
 [ $messages -le 14 ] || { echo "it took $messages messages"; exit 1; }

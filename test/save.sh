@@ -1,0 +1,76 @@
+#!/bin/sh
+# Saves the courier's list on a real disk, where the limits of the built program, $PROGRAM, apply.
+set -eu
+
+mkdir work usb clinic district
+echo 2026 > clinic/intake
+echo 2027 > district/intake
+awkward=$(printf 'a\\b\377')
+echo new > "district/$awkward"
+printf '%s\n' "$awkward" intake > expected
+cd work
+ln -s ../clinic ../district .
+
+"$PROGRAM" --state clinic.state start clinic --as clinic > out
+side=district other=clinic
+while code=$(grep -E '^[0-9A-Z]{5}( [0-9A-Z]{5})+$' out); do
+  "$PROGRAM" --state $side.state reply $side "$code" > out
+  was=$side side=$other other=$was
+done
+
+fail() { echo "--save $file: $1, but got exit code $status, and:"; cat out errors; exit 1; }
+
+state=district.state folder=district
+save() {
+  file=$1 status=0
+  timeout 20 "$PROGRAM" --state $state show $folder --save "$file" > out 2> errors || status=$?
+}
+
+expect_saved() {
+  save "$1"
+  [ $status = 0 ] && [ ! -s errors ] && cmp ../expected "$file" \
+    && [ "$(tail -n 1 out)" = "Saved 2 paths to ${2:-$file}." ] || fail "expected the list"
+}
+
+expect_refused() {
+  save "$1"
+  [ $status = 2 ] && [ ! -s out ] && grep -qF "can't be saved to \"$file\": $2" errors \
+    || fail "expected '$2'"
+}
+
+listing() { find ../district -printf '%p %y %m %s %T@ %C@\n' | sort; }
+listing > before
+
+expect_saved ../usb/list
+expect_saved "$awkward" 'a\\b\xff'
+ln -s ../usb/other link
+expect_saved link
+[ -L link ]
+
+ln -s district/list inward
+for name in district/list ../district/intake inward; do
+  expect_refused $name "it's inside the folder"
+done
+expect_refused "$PWD/district.state" "that file keeps the exchange"
+expect_refused ../unplugged/usb/list "no such file or folder"
+
+# What can't be replaced whole isn't written, or waited for.
+mkfifo pipe
+echo old > held
+for name in pipe /dev/stdout /dev/fd/3; do expect_refused $name "it's a pipe" 3>> held; done
+[ "$(cat held)" = old ]
+
+# Naming a folder doesn't cost the result, even if FOLDER or the state file is a link out of it.
+for name in ../usb ../usb/ .. .; do expect_refused $name "it's a folder"; done
+mv district.state ..
+ln -s ../district.state .
+folder=../district
+expect_refused . "it's a folder"
+listing | cmp before
+
+# A compared file keeps its contents, though another name for it is replaced. Stet says so on
+# standard error.
+ln district/intake hard
+save hard
+[ $status = 0 ] && cmp ../expected hard || fail "expected the list"
+[ "$(cat district/intake)" = 2027 ]
