@@ -80,6 +80,19 @@ claim before io.make_folders(path, _) {
   is_compared returned false and last state_file.default_folder returned home and home == path
 }
 
+// What's saved is the whole list, from the result that this run has put into words.
+claim before io.save(_, contents, _) {
+  last report.describe(status, side, _, _, _) returned _
+    and last courier.paths_to_send(status, side) returned paths
+    and last courier.as_lines(paths) returned lines
+    and contents == lines
+}
+
+// It's never saved over the exchange that it came from.
+claim before io.save(file, _, _) {
+  last commands.show(state, _, _) returned _ and io.is_same_file(file, state) returned false
+}
+
 // An exchange only goes on with a survey that was made with its own patterns.
 claim before Exchange.advance(chosen, found) {
   last survey.survey(_, chosen.patterns) returned surveyed and surveyed == found
