@@ -56,6 +56,8 @@ proof fn lines_read_back(paths: [List<u8>]) {
   if paths.first() is some(first) {
     lines_read_back(paths[1..])
     prove paths == [first] + paths[1..]
+
+    // The first line feed parts the first path from the other lines.
     parts_join(first, '\n', paths[1..].flat_map(path => path + ['\n']))
   }
 }
