@@ -69,3 +69,62 @@ README.md or NOTES.md names each of these, and each happened when tried.
 - A stop leaves the FILE of an earlier `--save` in place, and only says not to use "any list".
 - A mistyped FOLDER in `start` counts as unreadable, and the last result is gone.
 - In both of rule 7's odd setups, the state file is written inside a compared folder, without a warning.
+
+## 2027-01-08, a second look, at 8d9d6c7
+
+The code is the same as above, so those three bugs stand. All of this was run on built programs.
+
+- 600 random runs of 90 steps at two ends: starts, cancels, edits, patterns, unplugged folders, and
+  codes out of order. Each result's paths were right, and a new exchange always finished afterwards.
+- 240 exchanges with six earlier builds, updated at either end partway. 300 exchanges on one pair of
+  state files, with a pattern and `--limit 60`. Two patterns with the same checksum.
+- Runs at once on one state file, and an edit during a survey. Paths of 25,000 bytes, names that aren't
+  UTF-8, extreme file times, a 5 GB file, few open files, odd modes, and links on the way to the state.
+- The number of messages, with low limits, lopsided folders and nested subfolders. README.md's table
+  is about right.
+
+I saw no wrong list and no panic. Both new bugs cost messages, and the lists were still right.
+
+### Bugs, worst first
+
+In both, each end has `forms/0/f0` to `forms/9/f999`, 100 in each subfolder. Each file holds its own
+number, with no line feed. The clinic starts, and both state files are new.
+
+**4. With a low limit, about one renamed subfolder in eleven takes 20 messages or more in place of 6.**
+The clinic also has `training/f0` to `training/f499`. The district has renamed that `training-28`.
+
+    foldertext --state clinic.state start clinic --as clinic --limit 60
+
+- Right: about 6 messages, as for `training-29`. README.md says that a large subfolder that's renamed
+  "is settled as a whole", and the spec asks for as few as is reasonable.
+- Seen: 246 messages. Starting again takes 246, or 245 from the district.
+- It's not bug 3's rare case, since the same folders take 5 at the usual limit, and 6 with `--limit 70`.
+  Of the names `training-0` to `training-999`, 93 took 20 or more with `--limit 60`, and 9 at the
+  usual limit.
+- So did 83 with `--limit 70` and the pattern `*.tmp`, both of which are README.md's own examples.
+  `training-20` then takes 220 messages, and 6 without the pattern, though nothing matches it.
+  README.md says that having patterns "seldom matters".
+
+**5. A large renamed subfolder isn't settled as a whole if it has many subfolders of its own.** The
+clinic also has `Guides/0/f0` to `Guides/199/f999`, 5 in each subfolder. The district has renamed
+`Guides` to `guides`, and nothing else differs.
+
+- Right: about five messages, by the same sentence of README.md. With 100 in each subfolder it takes 5.
+- Seen: 20 messages, or 33 with `--limit 70`. With 2 in each subfolder it takes 41, or 85. Two other
+  names did much the same, so this isn't chance.
+- A renamed subfolder of 149 files, in a folder with nothing else, isn't settled as a whole either. It
+  takes 23 messages with `--limit 70`, where one of 150 files takes 5.
+
+### More known gaps that could hurt, for the owner to decide
+
+README.md or NOTES.md names each of these, and each happened when tried.
+
+- One `show` while the folder's drive is unplugged loses a finished result for good, though the folder
+  comes back unchanged. So does `cancel`, with no warning, and the steps under "Old codes" call for it.
+- A mistyped FOLDER in `reply` to a message 1 loses the last result and stops the new exchange. Typing
+  the code again with the right FOLDER only repeats the stop.
+- If a clinic starts with `--as district` by mistake, a district with a new state file takes the clinic's
+  role without asking. The exchange ends with exit 0, and says that the courier will replace the
+  district's newer file with the clinic's.
+- If both start, and the dropped message 1 arrives after the result, it's answered and the list is gone.
+  Neither end has made a mistake there, since a text can be late.
