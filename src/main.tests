@@ -1476,3 +1476,49 @@ test "a save and another command at once act as if one ran after the other" with
     check_concurrent(show, each(show, "--state district.state cancel"))
   })
 }
+
+// Clinic A's folder matches the district's, and clinic B's doesn't.
+fn with_two_clinics(scene: fn()) {
+  scenarios.run(main, autostart: false, () => {
+    for folder in ["district", "a", "b"] {
+      for form in ["intake", "stock"] { write_file("{folder}/{form}", "2027\n") }
+    }
+
+    write_file("b/intake", "2026\n")
+    scene()
+  })
+}
+
+// Runs a command at the district, with the state file that it keeps for one clinic.
+fn under(state: Str, command: Str, rest: Str = "") -> CommandResult {
+  run_command("--state {state} {command} district {rest}")
+}
+
+test "one clinic's answer or stop isn't taken for another's" with scenarios {
+  with_two_clinics(() => {
+    to_a = code_in(under("for-a", "start", "--as district"))
+    to_b = code_in(under("for-b", "start", "--as district"))
+    from_a = code_in(run_command("--state a.state reply a {to_a}"))
+    from_b = code_in(run_command("--state b.state reply b {to_b}"))
+    stop = code_in(run_command("--state a.state cancel"))
+
+    before = read_file_bytes("for-b")
+    for (typed, why) in [(from_a, "another exchange"), (stop, "nothing here has changed")] {
+      refused = under("for-b", "reply", typed)
+      expect refused.exit_code == 1 and refused.stdout == "" and refused.stderr.contains(why)
+      expect read_file_bytes("for-b") == before
+    }
+
+    expect to_a == "N0003 FAJG8 MQE06 VZS9D 9MG00 5V493"
+    expect to_b == "N0001 DAEG8 MQE06 VZS9D 9MG00 YC1C1"
+    expect from_a == "D226H 9EP34 QYE02 3E2Z4 TR000 BM5D6" and stop == "2H138 0J8KM"
+    expect from_b == "8FAWH 9EPGZ 13N6K JB3KN JC000 VDXAF"
+
+    list = under("for-b", "reply", from_b)
+    expect list.stdout.contains("different at the clinic (1 file):\n  intake\n")
+    expect code_in(list) == "TZY8A Z13N6 KJB3K NJC00 06Y9K"
+    matched = under("./for-a", "reply", from_a)
+    expect matched.stdout.starts_with("The folders match (2 files).")
+    expect code_in(matched) == "S2E3B JBZ70 11Q1F JDC00 B5DE7"
+  })
+}
