@@ -1522,3 +1522,56 @@ test "one clinic's answer or stop isn't taken for another's" with scenarios {
     expect code_in(matched) == "S2E3B JBZ70 11Q1F JDC00 B5DE7"
   })
 }
+
+fn number_in(opening: Str) -> Int {
+  :opening(read) = message.decode(code.read(opening)).body else panic("it's a message 1")
+  read.number
+}
+
+// The marks are from sha256sum. The last two are the lowest and the highest.
+table Kept   | option: Str          | mark: Int? {
+  by_default | ""                   | none
+  for_a      | "--state for-a"      | 28500
+  for_b      | "--state=for-b"      | 11603
+  dotted     | "--state ./for-c"    | 47724
+  from_root  | "--state /here//año" | 2221
+  lowest     | "--state for-24455"  | 0
+  highest    | "--state for-20399"  | 65535
+}
+
+// How an exchange begins: this end starts in that role, or answers the other's message 1.
+type Beginning = start(Side) | answer
+type Beginnings = List<(Kept, Beginning)> where it.size <= 16
+
+// One state file's history.
+data Count { highest: Int = 0, side: Side = :district }
+
+test "whatever came before, a district's state files give different first codes" (
+  beginnings: Beginnings,
+) with scenarios {
+  with_folders(() => {
+    var counts = Kept.all.map(_ => Count {}), sent = List<Text>()
+    for (kept, beginning) in beginnings + Kept.all.map(each => (each, Beginning.start(:district))) {
+      edit count = counts[Int(kept)]
+      _ = run_command("{kept.option} cancel")
+      :start(side) = beginning else {
+        far = "--state far-{kept.name}"
+        opening = code_in(run_command("{far} start clinic --as {count.side.other().name}"))
+        expect run_command("{kept.option} reply district {opening}").exit_code == 0
+        _ = run_command("{far} cancel")
+        count.highest = max(count.highest, number_in(opening))
+        continue
+      }
+
+      opening = code_in(run_command("{kept.option} start district --as {side.name}"))
+      count = Count { highest: count.highest + 1, side }
+      if side is :district and kept.mark is some(mark) {
+        expect not sent.has(opening)
+        sent.push(opening)
+        while count.highest % 65_536 != mark { count.highest += 1 }
+      }
+
+      expect number_in(opening) == count.highest
+    }
+  })
+}
