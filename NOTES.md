@@ -33,6 +33,7 @@
     stops.
 15. A saved list has just the paths that the same run prints for the courier, each once.
 16. The FILE of `--save` is never left with part of a list.
+17. State files with different marks never give the same message 1 when the district starts.
 
 ## Other rules
 - The district's folder is the one to match. A new end that answers a message 1 takes the other
@@ -49,9 +50,11 @@
 - Folders that match take three messages and not two, so that an old opening can't give a result.
 - One side finishes first. If the other's folder changes before the last code is typed in, its stop
   code withdraws the first side's list.
-- Each new exchange has the number after the highest that this side has had, which is in its codes.
-  So the same folder never gives the same message 1 twice. The first version can't read a number above
-  255.
+- Each new exchange has a number above the highest that this side has had, which is in its codes. So
+  the same folder never gives the same message 1 twice. It's the next number, unless the district
+  starts with `--state`, as README.md says. The first version can't read a number above 255.
+- Numbers have 32 bits, so a district can start at least 32,767 times with one `--state` file. Once
+  they're used up, `start` is refused there, exit 1, and the clinic has to start.
 - Typing in the latest code again, or repeating `start` before any reply, prints the same answer, or
   the stop if there has been one since. The present exchange's message 1 is refused as an earlier one
   once the other side's next code, or its stop, has been typed in.

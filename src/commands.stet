@@ -24,12 +24,19 @@ pub data Mistyped { typo: Typo, group: Int? }
 // The command named another folder than the exchange's. That's a slip, and not a reason to stop.
 pub data OtherFolder { expected: Text }
 
-pub fn start(state: Path, folder: Path, name: FolderName, side: Side, limit: Limit) -> Outcome {
+pub fn start(
+  state: Path,
+  folder: Path,
+  name: FolderName,
+  side: Side,
+  limit: Limit,
+  mark: u16?,
+) -> Outcome {
   advance(
     state,
     folder,
     name,
-    (saved, survey) => exchange.start(saved.exchange, saved.setup, side, limit, survey),
+    (saved, survey) => exchange.start(saved.exchange, saved.setup, side, limit, survey, mark),
   )
 }
 

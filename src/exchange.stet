@@ -51,6 +51,7 @@ pub type Status =
 pub type Refusal =
   | no_exchange
   | under_way
+  | no_number_left
   | both_started(first: Side)
   | from_this_side(Side)
   | same_role(Side)  // a message 1 in this side's role, which this end didn't send
@@ -67,16 +68,17 @@ pub fn Refusal.puts_off(self) -> Bool {
 }
 
 // Begins an exchange, in place of one that has ended. Starting again before any reply has been
-// typed in just gives the same code.
+// typed in just gives the same code. `mark` is the state file's, if that was named.
 pub fn start(
   previous: Exchange?,
   setup: Setup,
   side: Side,
   limit: Limit,
   survey: Survey,
+  mark: u16? = none,
 ) -> Exchange {
-  // Only an exchange that's under way can keep a new one from beginning.
-  claim if previous?.phase is not some(:under_way) {
+  // Only an exchange that's under way can keep a new one from beginning, until the numbers run out.
+  claim if previous?.phase is not some(:under_way) and has_number_left(previous, side, mark) {
     succeeds
       and result.is_new(side, side, limit, survey)
       and result.codes.is_empty()
@@ -93,7 +95,7 @@ pub fn start(
   }
 
   history = history_after(previous, setup)
-  number = history.highest_number + 1
+  number = next_number(history.highest_number, side, mark)
   Exchange {
     side,
     opened_by: side,
@@ -103,6 +105,13 @@ pub fn start(
     history,
     patterns: setup.patterns,
   }
+}
+
+// A district has the same folder for all its clinics, so only the number tells their codes apart.
+fn next_number(highest: Int, side: Side, mark: u16?) -> u32 {
+  var number = highest + 1
+  if side is :district and mark is some(wanted) { number += (wanted - number).floor_mod(1 << 16) }
+  u32.of(number) else fail Refusal.no_number_left
 }
 
 // Returns the exchange with the other side's code added, or a new one if that's an opening. A code

@@ -289,6 +289,19 @@ test "a long number leaves room for the rest, and even the last one doesn't use 
   expect district.begin(:district) is :waiting(_)
 }
 
+test "a district that has used up its mark's numbers says so, and the clinic can start" {
+  var clinic = End { survey: one_form("a") }, district = End { survey: one_form("b") }
+  finish(edit district, edit clinic, :district)
+  if edit district.saved is some(ended) { ended.number = 0xfffe_0007 }
+  last = start(district.saved, Setup {}, :district, 160, district.survey, 7)
+  expect last.number == 0xffff_0007
+  _ = district.settle(last)
+  finish(edit district, edit clinic, :district)
+
+  expect start(district.saved, Setup {}, :district, 160, district.survey, 7) fails :no_number_left
+  finish(edit clinic, edit district, :clinic)
+}
+
 // Starts an exchange at the clinic, as if there had been others up to that number.
 fn End.begin_numbered(edit self, number: u32) -> Text {
   if edit @saved is some(ended) { ended.number = number - 1 }

@@ -139,7 +139,8 @@ fn run(options: Options) -> Output {
   state = prepare_state(options)
   outcome = match options.command {
     :start(folder, start) => {
-      commands.start(state, folder.path(), name_of(folder), start.side, start.limit)
+      mark = options.state.map(file => state_file.mark_of(system.raw_name_bytes(file.text())))
+      commands.start(state, folder.path(), name_of(folder), start.side, start.limit, mark)
     }
     :reply(folder, words) => {
       typed = if words.is_empty() {

@@ -448,7 +448,7 @@ test "if both start, the district's lower limit isn't dropped" with scenarios {
       write_file(path, "2027\n")
     }
 
-    (lower, higher) = ("MG2HM ABQ03 EQNBP MT800 6PHMM", "4G384 ABQ03 EQNBP NAG00 6E9ES")
+    (lower, higher) = ("N0007 13D38 MQE06 XFAQD 9MG00 V582R", "4G384 ABQ03 EQNBP NAG00 6E9ES")
     expect code_in(at(:district, "start", "--as district --limit 70")) == lower
     expect clinic_starts() == higher
     expect at(:district, "reply", higher) == CommandResult {
@@ -458,10 +458,10 @@ test "if both start, the district's lower limit isn't dropped" with scenarios {
     }
 
     answer = code_in(at(:clinic, "reply", lower))
-    expect answer == "9P5ZH 9EPGT WC70A NE8Y3 50000 0JBHX"
+    expect answer == "BBKFH 9EPGT WC70A NE8Y3 50000 GRTNZ"
     list = at(:district, "reply", answer)
     expect list.exit_code == 0 and list.stdout.contains("at the clinic (1 file):\n  intake\n")
-    expect code_in(list) == "YKKGA TWC70 ANE8Y 35000 RZKG4"
+    expect code_in(list) == "ZJ48A TWC70 ANE8Y 35000 PHY1F"
     expect_earlier(at(:district, "reply", higher))
     expect at(:district, "show") == list
   })
@@ -540,7 +540,7 @@ test "an old first code costs neither the list nor a new exchange" with scenario
     expect at(:district, "show") == list
 
     waiting = at(:district, "start", "--as district")
-    expect code_in(waiting) == "MG784 ABQ03 EQNBP MT800 NQT8V"
+    expect code_in(waiting) == "N0007 13EG8 MQE06 XFAQD 9MG00 2ZXSX"
     expect_earlier(at(:district, "reply", second))
     expect at(:district, "show") == waiting
   })
@@ -550,9 +550,9 @@ test "a stop that's typed in after a new start withdraws the earlier list" with 
   scenarios.run(main, autostart: false, () => {
     for form in ["intake", "referral"] { write_file("district/{form}", "2027\n") }
     _ = at(:district, "start", "--as district --limit 70")
-    list = at(:district, "reply", "9P5ZH 9EPGT WC70A NE8Y3 50000 0JBHX")
+    list = at(:district, "reply", "BBKFH 9EPGT WC70A NE8Y3 50000 GRTNZ")
     expect list.stdout.contains("For the courier")
-    expect code_in(at(:district, "start", "--as district")) == "MG584 ABQ03 EQNBP MT800 B21AK"
+    expect code_in(at(:district, "start", "--as district")) == "N000F 13EG8 MQE06 XFAQD 9MG00 2TECP"
 
     before = read_file_bytes("district.state")
     refused = at(:district, "reply", "0V2ZG MGNM7")
@@ -1520,6 +1520,16 @@ test "one clinic's answer or stop isn't taken for another's" with scenarios {
     matched = under("./for-a", "reply", from_a)
     expect matched.stdout.starts_with("The folders match (2 files).")
     expect code_in(matched) == "S2E3B JBZ70 11Q1F JDC00 B5DE7"
+  })
+}
+
+test "an exchange repeats its first code, however its state file is spelled" with scenarios {
+  with_two_clinics(() => {
+    begun = under("for-a", "start", "--as district")
+    spelling = each("for-a", "./for-a", "/here/for-a")
+    expect under(spelling, "start", "--as district") == begun and under(spelling, "show") == begun
+    _ = run_command("--state {spelling} cancel")
+    expect number_in(code_in(under("for-a", "start", "--as district"))) == 94_036
   })
 }
 

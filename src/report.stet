@@ -192,6 +192,7 @@ pub fn describe_refusal(refusal: Refusal) -> Text {
     :no_exchange => "no exchange has begun here. Type in message 1, or use `foldertext start`."
     :under_way => "an exchange is already under way. To go on with it, use `foldertext show`."
       + " To give it up for a new one, use `foldertext cancel` first."
+    :no_number_left => "this state file has used up its exchange numbers. Have the other end start."
     :both_started(first) => "both sides have started, and the {first.name}'s code goes first."
       + " Send it to the {first.other().name}, and wait for the answer."
       + " `foldertext show` prints it again."

@@ -2,6 +2,7 @@
 import bytes { Bytes }
 import io
 import settings
+import sha256
 import ./exchange { Exchange, Setup, holds_no_stop, remembers, remembers_put_off }
 
 // How to recognize a folder in a later run: by the name that was given for it, as a path from the
@@ -28,6 +29,11 @@ pub fn default_folder() -> Path {
   settings.path("XDG_STATE_HOME/foldertext")
     else settings.path("HOME/.local/state/foldertext")
     else fail settings.invalid("HOME", "it isn't set, so name a file with --state")
+}
+
+// Tells a district's state files apart, by their names as they were typed.
+pub fn mark_of(name: [u8]) -> u16 {
+  sha256.sha256(name).be16(0) else panic("a digest has 32 bytes")
 }
 
 // Whether the file has been moved into the folder that its exchange is about.
