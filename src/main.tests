@@ -1585,3 +1585,18 @@ test "whatever came before, a district's state files give different first codes"
     }
   })
 }
+
+fn keeps_an_exchange(file: Str) -> CommandResult {
+  not_saved(file, "it's another exchange's state file")
+}
+
+test "one clinic's list isn't saved over another's exchange" with scenarios {
+  with_two_clinics(() => {
+    for state in ["for-a", "for-b"] { _ = under(state, "start", "--as district") }
+    list = under("for-b", "reply", "8FAWH 9EPGZ 13N6K JB3KN JC000 VDXAF")
+    expect under("for-b", "show", "--save for-a") == keeps_an_exchange("for-a")
+    expect under("for-b", "show") == list
+    expect under("./for-a", "reply", "D226H 9EP34 QYE02 3E2Z4 TR000 BM5D6").stdout
+      .starts_with("The folders match (2 files).")
+  })
+}
