@@ -1600,3 +1600,47 @@ test "one clinic's list isn't saved over another's exchange" with scenarios {
       .starts_with("The folders match (2 files).")
   })
 }
+
+test "whatever a state file holds, and however it's named, no list replaces it" (steps: Steps)
+    with scenarios {
+  with_result(() => {
+    shown = at(:district, "show")
+    with_list = read_file_bytes("district.state") else panic("it has a result")
+    for side in Side.all { remove_file("{side.name}.state") }
+    var staff = Staff {}
+    for step in steps { staff.take_step(step) }
+    states = Side.all
+      .filter_map(side => read_file_bytes("{side.name}.state"))
+      .filter(state => not state.is_empty())
+
+    write_file("district/forms/referral", "same")
+    write_file("district.state", with_list)
+    make_link("kept/other", "to_file")
+    make_link("kept", "to_folder")
+    for state in states + [codec.from_hex(clinic_v1) else panic("it's hex")] {
+      write_file("kept/other", state)
+      for file in ["kept/other", "to_file", "to_folder/other"] {
+        expect save(file) == keeps_an_exchange(file) and read_file_bytes("kept/other") == state
+      }
+    }
+
+    expect at(:district, "show") == shown
+  })
+}
+
+test "whatever fails, no list replaces a state file" with scenarios {
+  with_result(() => {
+    kept = read_file_bytes("clinic.state")
+    printed = simulate(() => save("clinic.state"))
+    expect printed.exit_code != 0 and read_file_bytes("clinic.state") == kept
+  })
+}
+
+test "no list replaces a state file that another run is making" with scenarios {
+  with_result(
+    () => check_concurrent(
+      "--state district.state show district --save other",
+      "--state other start district --as district",
+    )
+  )
+}
