@@ -1,9 +1,7 @@
 # Notes
 
 ## Open questions
-- May `--save` write inside the compared folder, or over the state file in use? The ticket replaces any
-  FILE, but the first breaks rule 7, and the second loses the result and the old codes. For now both
-  count as a FILE that can't be saved, even by way of a link, or in a place that's left out.
+None.
 
 ## Rules that must always hold
 1. Every code fits in one text message.
@@ -34,6 +32,7 @@
 15. A saved list has just the paths that the same run prints for the courier, each once.
 16. The FILE of `--save` is never left with part of a list.
 17. State files with different marks never give the same message 1 when the district starts.
+18. `--save` never replaces a state file, and a FILE that can't be saved never costs me my result.
 
 ## Other rules
 - The district's folder is the one to match. A new end that answers a message 1 takes the other
@@ -85,6 +84,9 @@
 - A state file inside the folder is refused even in a place that's left out.
 - `--save` only looks at FILE once there's a list that can be written, so its exit 1 comes before its
   exit 2. If several of the courier's paths have a line break, the first by its bytes is named.
+- `--save` never writes inside the compared folder, even by way of a link, or in a place that's left out.
+- For `--save`, a file with only patterns is a state file. An empty one isn't, since that's what an empty
+  list leaves, and nor is one that's too damaged to open.
 - If the FILE of `--save` is a link, the file that it leads to is replaced, and the link stays. A
   folder, a pipe, a device or a name such as `/dev/stdout` can't be replaced whole, so it can't be saved.
 - If that FILE is a folder, and the way to FOLDER or the state file is denied, exit 2 comes before

@@ -12,7 +12,7 @@ import ./exchange { Exchange, Refusal }
 import ./message { Side }
 import ./patterns { Patterns }
 import ./report { SaveProblem }
-import ./state_file { FolderName, NotAStateFile }
+import ./state_file { FolderName, IsAStateFile, NotAStateFile }
 import ./survey { Unlisted }
 
 // Finds where a clinic's folder differs from the district's, by codes that fit in text messages.
@@ -81,7 +81,7 @@ claim before io.make_folders(path, _) {
 }
 
 // What's saved is the whole list, from the result that this run has put into words.
-claim before io.save(_, contents, _) {
+claim before state_file.save_unless_state(_, contents) {
   last report.describe(status, side, _, _, _) returned _
     and last courier.paths_to_send(status, side) returned paths
     and last courier.as_lines(paths) returned lines
@@ -89,9 +89,17 @@ claim before io.save(_, contents, _) {
 }
 
 // It's never saved over the exchange that it came from.
-claim before io.save(file, _, _) {
+claim before state_file.save_unless_state(file, _) {
   last commands.show(state, _, _) returned _ and io.is_same_file(file, state) returned false
 }
+
+// Or over any other, since there's no other way to write a file.
+claim never uses files except [
+  files.read,
+  state_file.update,
+  io.make_folders,
+  state_file.save_unless_state,
+]
 
 // An exchange only goes on with a survey that was made with its own patterns.
 claim before Exchange.advance(chosen, found) {
@@ -172,6 +180,7 @@ fn run(options: Options) -> Output {
   save_list(file.path(), paths, state, options.command) catch e {
     problem = match e {
       SaveProblem(found) => found
+      IsAStateFile(_) => SaveProblem.is_other_state_file
       io.Error(failure) => SaveProblem.failed(failure.reason)
     }
 
@@ -189,7 +198,7 @@ fn save_list(file: Path, paths: [List<u8>], state: Path, command: Command) {
   // A name such as /dev/fd/3 would be written in place, and could be left with part of the list.
   replaced = file_details.metadata(file_details.resolve_link(file), follow: false)
   if replaced?.kind is not none | some(:file) { fail io.error(file, :not_file) }
-  io.save(file, courier.as_lines(paths))
+  state_file.save_unless_state(file, courier.as_lines(paths))
 }
 
 fn Skip.replacement(self) -> Patterns? {

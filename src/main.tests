@@ -1472,7 +1472,7 @@ test "whatever fails, the list's file is the old one or the new one" with scenar
 
 test "a save and another command at once act as if one ran after the other" with scenarios {
   with_result(() => {
-    show = "--state district.state show district --save list"
+    show = "--state district.state show district --save {each("list", "new")}"
     check_concurrent(show, each(show, "--state district.state cancel"))
   })
 }
@@ -1625,6 +1625,21 @@ test "whatever a state file holds, and however it's named, no list replaces it" 
     }
 
     expect at(:district, "show") == shown
+  })
+}
+
+test "a list replaces what doesn't open as a state file, even an empty list" with scenarios {
+  with_result(() => {
+    state = read_file_bytes("clinic.state") else panic("it has a result")
+    write_file("list", state[..each(0, 1, state.size - 1)])
+    expect save("list").exit_code == 0 and read_file("list") == new_list
+  })
+}
+
+test "whatever fails, a new list's file is whole or isn't there" with scenarios {
+  with_result(() => {
+    printed = simulate(() => save("new"))
+    expect read_file("new") == new_list or (read_file("new") is none and printed.exit_code != 0)
   })
 }
 

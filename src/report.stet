@@ -79,12 +79,13 @@ pub fn describe_no_list(reason: NoList) -> Text {
   }
 }
 
-pub type SaveProblem = in_folder | is_state_file | failed(system.FsError)
+pub type SaveProblem = in_folder | is_state_file | is_other_state_file | failed(system.FsError)
 
 pub fn describe_not_saved(file: [u8], problem: SaveProblem) -> Text {
   why = match problem {
     :in_folder => "it's inside the folder that's compared"
     :is_state_file => "that file keeps the exchange"
+    :is_other_state_file => "it's another exchange's state file"
     :failed(reason) => "{reason}"
   }
 

@@ -101,3 +101,13 @@ for mode in 000 100 400; do
   expect_line "The folders match (1 file). There's nothing for the courier."
   chmod 700 $path
 done
+
+# A FILE that could be written, but can't be read to tell what it is, isn't replaced.
+mode=200 path=unknown
+cp clinic.state $path
+chmod $mode $path
+at district 2 show --save $path 2> refusal
+grep -qF "\"$path\": access is denied" refusal && [ ! -s district.out ] || fail "expected a refusal"
+chmod 600 $path
+cmp clinic.state $path
+at district 0 show

@@ -47,11 +47,19 @@ ln -s ../usb/other link
 expect_saved link
 [ -L link ]
 
+# A huge file isn't read through, to tell that it's no state file.
+truncate -s 100G huge
+expect_saved huge
+
 ln -s district/list inward
 for name in district/list ../district/intake inward; do
   expect_refused $name "it's inside the folder"
 done
 expect_refused "$PWD/district.state" "that file keeps the exchange"
+cp clinic.state ../usb/clinic.state
+ln -s ../usb/clinic.state other
+for name in clinic.state other; do expect_refused $name "it's another exchange's state file"; done
+cmp clinic.state other
 expect_refused ../unplugged/usb/list "no such file or folder"
 
 # What can't be replaced whole isn't written, or waited for.
