@@ -82,3 +82,21 @@ ln district/intake hard
 save hard
 [ $status = 0 ] && cmp ../expected hard || fail "expected the list"
 [ "$(cat district/intake)" = 2027 ]
+
+# A folder that's named by a link inside it doesn't cost the result either.
+cd ..
+top=$PWD
+mkdir -p home/docs home/Desktop
+cp -R district home/docs/forms
+cd home/Desktop
+ln -s .. Home
+ln -s ../docs/forms forms
+state=$top/home.state
+code() { grep -E '^[0-9A-Z]{5}( [0-9A-Z]{5})+$'; }
+"$PROGRAM" --state $state start forms --as district | code \
+  | "$PROGRAM" --state "$top/far.state" reply "$top/clinic" | code \
+  | "$PROGRAM" --state $state reply forms > result
+grep -q "^For the courier" result
+
+for folder in forms Home/docs/forms; do expect_refused Home "it's a folder"; done
+"$PROGRAM" --state $state show forms | cmp result
