@@ -1420,19 +1420,46 @@ test "a saved list has just the paths that are printed for the courier" (tree: T
   })
 }
 
-test "a stop or another refusal comes before a save, and is as without one" with scenarios {
+// Gives the district a reason to stop or to refuse, and returns the `show` that would.
+fn troubled_show() -> Text {
+  var folder = "district"
+  match each(0..6) {
+    0 => write_file("district/added", "")
+    1 => main_host().edit_disk(disk => { disk.denied = ["district/guides/malaria"] })
+    2 => { _ = at(:district, "reply", code_in(cancel_at(:clinic))) }
+    3 => remove_file("district.state")
+    4 => write_file("district.state", "damaged")
+    else => folder = "clinic"
+  }
+
+  "--state district.state show {folder}"
+}
+
+test "a FILE that's a folder is refused before all else, and nothing changes" with scenarios {
   with_result(() => {
-    var folder = "district"
-    match each(0..6) {
-      0 => write_file("district/added", "")
-      1 => main_host().edit_disk(disk => { disk.denied = ["district/guides/malaria"] })
-      2 => { _ = at(:district, "reply", code_in(cancel_at(:clinic))) }
-      3 => remove_file("district.state")
-      4 => write_file("district.state", "damaged")
-      else => folder = "clinic"
+    make_link("clinic", "to_folder")
+    shows = [
+      troubled_show(),
+      "--state clinic.state show clinic",
+      "--state district/state show district",
+      "show district",
+    ]
+
+    before = read_file_bytes("district.state")
+    for show in shows {
+      for file in [".", "clinic", "district/forms/", "to_folder"] {
+        expect run_command("{show} --save {file}") == not_saved(file, "it's a folder")
+      }
     }
 
-    show = "--state district.state show {folder}"
+    expect read_file_bytes("district.state") == before
+    expect run_command("--state trial start home --as clinic").stdout.contains("no such file")
+  })
+}
+
+test "a stop or another refusal comes before a save, and is as without one" with scenarios {
+  with_result(() => {
+    show = troubled_show()
     printed = run_command("{show} --save {each("list", "nowhere/list", "district/list", ".")}")
     expect printed.exit_code != 0 and printed == run_command(show)
     expect read_file("list") == old_list
@@ -1593,6 +1620,7 @@ fn keeps_an_exchange(file: Str) -> CommandResult {
 test "one clinic's list isn't saved over another's exchange" with scenarios {
   with_two_clinics(() => {
     for state in ["for-a", "for-b"] { _ = under(state, "start", "--as district") }
+    expect under("for-b", "show", "--save a") == not_saved("a", "it's a folder")
     list = under("for-b", "reply", "8FAWH 9EPGZ 13N6K JB3KN JC000 VDXAF")
     expect under("for-b", "show", "--save for-a") == keeps_an_exchange("for-a")
     expect under("for-b", "show") == list

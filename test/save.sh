@@ -100,3 +100,20 @@ grep -q "^For the courier" result
 
 for folder in forms Home/docs/forms; do expect_refused Home "it's a folder"; done
 "$PROGRAM" --state $state show forms | cmp result
+
+# Nor does any other name for a folder, of up to three steps, wherever the state file is linked from.
+ln -s . Here
+ln -s Home Again
+ln -s "$top/home" Absolute
+ln -s ../Desktop/Home ../docs/Back
+ln -s ../Desktop ../docs/Desk
+ln -s $state linked.state
+cp $state kept
+steps=". .. Home Here Again Absolute forms docs Desktop Desk Back"
+state=linked.state folder=forms
+for first in $steps; do for second in "" $steps; do for third in "" $steps; do
+  name=$first${second:+/$second}${third:+/$third}
+  [ -d $name ] || continue
+  expect_refused $name "it's a folder"
+  cmp kept $state
+done; done; done
