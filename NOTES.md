@@ -82,13 +82,12 @@ None.
   be read, or a pipe, doesn't refuse it, but a missing folder does.
 - A matching subfolder is sorted with its final `/`. A link to a folder has none.
 - A state file inside the folder is refused even in a place that's left out.
-- `--save` only looks at FILE once there's a list that can be written, so its exit 1 comes before its
-  exit 2. If several of the courier's paths have a line break, the first by its bytes is named.
+- Unless its FILE is a folder, `--save` only refuses that once there's a list that can be written, so its
+  exit 1 comes before its exit 2. If several of the courier's paths have a line break, the first by its
+  bytes is named.
 - `--save` never writes inside the compared folder, even by way of a link, or in a place that's left out.
 - For `--save`, a file with only patterns is a state file. An empty one isn't, since that's what an empty
   list leaves, and nor is one that's too damaged to open.
 - If the FILE of `--save` is a link, the file that it leads to is replaced, and the link stays. A
   folder, a pipe, a device or a name such as `/dev/stdout` can't be replaced whole, so it can't be saved.
-- If that FILE is a folder, and the way to FOLDER or the state file is denied, exit 2 comes before
-  anything else, since naming that folder may be what denied it.
 - A count in a result, or of saved paths, has commas from 1,000 on.

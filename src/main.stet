@@ -144,6 +144,20 @@ fn main() -> u8 {
 }
 
 fn run(options: Options) -> Output {
+  // A FILE that's found to be a folder is refused as one, with nothing surveyed or written.
+  claim if is_folder returned true {
+    fails NotSaved { problem: :failed(:is_folder), .. }
+      and survey.survey never called
+      and io.update never called
+      and io.make_folders never called
+      and io.save never called
+  }
+
+  // This comes first, since the limits may then deny FOLDER, and a survey would stop the exchange.
+  if options.command is :show(_, Show { save: some(file) }) and is_folder(file.path()) {
+    fail NotSaved { name: system.raw_name_bytes(file.text()), problem: :failed(:is_folder) }
+  }
+
   state = prepare_state(options)
   outcome = match options.command {
     :start(folder, start) => {
@@ -191,7 +205,6 @@ fn run(options: Options) -> Output {
 }
 
 fn save_list(file: Path, paths: [List<u8>], state: Path, command: Command) {
-  if is_folder(file) { fail io.error(file, :is_folder) }
   if is_compared(file, command) { fail SaveProblem.in_folder }
   if io.is_same_file(file, state) { fail SaveProblem.is_state_file }
 
@@ -208,27 +221,21 @@ fn Skip.replacement(self) -> Patterns? {
 
 fn prepare_state(options: Options) -> Path {
   state: Path = options.state?.path() else "{state_file.default_folder()}/exchange"
-  if options.command is :show(folder, Show { save: some(file) })
-      and (hides(file.path(), folder.path()) or hides(file.path(), state)) {
-    fail NotSaved { name: system.raw_name_bytes(file.text()), problem: :failed(:is_folder) }
-  }
-
   if is_compared(state, options.command) { fail StateInFolder {} }
   if options.state is none { io.make_folders(state_file.default_folder()) }
   state
 }
 
-// The limits follow no link out of a folder that `--save` names, since this run may edit it. A
-// survey would take that for a folder that can't be read, and the slip would cost the result.
-fn hides(save: Path, path: Path) -> Bool {
-  if not is_folder(save) { return false }
-  _ = io.real_path(path) catch e { return e.reason is :denied }
-  false
-}
+// The limits follow no link inside a folder that this run may edit, and `--save` makes its FILE
+// one. So if they deny a look at FILE, which they list, it's a folder with a link on the way to
+// itself. If the system denies that, saving says why.
+fn is_folder(save: Path) -> Bool {
+  FileInfo.forget_causes()
+  found = io.stat(save) catch e {
+    return e.reason is :denied and FileInfo.take_cause(e.reason) is none
+  }
 
-// If the path can't be looked at, saving to it says why.
-fn is_folder(path: Path) -> Bool {
-  (io.stat(path)?.kind is some(:folder)) catch _ { false }
+  found?.kind is some(:folder)
 }
 
 // Whether saving the file would write in the folder that's compared. Neither has to exist yet.

@@ -1460,7 +1460,7 @@ test "a FILE that's a folder is refused before all else, and nothing changes" wi
 test "a stop or another refusal comes before a save, and is as without one" with scenarios {
   with_result(() => {
     show = troubled_show()
-    printed = run_command("{show} --save {each("list", "nowhere/list", "district/list", ".")}")
+    printed = run_command("{show} --save {each("list", "nowhere/list", "district/list")}")
     expect printed.exit_code != 0 and printed == run_command(show)
     expect read_file("list") == old_list
   })

@@ -111,3 +111,11 @@ grep -qF "\"$path\": access is denied" refusal && [ ! -s district.out ] || fail 
 chmod 600 $path
 cmp clinic.state $path
 at district 0 show
+
+# One that's in a denied folder isn't itself called a folder.
+mode=000 path=locked
+mkdir -m $mode $path
+at district 2 show --save $path/list 2> refusal
+grep -qF "\"$path/list\": access is denied" refusal || fail "expected a refusal"
+rmdir $path
+at district 0 show
