@@ -42,15 +42,16 @@ fn plain_differences(here: Inventory, there: Inventory) -> Differences {
 data Played { messages: Int, failed_passes: Int }
 
 // Plays a whole exchange, and checks each turn's size and both sides' conclusions.
-fn play(pair: Pair, limit: Limit = 160) -> Played {
+fn play(pair: Pair, limit: Limit = 160, has_patterns: Bool = false, number: u32 = 1) -> Played {
   room = message.reply_room(limit)
+  opening_room = message.opening_room(limit, number, if has_patterns { 0 } else { none })
   var sides = [Comparison.new(pair.first), Comparison.new(pair.second)]
   expected = [
     plain_differences(pair.first, pair.second),
     plain_differences(pair.second, pair.first),
   ]
-  var turn = sides[0].open(message.opening_room(limit, 1)), messages = 1
-  expect turn.bit_size() <= message.opening_room(limit, 1)
+  var turn = sides[0].open(opening_room), messages = 1
+  expect turn.bit_size() <= opening_room
   loop {
     match sides[messages % 2].respond(turn, room) {
       :continues(next) => turn = next
@@ -155,6 +156,37 @@ test "a large new subfolder takes a few messages in a folder of any size, at eit
   cases = List.filled(each(0, 1, 10, 30, 40, 60, 100, 149, 150, 300), Case.identical)
     + List.filled(each(50, 500), each(Case.first_only, Case.second_only))
   expect average_messages(cases, is_sorted: true) <= 5.5
+}
+
+// Each holds its own number, to which a survey adds the "f".
+fn numbered(count: Int, subfolder_of: fn(Int) -> Text) -> List<File> {
+  List.filled_by(count, n => file("{subfolder_of(n)}/f{n}", "f{n}"))
+}
+
+fn forms() -> List<File> { numbered(1000, n => "forms/{n / 100}") }
+
+type Change = renamed | added
+
+// Both sides have the same 1,000 forms, and the second has 500 files in a subfolder of its own.
+fn with_training(change: Change, name: Int) -> Pair {
+  alike = forms()
+  Pair {
+    first: Inventory.of(
+      alike + numbered(if change is :renamed { 500 } else { 0 }, _ => "training")
+    ),
+    second: Inventory.of(alike + numbered(500, _ => "training-{name}")),
+  }
+}
+
+test "a renamed subfolder takes a few messages, though a group's checksum agrees by chance" {
+  expect play(with_training(:renamed, each(28, 29)), 60).messages <= 6
+  expect play(with_training(:renamed, 20), 70, has_patterns: true).messages <= 6
+}
+
+test "a new subfolder takes a few messages, though the subfolders' checksum agrees by chance" {
+  pair = with_training(:added, each(30, 31))
+  expect play(pair).messages <= 5
+  expect play(pair, 70).messages <= 6
 }
 
 test "an empty folder is settled at once, whichever side begins" {
