@@ -189,6 +189,20 @@ test "a new subfolder takes a few messages, though the subfolders' checksum agre
   expect play(pair, 70).messages <= 6
 }
 
+type Name = Int where 0 <= it < 1000
+
+// slow/names.stet tries all of these.
+test "no name makes a large subfolder take over 12 messages" (
+  name: Name,
+  change: Change,
+  has_patterns: Bool,
+) {
+  set_time_limit(120s)
+  pair = with_training(change, name)
+  limits: List<Limit> = [60, 70, 160]
+  for limit in limits { expect play(pair, limit, has_patterns).messages <= 12 }
+}
+
 test "an empty folder is settled at once, whichever side begins" {
   expect average_messages(List.filled(1000, each(Case.first_only, Case.second_only))) == 3.0
 }
