@@ -35,9 +35,9 @@ pub type Comparison {
   queue: Deque<Group> = Deque(),
   asked: List<Asked> = [],
   has_proposed: Bool = false,
-  has_taken_turn: Bool = false,
+  turns_taken: Size = 0,
   their_census: Census? = none,
-  first_subject: Subject?,
+  sent: List<Turn>,
 }
   claim @marks.size == @files.size
 
@@ -51,31 +51,27 @@ pub data Differences {
 
 pub type Progress = continues(Turn) | concluded(Differences, last_turn: Turn?)
 
-// If this side's first turn has already been sent, `first_subject` is what that asked about. It
-// stands, even if it was chosen by a build that weighed it differently.
+// `sent` has the turns that this side has already sent. What they chose stands, even if that was by
+// a build that weighed things differently.
 pub fn Comparison.new(
   inventory: Inventory,
-  first_subject: Subject? = none,
+  sent: [Turn] = [],
   patterns: Patterns = no_patterns,
 ) -> Comparison {
   claim result.patterns == patterns
   claim result.files == inventory.files and every mark in result.marks { mark is :unmarked }
 
   marks = List.filled(inventory.files.size, Mark.unmarked)
-  var comparison = Comparison {
-    files: inventory.files,
-    marks,
-    patterns,
-    pass: Pass.of([]),
-    first_subject,
-  }
+  var comparison = Comparison { files: inventory.files, marks, patterns, pass: Pass.of([]), sent }
 
   comparison.begin_pass(:files)
   comparison
 }
 
 // The first turn of an exchange. It takes at most `room` bits, as every turn does.
-pub fn Comparison.open(edit self, room: Int) -> Turn { @take_turn([], room) }
+pub fn Comparison.open(edit self, room: Int) -> Turn {
+  @take_turn(Choice { census: @census() }, [], room)
+}
 
 // Fails with Malformed if no side could have taken that turn, and is then of no further use.
 pub fn Comparison.respond(edit self, turn: Turn, room: Int) -> Progress {
@@ -100,7 +96,7 @@ pub fn Comparison.respond(edit self, turn: Turn, room: Int) -> Progress {
       if @has_proposed { @begin_another_pass() }
       if questions.about != @subject { @begin_pass(questions.about) }
       answers = @answer(questions)
-      :continues(@take_turn(answers, room))
+      :continues(@take_turn(@choose(turn, answers), answers, room))
     }
     :propose(summary) => {
       if @has_proposed or not @queue.is_empty() { fail Malformed {} }
@@ -109,7 +105,7 @@ pub fn Comparison.respond(edit self, turn: Turn, room: Int) -> Progress {
       }
 
       @begin_another_pass()
-      :continues(@take_turn([], room))
+      :continues(@take_turn(Choice {}, [], room))
     }
     :agree(summary) => {
       if not @has_proposed or summary != @summary() { fail Malformed {} }
@@ -275,12 +271,22 @@ fn Comparison.answer_list(edit self, group: Group, theirs: [Tag], widths: Widths
   theirs.map(tag => look_up(tag, ours))
 }
 
-fn Comparison.take_turn(edit self, answers: [Answer], room: Int) -> Turn {
+data Choice { census: Census? = none, compares_subfolders: Bool = false }
+
+fn choice_in(turn: Turn) -> Choice {
+  Choice {
+    census: turn.census,
+    compares_subfolders: turn.move is :ask(Questions { about: :subfolders, .. }),
+  }
+}
+
+fn Comparison.take_turn(edit self, preferred: Choice, answers: [Answer], room: Int) -> Turn {
   claim result.move is :ask(_) or (result.move is :propose(ours) and @has_summary(ours))
 
-  census: Census? = if @has_taken_turn { none } else { @census() }
-  @has_taken_turn = true
-  if census is some(ours) and @should_compare_subfolders(ours, answers) { @begin_pass(:subfolders) }
+  earlier = copy @sent.get(@turns_taken)
+  @turns_taken += 1
+  Choice { census, compares_subfolders } = (earlier.map(choice_in) else preferred)
+  if compares_subfolders and @subject is :files { @begin_pass(:subfolders) }
   if @queue.is_empty() and @subject is :subfolders { @begin_pass(:files) }
   if @queue.is_empty() {
     @has_proposed = true
@@ -290,18 +296,20 @@ fn Comparison.take_turn(edit self, answers: [Answer], room: Int) -> Turn {
   considered = min(@queue.size, plan.most_steps)
   sizes: List<Size> = List.filled_by(considered, at => @pass.items_in(@queue[at]).size)
   their_files = if @subject is :files { @their_census?.files else 0 } else { 0 }
-  widths = plan.widths_for(@failed_passes, sizes, @queue[0].share_of(their_files))
+  var widths = plan.widths_for(@failed_passes, sizes, @queue[0].share_of(their_files))
+  if earlier?.move is some(:ask(asked)) { widths = asked.widths }
   var questions = Questions { about: @subject, widths }
   used = Turn { census, answers, move: :ask(questions) }.bit_size()
   for step in plan.plan(sizes, widths, room - used) { questions.items.push(@ask(step, widths)) }
   Turn { census, answers, move: :ask(questions) }
 }
 
-fn Comparison.should_compare_subfolders(self, ours: Census, answers: [Answer]) -> Bool {
-  if @first_subject is some(subject) { return subject is :subfolders }
-  @their_census is some(theirs)
-    and theirs.subfolders != ours.subfolders
+fn Comparison.choose(self, answered: Turn, answers: [Answer]) -> Choice {
+  (0, some(theirs)) = (@turns_taken, answered.census) else return Choice {}
+  ours = @census()
+  compares_subfolders = theirs.subfolders != ours.subfolders
     and plan.is_worth_comparing_subfolders(@queue.size, answers.size, ours.files, theirs.files)
+  Choice { census: ours, compares_subfolders }
 }
 
 // Takes the next group off the queue, and notes what the answers will be about.

@@ -234,8 +234,7 @@ test "a proposal can only be agreed to with its own summary" {
 test "sides with other patterns never conclude, though their files are the same" {
   same = folders_of(scattered(each(0, 5, 100), 0)).first
   others = each(no_patterns, patterns_of(["*.tmp"]))
-  var sides =
-    [patterns_of(["filled"]), others].map(patterns => Comparison.new(same, none, patterns))
+  var sides = [patterns_of(["filled"]), others].map(patterns => Comparison.new(same, [], patterns))
   var turn = sides[0].open(600)
   for number in 1..30 {
     progress = sides[number % 2].respond(turn, 600)

@@ -9,8 +9,8 @@ import ./comparison { Comparison, Differences }
 import ./history { History }
 import ./inventory { Digest, Inventory }
 import ./message {
-  Body, Link, Message, Opening, Reply, Side, Stop, StopReason, Subject, Turn, is_from, is_opening,
-  is_reply, is_stop,
+  Body, Link, Message, Opening, Reply, Side, Stop, StopReason, Turn, is_from, is_opening, is_reply,
+  is_stop,
 }
 import ./patterns { Patterns, no_patterns }
 import ./survey { Survey }
@@ -424,7 +424,7 @@ fn Exchange.replay(self, inventory: Inventory) -> Played {
     }
   }
 
-  var comparison = Comparison.new(inventory, @first_subject(), @patterns), played = Played {}
+  var comparison = Comparison.new(inventory, @sent_turns(), @patterns), played = Played {}
   if @opened_by == @side {
     patterns = @patterns.checksum(@number)
     turn = comparison.open(message.opening_room(@limit, @number, patterns))
@@ -455,11 +455,14 @@ fn Exchange.replay(self, inventory: Inventory) -> Played {
   played
 }
 
-// What this side's first turn asked about, if it has been sent.
-fn Exchange.first_subject(self) -> Subject? {
-  sent = try @codes.get(if @opened_by == @side { 0 } else { 1 })
-  turn = @turn_in(sent) catch Malformed {} { fail Refusal.damaged }
-  if turn.move is :ask(questions) { questions.about } else { :files }
+fn Exchange.sent_turns(self) -> List<Turn> {
+  first = if @opened_by == @side { 0 } else { 1 }
+  var turns = List<Turn>()
+  for at in first..@codes.size by 2 {
+    turns.push(@turn_in(@codes[at]) catch Malformed {} { fail Refusal.damaged })
+  }
+
+  turns
 }
 
 // A longer code than the limit allows could ask for more answers than a reply can hold.

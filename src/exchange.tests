@@ -214,6 +214,69 @@ test "an exchange goes on as it began, though this build would have compared sub
     and found.only_here.size + found.only_there == 60
 }
 
+// 1,000 forms, and 500 more files if they have a subfolder. Each holds its own number.
+fn with_training(subfolder: Str?) -> Survey {
+  var files = List<File>()
+  for n in 0..1000 {
+    digest = sha256.sha256("f{n}")
+    files.push(File { path: "forms/{n / 100}/f{n}".bytes, digest })
+    if n < 500 and subfolder is some(name) {
+      files.push(File { path: "{name}/f{n}".bytes, digest })
+    }
+  }
+
+  :complete(Inventory.of(files))
+}
+
+// How an earlier build began, with these subfolders at the clinic and the district.
+data Recorded { subfolders: [Str?; 2], codes: [Str; 3] }
+
+const recorded: List<Recorded> = [
+  Recorded {
+    subfolders: ["training", "training-28"],
+    codes: [
+      "4G2F5 EXSBP 0N152 W1VR6 2QTW5 6HPVG 4G5EH T7QA6 8M7VG XT5BX",
+      "W338N VQ0C1 9ANAN AAN83 5H07K 0JXFV CBV38 BGCY6 N9000 XTKC2",
+      "826F1 PNANA M1JSM BRFNT PFPSW MR5SQ HS0DD CZSE4 D0000 CKRTE",
+    ],
+  },
+  Recorded {
+    subfolders: ["training", "training-29"],
+    codes: [
+      "4G2F5 EXSBP 0N152 W1VR6 2QTW5 6HPVG 4G5EH T7QA6 8M7VG XT5BX",
+      "W338N VQ171 9ANAN ANAP0 TA02A S532M VR000 TZBCP",
+      "90B73 H306R Q4CAX S0000 JXR02",
+    ],
+  },
+  Recorded {
+    subfolders: [none, "training-30"],
+    codes: [
+      "4G2F5 BX1XW 1A293 ED3Z6 FYHGH M4PJK N6GHC PBYWE J1XN0 XQR31",
+      "VW7HN VQ3V1 9ANAN ANAM1 ARTFR JE0Q9 H5VVG 5XRPJ 46M00 FKW54",
+      "8HZM1 PNANA M1JZ0 YAZ5E QTYYC 9ANWD P3GJS FAH1F B7000 BZCX2",
+    ],
+  },
+]
+
+test "an exchange goes on from an earlier build's codes, whenever the ends are updated" {
+  set_time_limit(120s)
+  (began, count) = (each(recorded), each(1..=3))
+  var ends = began.subfolders.map(subfolder => End { survey: with_training(subfolder) })
+  expect code_in(ends[0].begin(:clinic, 60)) == began.codes[0]
+  for at in 1..count {
+    _ = ends[at % 2].enter(began.codes[at - 1])
+    if edit ends[at % 2].saved is some(saved) { saved.codes[at] = code.read(began.codes[at]) }
+    expect code_in(ends[at % 2].enter(began.codes[at - 1])) == began.codes[at]
+  }
+
+  var status = ends[count % 2].enter(began.codes[count - 1])
+  while status is :waiting(sent) | :concluded(_, some(sent)) {
+    status = ends[sent.number % 2].enter(sent.code)
+  }
+
+  expect status is :concluded(found, none) and found.identical == 1000 and found.changed.is_empty()
+}
+
 type CodeNumber = Int where 1 <= it <= 4
 
 // Such codes pass the check for typing, as one from a faulty or hostile program would.
