@@ -297,9 +297,14 @@ fn Comparison.take_turn(edit self, preferred: Choice, answers: [Answer], room: I
   sizes: List<Size> = List.filled_by(considered, at => @pass.items_in(@queue[at]).size)
   their_files = if @subject is :files { @their_census?.files else 0 } else { 0 }
   var widths = plan.widths_for(@failed_passes, sizes, @queue[0].share_of(their_files))
+  used = Turn { census, answers, move: :ask(Questions { widths }) }.bit_size()
+  if @subject is :subfolders {
+    widths = plan.widths_for_subfolders(sizes, widths, room - used)
+  }
+
   if earlier?.move is some(:ask(asked)) { widths = asked.widths }
+
   var questions = Questions { about: @subject, widths }
-  used = Turn { census, answers, move: :ask(questions) }.bit_size()
   for step in plan.plan(sizes, widths, room - used) { questions.items.push(@ask(step, widths)) }
   Turn { census, answers, move: :ask(questions) }
 }

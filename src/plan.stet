@@ -44,6 +44,17 @@ pub fn widths_for(failed_passes: Size, sizes: [Size], their_size: Size) -> Width
   }
 }
 
+// A subfolder that's missed has all its files found one by one, and a short checksum misses it far
+// more often than a tag does. So long ones are used, unless there's so much to ask that they'd cost
+// more than a message or so.
+pub fn widths_for_subfolders(sizes: [Size], usual: Widths, room: Int) -> Widths {
+  can_list = fitting(sizes, usual, room, _ => :list).size == sizes.size
+  if can_list or sizes.size > 4 or sizes.sum() > 50 { return usual }
+
+  // All of a subfolder's tag comes from its name, so the other part can be short.
+  Widths { checksum: 20, name: 8 }
+}
+
 // Returns steps for the first of the groups, in which this side has `sizes` files.
 pub fn plan(sizes: [Size], widths: Widths, room: Int) -> List<Step> {
   require sizes.size > 0 and division_size(2, widths) <= room

@@ -33,3 +33,10 @@ test "tags are longer in a crowd, and after a pass that missed something" {
   expect widths_for(0, [3], 1000) == Widths { checksum: 8, name: 17 }
   expect widths_for(1, [3], 3) == Widths { checksum: 10, name: 11 }
 }
+
+test "subfolders get long checksums, unless they can be listed or are many" {
+  expect widths_for_subfolders([each(11, 50)], usual, 120).checksum == 20
+  expect widths_for_subfolders([11], usual, 600) == usual
+  expect widths_for_subfolders([51], usual, 120) == usual
+  expect widths_for_subfolders([4, 4, 4, 4, 4], usual, 120) == usual
+}
