@@ -5,8 +5,9 @@
 // empty, the pass is over, and the sides compare summaries. If those differ, a short checksum has
 // hidden something, and another pass looks for it, leaving aside what has been found.
 //
-// If the opening shows that much differs, and that the subfolders aren't the same, the first pass
-// gives way to one over the names of subfolders. That settles all the files of a new one at once.
+// If the first turns show that much differs, and that the subfolders aren't the same, the first
+// pass gives way to one over the names of subfolders. That settles all the files of a new one at
+// once.
 import sha256
 import ./bit_string { Malformed }
 import ./inventory { File, Inventory }
@@ -14,6 +15,7 @@ import ./message { Answer, Census, Question, Questions, Subject, Summary, Tag, T
 import ./pass { Group, Item, Pass, empty_checksum, every_path, look_up }
 import ./patterns { Patterns, no_patterns }
 import ./plan
+import ./subfolders { Choice, Subfolders }
 
 part rules/lists
 
@@ -70,7 +72,7 @@ pub fn Comparison.new(
 
 // The first turn of an exchange. It takes at most `room` bits, as every turn does.
 pub fn Comparison.open(edit self, room: Int) -> Turn {
-  @take_turn(Choice { census: @census() }, [], room)
+  @take_turn(Choice { census: @all_subfolders().census() }, [], room)
 }
 
 // Fails with Malformed if no side could have taken that turn, and is then of no further use.
@@ -161,11 +163,7 @@ fn Comparison.by_subfolder(self, ids: [Size]) -> Map<List<u8>, List<Size>> {
   members
 }
 
-fn Comparison.census(self) -> Census {
-  var hash = sha256.Sha256.new()
-  for name in @by_subfolder(@all_ids()).keys().sorted() { hash.add(sha256.sha256(name)) }
-  Census { files: @files.size, subfolders: hash.digest()[0] }
-}
+fn Comparison.all_subfolders(self) -> Subfolders { Subfolders.of(@by_subfolder(@all_ids())) }
 
 // A strong hash of the patterns, and of all that another pass would compare.
 fn Comparison.summary(self) -> Summary {
@@ -271,8 +269,6 @@ fn Comparison.answer_list(edit self, group: Group, theirs: [Tag], widths: Widths
   theirs.map(tag => look_up(tag, ours))
 }
 
-data Choice { census: Census? = none, compares_subfolders: Bool = false }
-
 fn choice_in(turn: Turn) -> Choice {
   Choice {
     census: turn.census,
@@ -309,12 +305,17 @@ fn Comparison.take_turn(edit self, preferred: Choice, answers: [Answer], room: I
   Turn { census, answers, move: :ask(questions) }
 }
 
+// Only the turn that answers a census, which is message 2 or 3, may turn to the subfolders.
 fn Comparison.choose(self, answered: Turn, answers: [Answer]) -> Choice {
-  (0, some(theirs)) = (@turns_taken, answered.census) else return Choice {}
-  ours = @census()
-  compares_subfolders = theirs.subfolders != ours.subfolders
-    and plan.is_worth_comparing_subfolders(@queue.size, answers.size, ours.files, theirs.files)
-  Choice { census: ours, compares_subfolders }
+  theirs = answered.census else return Choice {}
+  ours = @all_subfolders()
+  has_files_to_find = @subject is :files and not @queue.is_empty()
+  match (@turns_taken, has_files_to_find) {
+    (0, true) => ours.first_look(theirs, answers)
+    (0, false) => Choice { census: ours.census() }
+    (_, true) => ours.second_look(theirs, answered.answers, answers)
+    (_, false) => Choice {}
+  }
 }
 
 // Takes the next group off the queue, and notes what the answers will be about.

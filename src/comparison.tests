@@ -189,6 +189,37 @@ test "a new subfolder takes a few messages, though the subfolders' checksum agre
   expect play(pair, 70).messages <= 6
 }
 
+// The first name with which the opening has that misleading sign.
+fn unlucky(misleads: fn(Turn, Comparison) -> Bool) -> Pair {
+  for name in 0..2000 {
+    pair = with_training(:renamed, name)
+    opening = Comparison.new(pair.first).open(message.opening_room(60, 1))
+    if misleads(opening, Comparison.new(pair.second)) { return pair }
+  }
+
+  panic("no name was unlucky")
+}
+
+test "if the opening hides a renamed subfolder, finding it takes one more message" {
+  set_time_limit(120s)
+  hides_names = each(true, false)
+  pair = unlucky((opening, other) => {
+    if hides_names { return opening.census == other.all_subfolders().census() }
+    var trial = copy other
+    progress = trial.respond(opening, 600) catch Malformed {} { panic("it's a real opening") }
+    progress is :continues(turn) and turn.answers.count(answer => answer is :same) == 2
+  })
+
+  expect play(pair, 60).messages <= 7
+}
+
+// These are the averages with no pass over subfolders.
+test "many differences in the same subfolders cost no look at those" {
+  cases = List.filled(1000, Case.identical)
+  expect average_messages(cases + List.filled(100, Case.changed)) <= 22.3
+  expect average_messages(cases + List.filled(500, Case.second_only)) <= 44.8
+}
+
 type Name = Int where 0 <= it < 1000
 
 // slow/names.stet tries all of these.

@@ -21,18 +21,6 @@ const thriftiest_parts = 4
 const largest_cheap_list = 3
 const smallest_useful_part = 2
 
-// Comparing the names of subfolders first costs about two messages. It pays if a subfolder has been
-// added or renamed, and its files would otherwise be found one by one.
-pub fn is_worth_comparing_subfolders(
-  differing: Size,
-  of_groups: Size,
-  our_files: Size,
-  their_files: Size,
-) -> Bool {
-  if differing > 0 and (our_files - their_files).abs() >= 50 { return true }
-  differing >= min(20, of_groups) and min(our_files, their_files) >= 150
-}
-
 // Short checksums let a message cover more groups, and the summary catches what they miss. Each
 // pass that's needed after the first uses longer ones. A name has to stand out among the files of
 // its group, of which the other side has about `their_size`.
