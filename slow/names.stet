@@ -27,7 +27,7 @@ fn is_quick(
   number: u32,
   patterns: u16?,
 ) -> Bool {
-  var sides = [Comparison.new(opener), Comparison.new(other)]
+  var sides = [Comparison.new(opener, number: number), Comparison.new(other, number: number)]
   var turn = sides[0].open(message.opening_room(limit, number, patterns))
   for sent in 1..most_messages {
     :continues(next) = sides[sent % 2].respond(turn, message.reply_room(limit)) else return true

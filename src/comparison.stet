@@ -15,7 +15,7 @@ import ./message { Answer, Census, Question, Questions, Subject, Summary, Tag, T
 import ./pass { Group, Item, Pass, empty_checksum, every_path, look_up }
 import ./patterns { Patterns, no_patterns }
 import ./plan
-import ./subfolders { Choice, Subfolders }
+import ./subfolders { Choice, Opened, Subfolders }
 
 part rules/lists
 
@@ -40,6 +40,7 @@ pub type Comparison {
   turns_taken: Size = 0,
   their_census: Census? = none,
   sent: List<Turn>,
+  number: u32,  // the exchange's
 }
   claim @marks.size == @files.size
 
@@ -59,12 +60,20 @@ pub fn Comparison.new(
   inventory: Inventory,
   sent: [Turn] = [],
   patterns: Patterns = no_patterns,
+  number: u32 = 1,
 ) -> Comparison {
   claim result.patterns == patterns
   claim result.files == inventory.files and every mark in result.marks { mark is :unmarked }
 
   marks = List.filled(inventory.files.size, Mark.unmarked)
-  var comparison = Comparison { files: inventory.files, marks, patterns, pass: Pass.of([]), sent }
+  var comparison = Comparison {
+    files: inventory.files,
+    marks,
+    patterns,
+    pass: Pass.of([]),
+    sent,
+    number,
+  }
 
   comparison.begin_pass(:files)
   comparison
@@ -309,11 +318,13 @@ fn Comparison.take_turn(edit self, preferred: Choice, answers: [Answer], room: I
 fn Comparison.choose(self, answered: Turn, answers: [Answer]) -> Choice {
   theirs = answered.census else return Choice {}
   ours = @all_subfolders()
+  lost_groups = message.extra_number_bits(@number) / plan.first_checksum_width
   has_files_to_find = @subject is :files and not @queue.is_empty()
   match (@turns_taken, has_files_to_find) {
-    (0, true) => ours.first_look(theirs, answers)
+    (0, true) => ours.first_look(theirs, Opened { answers, lost_groups })
     (0, false) => Choice { census: ours.census() }
-    (_, true) => ours.second_look(theirs, answered.answers, answers)
+    (_, true) =>
+      ours.second_look(theirs, Opened { answers: answered.answers, lost_groups }, answers)
     (_, false) => Choice {}
   }
 }

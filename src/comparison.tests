@@ -45,7 +45,7 @@ data Played { messages: Int, failed_passes: Int }
 fn play(pair: Pair, limit: Limit = 160, has_patterns: Bool = false, number: u32 = 1) -> Played {
   room = message.reply_room(limit)
   opening_room = message.opening_room(limit, number, if has_patterns { 0 } else { none })
-  var sides = [Comparison.new(pair.first), Comparison.new(pair.second)]
+  var sides = [pair.first, pair.second].map(folder => Comparison.new(folder, number: number))
   expected = [
     plain_differences(pair.first, pair.second),
     plain_differences(pair.second, pair.first),
@@ -218,6 +218,21 @@ test "many differences in the same subfolders cost no look at those" {
   cases = List.filled(1000, Case.identical)
   expect average_messages(cases + List.filled(100, Case.changed)) <= 22.3
   expect average_messages(cases + List.filled(500, Case.second_only)) <= 44.8
+}
+
+test "a long number, which leaves fewer groups, doesn't hide a small renamed subfolder" {
+  alike = numbered(1000, n => "forms/{n / 5}")
+  var extra = 0
+  for name in 0..20 {
+    pair = Pair {
+      first: Inventory.of(alike + numbered(30, _ => "old-{name}")),
+      second: Inventory.of(alike + numbered(30, _ => "new-{name}")),
+    }
+
+    extra += play(pair, 70, number: 28_500).messages - play(pair, 70).messages
+  }
+
+  expect extra <= 2 * 20
 }
 
 type Name = Int where 0 <= it < 1000

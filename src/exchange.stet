@@ -318,7 +318,7 @@ pub fn Exchange.advance(edit self, survey: Survey) -> Status {
   }
 
   // A result is the one that the comparison of that survey gave, with this exchange's patterns.
-  claim before Comparison.new(compared, _, patterns) {
+  claim before Comparison.new(compared, _, patterns, _) {
     survey == :complete(compared) and patterns == old @patterns
   }
 
@@ -424,7 +424,7 @@ fn Exchange.replay(self, inventory: Inventory) -> Played {
     }
   }
 
-  var comparison = Comparison.new(inventory, @sent_turns(), @patterns), played = Played {}
+  var comparison = Comparison.new(inventory, @sent_turns(), @patterns, @number), played = Played {}
   if @opened_by == @side {
     patterns = @patterns.checksum(@number)
     turn = comparison.open(message.opening_room(@limit, @number, patterns))

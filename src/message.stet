@@ -134,6 +134,11 @@ pub fn opening_room(limit: Limit, number: u32, patterns: u16? = none) -> Int {
 
 pub fn reply_room(limit: Limit) -> Int { bit_capacity(limit) - reply_header_bits }
 
+// The bits that an opening with this number loses to it, beyond the fewest.
+pub fn extra_number_bits(number: u32) -> Int {
+  number_width(version_for(number, none)) - number_width(short_version)
+}
+
 fn opening_header_bits(version: Int) -> Int {
   3 + 3 + number_width(version) + 8 + (if has_patterns(version) { patterns_width } else { 0 })
 }

@@ -21,13 +21,15 @@ const thriftiest_parts = 4
 const largest_cheap_list = 3
 const smallest_useful_part = 2
 
+pub const first_checksum_width = 8
+
 // Short checksums let a message cover more groups, and the summary catches what they miss. Each
 // pass that's needed after the first uses longer ones. A name has to stand out among the files of
 // its group, of which the other side has about `their_size`.
 pub fn widths_for(failed_passes: Size, sizes: [Size], their_size: Size) -> Widths {
   crowd = max(min(sizes.max() else 0, most_tags), their_size)
   Widths {
-    checksum: min(8 + 2 * failed_passes, 23),
+    checksum: min(first_checksum_width + 2 * failed_passes, 23),
     name: (7 + width_of(crowd) + 2 * failed_passes).clamp(8, 23),
   }
 }

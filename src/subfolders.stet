@@ -26,16 +26,19 @@ pub fn Subfolders.census(self) -> Census { Census { files: @sizes.sum(), subfold
 // What a turn says and does about subfolders.
 pub data Choice { census: Census? = none, compares_subfolders: Bool = false }
 
+// The answers to the opening, and how many more groups it would have had with a short number.
+pub data Opened { answers: List<Answer>, lost_groups: Size }
+
 // These were chosen by counting the messages of many exchanges.
 const large_subfolder = 50
 const large_folder = 150
 const many_groups = 20
 const few_subfolders = 20
 
-// The choice for message 2, whose answers are `to_opening`.
-pub fn Subfolders.first_look(self, theirs: Census, to_opening: [Answer]) -> Choice {
+// The choice for message 2.
+pub fn Subfolders.first_look(self, theirs: Census, opened: Opened) -> Choice {
   ours = @census()
-  if not @much_differs(theirs, to_opening) { return Choice { census: ours } }
+  if not @much_differs(theirs, opened) { return Choice { census: ours } }
   if theirs.subfolders != @checksum or @one_accounts_for(ours.files - theirs.files) {
     return Choice { census: ours, compares_subfolders: true }
   }
@@ -45,28 +48,24 @@ pub fn Subfolders.first_look(self, theirs: Census, to_opening: [Answer]) -> Choi
 }
 
 // The choice for message 3, whose answers are `to_reply`.
-pub fn Subfolders.second_look(
-  self,
-  theirs: Census,
-  to_opening: [Answer],
-  to_reply: [Answer],
-) -> Choice {
+pub fn Subfolders.second_look(self, theirs: Census, opened: Opened, to_reply: [Answer]) -> Choice {
   if theirs.subfolders == @checksum or theirs.subfolders == @second_checksum { return Choice {} }
-  answers = to_opening + to_reply
+  answers = opened.answers + to_reply
   nearly_all_differ = 6 * answers.count(answer => answer is :same) <= answers.size
   Choice {
-    compares_subfolders: @much_differs(theirs, to_opening)
+    compares_subfolders: @much_differs(theirs, opened)
       or (nearly_all_differ and @are_both_large(theirs)),
   }
 }
 
-fn Subfolders.much_differs(self, theirs: Census, to_opening: [Answer]) -> Bool {
+fn Subfolders.much_differs(self, theirs: Census, opened: Opened) -> Bool {
   if (@sizes.sum() - theirs.files).abs() >= large_subfolder { return true }
 
   // One group may agree by chance. With many subfolders, it costs too much to be wrong about that.
   excused = if @sizes.size <= few_subfolders { 1 } else { 0 }
-  needed = min(many_groups, to_opening.size - excused)
-  to_opening.count(answer => answer is :differs) >= needed and @are_both_large(theirs)
+  groups = opened.answers.size
+  needed = min(many_groups * groups / (groups + opened.lost_groups), groups - excused)
+  opened.answers.count(answer => answer is :differs) >= needed and @are_both_large(theirs)
 }
 
 fn Subfolders.are_both_large(self, theirs: Census) -> Bool {
