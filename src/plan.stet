@@ -39,7 +39,7 @@ pub fn widths_for(failed_passes: Size, sizes: [Size], their_size: Size) -> Width
 // more than a message or so.
 pub fn widths_for_subfolders(sizes: [Size], usual: Widths, room: Int) -> Widths {
   can_list = fitting(sizes, usual, room, _ => :list).size == sizes.size
-  if can_list or sizes.size > 4 or sizes.sum() > 50 { return usual }
+  if can_list or sizes.size > 4 or sizes.sum() > 32 { return usual }
 
   // All of a subfolder's tag comes from its name, so the other part can be short.
   Widths { checksum: 20, name: 8 }

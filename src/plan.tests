@@ -35,8 +35,8 @@ test "tags are longer in a crowd, and after a pass that missed something" {
 }
 
 test "subfolders get long checksums, unless they can be listed or are many" {
-  expect widths_for_subfolders([each(11, 50)], usual, 120).checksum == 20
+  expect widths_for_subfolders([each(11, 32)], usual, 120).checksum == 20
   expect widths_for_subfolders([11], usual, 600) == usual
-  expect widths_for_subfolders([51], usual, 120) == usual
+  expect widths_for_subfolders([33], usual, 120) == usual
   expect widths_for_subfolders([4, 4, 4, 4, 4], usual, 120) == usual
 }
