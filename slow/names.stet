@@ -42,7 +42,7 @@ fn slow_exchanges(name: Int) -> List<Text> {
   district = Inventory.of(forms + numbered(500, _ => "training-{name}"))
   var slow = List<Text>()
   for (change, at_clinic) in [("new", 0), ("renamed", 500)] {
-    clinic = Inventory.of(forms + numbered(at_clinic, _ => "training"))
+    clinic = Inventory.of(copy forms + numbered(at_clinic, _ => "training"))
     for limit in limits {
       for has_patterns in [false, true] {
         patterns: u16? = if has_patterns { 0 } else { none }

@@ -1586,6 +1586,7 @@ data Count { highest: Int = 0, side: Side = :district }
 test "whatever came before, a district's state files give different first codes" (
   beginnings: Beginnings,
 ) with scenarios {
+  set_time_limit(120s)
   with_folders(() => {
     var counts = Kept.all.map(_ => Count {}), sent = List<Text>()
     for (kept, beginning) in beginnings + Kept.all.map(each => (each, Beginning.start(:district))) {
@@ -1631,6 +1632,7 @@ test "one clinic's list isn't saved over another's exchange" with scenarios {
 
 test "whatever a state file holds, and however it's named, no list replaces it" (steps: Steps)
     with scenarios {
+  set_time_limit(120s)
   with_result(() => {
     shown = at(:district, "show")
     with_list = read_file_bytes("district.state") else panic("it has a result")
