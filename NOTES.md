@@ -13,6 +13,7 @@ None.
    I get no conclusion. I get a code that tells the other side, which then has no conclusion either.
 6. For as long as this end keeps its state file, an old code, my own code or a code from another
    exchange is never taken for the reply, unless it fits by chance and is a stop or is new here.
+   Between a district's state files, that's within the limits under "Several clinics" in README.md.
 7. The program never changes the folder that it compares, but for saving its state in the two odd
    setups that README.md gives.
 8. For as long as this end keeps its state file, a code that I've typed in for an earlier exchange
@@ -90,4 +91,6 @@ None.
   list leaves, and nor is one that's too damaged to open.
 - If the FILE of `--save` is a link, the file that it leads to is replaced, and the link stays. A
   folder, a pipe, a device or a name such as `/dev/stdout` can't be replaced whole, so it can't be saved.
+- This build and the one before it finish an exchange together, whichever starts, and either end may be
+  updated in the middle of one.
 - A count in a result, or of saved paths, has commas from 1,000 on.
