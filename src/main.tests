@@ -43,6 +43,10 @@ fn code_in(printed: CommandResult) -> Text {
     else panic("no code in {printed}")
 }
 
+fn expect_refused(printed: CommandResult, words: Str) {
+  expect printed.exit_code == 1 and printed.stdout == "" and printed.stderr.contains(words)
+}
+
 fn clinic_starts() -> Text { code_in(at(:clinic, "start", "--as clinic")) }
 
 test "an exchange ends with the courier's list" with scenarios {
@@ -73,6 +77,46 @@ test "an exchange ends with the courier's list" with scenarios {
     }
 
     expect at(:district, "show") == last and at(:clinic, "show") == third
+  })
+}
+
+test "slips cost an exchange nothing, and a cancel stops it at both ends" with scenarios {
+  scenarios.run(main, autostart: false, () => {
+    write_file("clinic/intake", "2026\n")
+    for path in ["clinic/referral", "district/intake", "district/referral"] {
+      write_file(path, "2027\n")
+    }
+
+    expect at(:clinic, "start", "--as clinic --limit 60") == CommandResult {
+      stdout: "Send message 1 to the district:\n\n4G2F4 ABQ03 EQNBP NAG00 3SZFM\n\n"
+        + "When the district answers, type its code in with `foldertext reply`.\n",
+    }
+
+    expect_refused(at(:district, "reply", "4G2F4 ABQ03 EQMBP NAG00 3SZFM"), "group 3")
+    answer = "Y72AH 9EPGT WC70A NE8Y3 50000 8BGFB"
+    typed = "4g2f4-abqo3-eqnbp\nnagoo 3szfm\n"
+    expect run_command("--state district.state reply district", input: typed) == CommandResult {
+      stdout: "Send message 2 to the clinic:\n\n{answer}\n\n"
+        + "When the clinic answers, type its code in with `foldertext reply`.\n",
+    }
+
+    expect_refused(at(:district, "reply", answer), "that code is from the district")
+    expect_refused(run_command("--state district.state show clinic"), "is about the folder")
+
+    stopped = "Stopped: the district canceled the exchange.\n\n"
+    advice = "This exchange has no result, so don't use any list that it gave.\n"
+      + "When both folders are ready, begin again with `foldertext start`.\n"
+    expect cancel_at(:district) == CommandResult {
+      exit_code: 3,
+      stdout: "{stopped}Send this to the clinic, so that they know:\n\nK3H58 WCK6B\n\n{advice}",
+    }
+
+    expect at(:clinic, "reply", "K3H58 WCK6B")
+      == CommandResult { exit_code: 3, stdout: "{stopped}{advice}" }
+
+    inside = run_command("--state clinic/kept start clinic --as clinic")
+    expect_state_in_folder(inside)
+    expect inside.stdout == "" and read_file_bytes("clinic/kept") is none
   })
 }
 
