@@ -33,9 +33,49 @@ fn with_folders(scene: fn()) {
   )
 }
 
+fn with_empty_disk(scene: fn()) { scenarios.run(main, autostart: false, scene) }
+
+// The folder that most of the recorded codes are about. The two sides' differ in `intake`.
+fn write_two_forms(side: Side) {
+  write_file("{side.name}/intake", if side is :clinic { "2026\n" } else { "2027\n" })
+  write_file("{side.name}/referral", "2027\n")
+}
+
+fn make_link(target: Str, path: Str) {
+  main_host().edit_disk(disk => {
+    with Fs, Disk, FileInfo, FileControl = edit disk {
+      file_details.make_symlink(system.any_path(target), system.any_path(path))
+    }
+  })
+}
+
+// Denies access to those paths, and allows any that were denied before.
+fn deny_only(paths: List<Text>) {
+  main_host().edit_disk(disk => { disk.denied = paths })
+}
+
+fn state_of(side: Side) -> List<u8> {
+  read_file_bytes("{side.name}.state") else panic("that side has a state file")
+}
+
 // Runs a command at one end, whose folder and state file are named after it.
 fn at(side: Side, command: Str, rest: Str = "") -> CommandResult {
   run_command("--state {side.name}.state {command} {side.name} {rest}")
+}
+
+fn cancel_at(side: Side) -> CommandResult { run_command("--state {side.name}.state cancel") }
+
+// Runs a command while a change is made every millisecond.
+fn during(change: concurrent fn(Int), command: concurrent fn() -> CommandResult) -> CommandResult {
+  (printed, _) = tasks.all(
+    command,
+    () => for n in 0..1000 {
+      change(n)
+      _ = tasks.sleep(1ms)
+    },
+  )
+
+  printed
 }
 
 fn code_in(printed: CommandResult) -> Text {
@@ -43,11 +83,45 @@ fn code_in(printed: CommandResult) -> Text {
     else panic("no code in {printed}")
 }
 
+fn clinic_starts() -> Text { code_in(at(:clinic, "start", "--as clinic")) }
+
+fn both_skip(patterns: Str) {
+  for side in Side.all { expect at(side, "skip", patterns).exit_code == 0 }
+}
+
+fn reply_at(side: Side, typed: Str) -> CommandResult { at(side, "reply", typed) }
+
+// Passes codes back and forth until there's none to send, beginning with the one that `sender` has
+// just printed. Returns all that's printed, from `first` on.
+fn play(
+  sender: Side,
+  first: CommandResult,
+  type_in: fn(Side, Str) -> CommandResult = reply_at,
+) -> List<CommandResult> {
+  var printed: List<CommandResult> = [first], side = sender
+  while printed.last() is some(latest) and latest.stdout.contains("Send message") {
+    side = side.other()
+    next = type_in(side, code_in(latest))
+    printed.push(next)
+  }
+
+  printed
+}
+
+// Plays an exchange that the clinic begins.
+fn whole_exchange(options: Str = "") -> List<CommandResult> {
+  play(:clinic, at(:clinic, "start", "--as clinic {options}"))
+}
+
 fn expect_refused(printed: CommandResult, words: Str) {
   expect printed.exit_code == 1 and printed.stdout == "" and printed.stderr.contains(words)
 }
 
-fn clinic_starts() -> Text { code_in(at(:clinic, "start", "--as clinic")) }
+fn expect_earlier(printed: CommandResult) { expect_refused(printed, "earlier") }
+
+fn expect_state_in_folder(refused: CommandResult) {
+  expect refused.exit_code == 2 and refused.stderr.contains("can't be kept inside the folder")
+}
 
 test "an exchange ends with the courier's list" with scenarios {
   with_folders(() => {
@@ -81,12 +155,8 @@ test "an exchange ends with the courier's list" with scenarios {
 }
 
 test "slips cost an exchange nothing, and a cancel stops it at both ends" with scenarios {
-  scenarios.run(main, autostart: false, () => {
-    write_file("clinic/intake", "2026\n")
-    for path in ["clinic/referral", "district/intake", "district/referral"] {
-      write_file(path, "2027\n")
-    }
-
+  with_empty_disk(() => {
+    for side in Side.all { write_two_forms(side) }
     expect at(:clinic, "start", "--as clinic --limit 60") == CommandResult {
       stdout: "Send message 1 to the district:\n\n4G2F4 ABQ03 EQNBP NAG00 3SZFM\n\n"
         + "When the district answers, type its code in with `foldertext reply`.\n",
@@ -136,14 +206,6 @@ type Entry = file | link_to_file | link_to_folder | link_to_nothing
 // What each place holds, at both ends or at the one that's given.
 type Tree = List<(Place, Entry, Side?)> where it.size <= 12
 
-fn make_link(target: Str, path: Str) {
-  main_host().edit_disk(disk => {
-    with Fs, Disk, FileInfo, FileControl = edit disk {
-      file_details.make_symlink(system.any_path(target), system.any_path(path))
-    }
-  })
-}
-
 // Makes that side's folder, which is itself a link. Returns the paragraph that should name its
 // links.
 fn plant(tree: Tree, side: Side) -> Text? {
@@ -170,30 +232,31 @@ fn plant(tree: Tree, side: Side) -> Text? {
   "Links here, whose targets weren't read ({count}):{lines.join("")}"
 }
 
+fn is_result(printed: CommandResult) -> Bool { printed.stdout.starts_with("The folders ") }
+
+// Runs a command, and expects that paragraph of links just if it gives a result.
+fn naming_links(side: Side, command: Str, rest: Str, links: Text?) -> CommandResult {
+  printed = at(side, command, rest)
+  expect printed.exit_code == 0 and at(side, "show") == printed
+  if is_result(printed) and links is some(paragraph) {
+    expect printed.stdout.cut_text("Send message").0.trim_end().ends_with("\n\n{paragraph}")
+  } else {
+    expect not printed.stdout.contains("Links here")
+  }
+
+  printed
+}
+
 test "every result ends by naming this side's links, and nothing else does" (
   tree: Tree,
   opener: Side,
 ) with scenarios {
-  scenarios.run(main, autostart: false, () => {
+  with_empty_disk(() => {
     expected = Side.all.map(side => plant(tree, side))
-    var side = opener, printed = at(side, "start", "--as {side.name}"), results = 0
-    loop {
-      expect printed.exit_code == 0 and at(side, "show") == printed
-      (outcome, request) = printed.stdout.cut_text("Send message")
-      is_result = outcome.starts_with("The folders ")
-      if is_result { results += 1 }
-      if is_result and expected[Int(side)] is some(paragraph) {
-        expect outcome.trim_end().ends_with("\n\n{paragraph}")
-      } else {
-        expect not printed.stdout.contains("Links here")
-      }
-
-      if request is none { break }
-      side = side.other()
-      printed = at(side, "reply", code_in(printed))
-    }
-
-    expect results == 2
+    first = naming_links(opener, "start", "--as {opener.name}", expected[Int(opener)])
+    printed =
+      play(opener, first, (side, typed) => naming_links(side, "reply", typed, expected[Int(side)]))
+    expect printed.count(is_result) == 2
   })
 }
 
@@ -268,7 +331,7 @@ test "both sides are told of a folder that changes between rounds" with scenario
 test "both sides are told of a file that can't be read" with scenarios {
   with_folders(() => {
     opening = clinic_starts()
-    main_host().edit_disk(disk => { disk.denied = ["district/guides/malaria"] })
+    deny_only(["district/guides/malaria"])
     here = at(:district, "reply", opening)
     expect here.stdout.contains(`"guides/malaria": `)
     for told in [at(:clinic, "reply", code_in(here)), here] {
@@ -311,22 +374,14 @@ test "a survey doesn't lose a file that's moved to where it has already looked" 
 
 test "a survey doesn't leave out what's denied while it runs" with scenarios {
   path = each("clinic/forms", "clinic/notes")
-  with_folders(() => expect_before_or_after(() => {
-    main_host().edit_disk(disk => { disk.denied = [path] })
-  }))
+  with_folders(() => expect_before_or_after(() => { deny_only([path]) }))
 }
 
 test "both sides are told of a folder that never holds still" with scenarios {
   with_folders(() => {
     opening = clinic_starts()
-    (here, _) = tasks.all(
-      () => at(:district, "reply", opening),
-      () => for n in 0..1000 {
-        write_file("district/download", "{n}")
-        _ = tasks.sleep(1ms)
-      },
-    )
-
+    here =
+      during(n => write_file("district/download", "{n}"), () => at(:district, "reply", opening))
     for told in [at(:clinic, "reply", code_in(here)), here] {
       expect told.exit_code == 3
       expect told.stdout.starts_with("Stopped: the district's folder changed")
@@ -338,7 +393,7 @@ test "canceling tells the other side, and makes way for a new exchange" with sce
   with_folders(() => {
     _ = at(:district, "reply", clinic_starts())
     expect at(:district, "start", "--as district").stderr.contains("already under way")
-    told = at(:clinic, "reply", code_in(run_command("--state district.state cancel")))
+    told = at(:clinic, "reply", code_in(cancel_at(:district)))
     expect told.stdout.starts_with("Stopped: the district canceled the exchange.")
     expect at(:district, "start", "--as district").exit_code == 0
   })
@@ -393,7 +448,7 @@ test "a folder that's out of reach is known by the name that a refusal gives" wi
   with_folders(() => {
     first = each(namings)
     _ = first.run("start", "--as clinic")
-    main_host().edit_disk(disk => { disk.denied = ["clinic", "district"] })
+    deny_only(["clinic", "district"])
     expect run_command("--state state show /here/{first.place}").exit_code == 3
   })
 }
@@ -402,7 +457,7 @@ test "a folder that's out of reach is still known by the name that it began with
   with_folders(() => {
     _ = run_command("start clinic/forms --as clinic")
     expect run_command("show ./clinic/forms/").exit_code == 0
-    main_host().edit_disk(disk => { disk.denied = ["clinic"] })
+    deny_only(["clinic"])
     expect run_command("show clinic/forms").exit_code == 3
   })
 }
@@ -422,10 +477,6 @@ test "the exchange is kept under HOME, never in the folder or over another file"
   })
 }
 
-fn expect_state_in_folder(refused: CommandResult) {
-  expect refused.exit_code == 2 and refused.stderr.contains("can't be kept inside the folder")
-}
-
 test "a missing folder isn't made, to keep the exchange in" with scenarios {
   with_folders(() => {
     expect_state_in_folder(run_command("start {each("home", "home/.local")} --as clinic"))
@@ -436,7 +487,7 @@ test "a missing folder isn't made, to keep the exchange in" with scenarios {
 test "no command writes a state file that has been moved into its folder" with scenarios {
   with_folders(() => {
     answer = code_in(at(:district, "reply", clinic_starts()))
-    saved = read_file_bytes("clinic.state") else panic("it has begun")
+    saved = state_of(:clinic)
     write_file("clinic/forms/state", saved)
     command = each(
       "reply clinic {answer}",
@@ -456,7 +507,7 @@ test "an exchange keeps its folder, though another is named as it stops or after
     stop = code_in(cancel_at(:district))
     if each(true, false) { _ = cancel_at(:clinic) }
     _ = run_command("--state clinic.state {each("show district", "reply clnic {stop}")}")
-    write_file("clinic/forms/state", read_file_bytes("clinic.state") else panic("it has begun"))
+    write_file("clinic/forms/state", state_of(:clinic))
     expect_state_in_folder(run_command("--state clinic/forms/state cancel"))
   })
 }
@@ -473,25 +524,17 @@ test "a lower limit holds for both sides" with scenarios {
   with_folders(() => {
     for n in 0..40 { write_file("district/form {n}", "") }
     for n in 20..60 { write_file("clinic/form {n}", "") }
-    var printed = at(:clinic, "start", "--as clinic --limit 60"), side = Side.district
-    while printed.stdout.contains("Send message") {
-      expect code_in(printed).size <= 60
-      printed = at(side, "reply", code_in(printed))
-      side = side.other()
-    }
-
-    expect printed.stdout.starts_with("The folders differ, with 21 files alike")
+    var printed = whole_exchange("--limit 60")
+    last = printed.pop() else panic("it has begun")
+    for sent in printed { expect code_in(sent).size <= 60 }
+    expect last.stdout.starts_with("The folders differ, with 21 files alike")
     expect at(:clinic, "start", "--as clinic --limit {each(59, 161)}").exit_code == 2
   })
 }
 
 test "if both start, the district's lower limit isn't dropped" with scenarios {
-  scenarios.run(main, autostart: false, () => {
-    write_file("clinic/intake", "2026\n")
-    for path in ["clinic/referral", "district/intake", "district/referral"] {
-      write_file(path, "2027\n")
-    }
-
+  with_empty_disk(() => {
+    for side in Side.all { write_two_forms(side) }
     (lower, higher) = ("N0007 13D38 MQE06 XFAQD 9MG00 V582R", "4G384 ABQ03 EQNBP NAG00 6E9ES")
     expect code_in(at(:district, "start", "--as district --limit 70")) == lower
     expect clinic_starts() == higher
@@ -554,13 +597,9 @@ test "two commands at once act as if one ran after the other" with scenarios {
   })
 }
 
-fn expect_earlier(refused: CommandResult) {
-  expect refused.exit_code == 1 and refused.stdout == "" and refused.stderr.contains("earlier")
-}
-
 test "an old first code costs neither the list nor a new exchange" with scenarios {
-  scenarios.run(main, autostart: false, () => {
-    for form in ["intake", "referral"] { write_file("district/{form}", "2027\n") }
+  with_empty_disk(() => {
+    write_two_forms(:district)
     (first, second) = ("4G384 ABQ03 EQNBP NAG00 6E9ES", "4G584 ABQ03 EQHRP MT800 1BVA1")
     first_end = "AKKBA TWC70 ANE8Y 35000 W28G1"
     expect code_in(at(:district, "reply", first)) == "WTQ5H 9EPGT WC70A NE8Y3 50000 8Q8WS"
@@ -591,8 +630,8 @@ test "an old first code costs neither the list nor a new exchange" with scenario
 }
 
 test "a stop that's typed in after a new start withdraws the earlier list" with scenarios {
-  scenarios.run(main, autostart: false, () => {
-    for form in ["intake", "referral"] { write_file("district/{form}", "2027\n") }
+  with_empty_disk(() => {
+    write_two_forms(:district)
     _ = at(:district, "start", "--as district --limit 70")
     list = at(:district, "reply", "BBKFH 9EPGT WC70A NE8Y3 50000 GRTNZ")
     expect list.stdout.contains("For the courier")
@@ -613,12 +652,10 @@ test "a first code is refused however its exchange ended" with scenarios {
   with_folders(() => {
     old_opening = clinic_starts()
     ending = each("concluded", "canceled here", "canceled there", "changed", "unreadable")
-    if ending == "unreadable" {
-      main_host().edit_disk(disk => { disk.denied = ["district"] })
-    }
+    if ending == "unreadable" { deny_only(["district"]) }
 
     answer = code_in(at(:district, "reply", old_opening))
-    main_host().edit_disk(disk => { disk.denied = [] })
+    deny_only([])
     if ending == "changed" { write_file("district/added", "") }
     _ = match ending {
       "canceled here" => at(:clinic, "reply", code_in(cancel_at(:district)))
@@ -758,10 +795,12 @@ const district_v1 = "82b36c838f829d4eb0704864697374726963744e2f686572652f6469737
   + "1c0209100f0f01100218190a05031a14100000c0e91501c0b0d5c0867e18a058209145b52788cb1de4b1fa95d8ff"
   + "6f967bdfcd3ede1dd1f6d46bcdec8f978ad38a"
 
+fn from_hex(digits: Str) -> List<u8> { codec.from_hex(digits) else panic("it's hex") }
+
 test "an exchange that was saved without a history goes on, and is remembered" with scenarios {
   with_folders(() => {
-    write_file("clinic.state", codec.from_hex(clinic_v1) else panic("it's hex"))
-    write_file("district.state", codec.from_hex(district_v1) else panic("it's hex"))
+    write_file("clinic.state", from_hex(clinic_v1))
+    write_file("district.state", from_hex(district_v1))
     opening = "4G384 BX703 4FFEE 2MD4A R0000 KG1NB"
     answer = "WA0XH EW29G FF1G2 RSA53 TMG00 9RSM7"
     if each(true, false) { expect code_in(at(:district, "reply", opening)) == answer }
@@ -787,18 +826,14 @@ const recorded_codes: List<Text> = [
 ]
 
 test "the codes are those that an earlier build printed" with scenarios {
-  scenarios.run(main, autostart: false, () => {
+  with_empty_disk(() => {
     for folder in ["clinic/forms", "district/forms", "district/guides"] {
       for n in 0..160 { write_file("{folder}/{n}", "{n}") }
     }
 
     write_file("district/forms/7", "new")
-    var printed = at(:clinic, "start", "--as clinic --limit 60"), codes = List<Text>()
-    while printed.stdout.contains("Send message") {
-      codes.push(code_in(printed))
-      printed = at(Side.all[codes.size % 2], "reply", code_in(printed))
-    }
-
+    printed = whole_exchange("--limit 60")
+    codes = printed[..printed.size - 1].map(code_in)
     expect codes + [code_in(cancel_at(:clinic))] == recorded_codes
   })
 }
@@ -842,8 +877,6 @@ fn Staff.send(edit self, from: Side, printed: CommandResult) {
     @desks[Int(from.other())].thread.push_unique(sms)
   }
 }
-
-fn cancel_at(side: Side) -> CommandResult { run_command("--state {side.name}.state cancel") }
 
 // A code has its effect once. After that it's refused, or prints where this side already stands.
 fn Staff.type_in(edit self, side: Side, sms: Sms) -> CommandResult {
@@ -920,11 +953,7 @@ fn Staff.compare(edit self, opener: Side) {
 
   if @has_lost_state and printed.exit_code != 0 { printed = @follow_refusal(edit side, printed) }
 
-  while printed.stdout.contains("Send message") {
-    side = side.other()
-    printed = @type_in(side, Sms { code: code_in(printed), is_first: false })
-  }
-
+  _ = play(side, printed, (end, typed) => @type_in(end, Sms { code: typed, is_first: false }))
   for end in Side.all {
     list = at(end, "show").stdout
     expect list.contains("  forms/intake\n")
@@ -986,12 +1015,10 @@ test "however late a stop comes, it warns against its exchange's list" (
     var staff = Staff {}
     staff.compare(from)
     if reason is :changed { staff.take_step(:edit_form(from)) }
-    if reason is :unreadable {
-      main_host().edit_disk(disk => { disk.denied = [from.name] })
-    }
+    if reason is :unreadable { deny_only([from.name]) }
 
     stop = code_in(if reason is :canceled { cancel_at(from) } else { at(from, "show") })
-    main_host().edit_disk(disk => { disk.denied = [] })
+    deny_only([])
 
     // An end in the wrong role takes the stop for its own code, and says how to put that right.
     for step in since {
@@ -1047,7 +1074,7 @@ test "an end with no exchange yet remembers a first code that it refused" with s
 }
 
 test "skip prints the patterns and what they match, and keeps them" with scenarios {
-  scenarios.run(main, autostart: false, () => {
+  with_empty_disk(() => {
     for path in [
       "intake", "filled/amina", "filled/2026/joseph", "filled/draft.tmp", "guides/draft.tmp",
       "guides/filled", "guides/old/notes.tmp", "unfilled", "notes.TMP", ".tmp", "a.tmp.pdf",
@@ -1091,15 +1118,14 @@ test "skip prints the patterns and what they match, and keeps them" with scenari
 }
 
 test "a first code that's refused for its patterns is answered once they agree" with scenarios {
-  scenarios.run(main, autostart: false, () => {
-    for form in ["intake", "referral"] { write_file("district/{form}", "2027\n") }
+  with_empty_disk(() => {
+    write_two_forms(:district)
     opening = "4G384 ABQ03 EQNBP NAG00 6E9ES"
     expect at(:district, "skip", "filled")
       == CommandResult { stdout: "Left out (1 pattern):\n  filled\n\nNothing here matches.\n" }
 
     refused = at(:district, "reply", opening)
-    expect refused.exit_code == 1 and refused.stdout == ""
-    expect refused.stderr.contains("don't leave out the same things")
+    expect_refused(refused, "don't leave out the same things")
     expect refused.stderr.contains("\n\nLeft out (1 pattern):\n  filled\n\n")
 
     expect at(:district, "skip", "--none") == CommandResult { stdout: "Nothing is left out.\n" }
@@ -1109,10 +1135,7 @@ test "a first code that's refused for its patterns is answered once they agree" 
     }
 
     before = read_file_bytes("district.state")
-    too_soon = at(:district, "skip", each("filled", "--none"))
-    expect too_soon.exit_code == 1
-      and too_soon.stdout == ""
-      and too_soon.stderr.contains("under way")
+    expect_refused(at(:district, "skip", each("filled", "--none")), "under way")
     expect at(:district, "skip") == CommandResult { stdout: "Nothing is left out.\n" }
     expect read_file_bytes("district.state") == before
   })
@@ -1134,7 +1157,7 @@ test "a look at the patterns, or a wrong one, saves nothing" with scenarios {
 
 test "skip is refused if what it wouldn't leave out can't be listed" with scenarios {
   with_folders(() => {
-    main_host().edit_disk(disk => { disk.denied = ["clinic/forms", "clinic/notes"] })
+    deny_only(["clinic/forms", "clinic/notes"])
     kept = at(:clinic, "skip", "forms")
     expect kept.stdout.ends_with("Matching here (1 path):\n  forms/\n")
 
@@ -1142,8 +1165,7 @@ test "skip is refused if what it wouldn't leave out can't be listed" with scenar
     refused = run_command(
       "--state clinic.state skip {each("clinic notes", "clinic --none", "clnic", "clnic forms")}"
     )
-    expect refused.exit_code == 1 and refused.stdout == ""
-    expect refused.stderr.contains("can't be fully listed")
+    expect_refused(refused, "can't be fully listed")
     expect read_file_bytes("clinic.state") == before and at(:clinic, "skip") == kept
   })
 }
@@ -1160,30 +1182,12 @@ test "whatever fails or runs with it, skip is done whole or not at all" with sce
   })
 }
 
-fn both_skip(patterns: Str) {
-  for side in Side.all { expect at(side, "skip", patterns).exit_code == 0 }
-}
-
-// Plays a whole exchange that the clinic begins, and returns all that's printed. `between` runs
-// before each command, and is given its number.
-fn transcript(between: fn(Int)) -> List<CommandResult> {
-  between(0)
-  var printed: List<CommandResult> = [at(:clinic, "start", "--as clinic")]
-  while printed.last() is some(latest) and latest.stdout.contains("Send message") {
-    between(printed.size)
-    next = at(Side.all[printed.size % 2], "reply", code_in(latest))
-    printed.push(next)
-  }
-
-  printed
-}
-
 test "the patterns are printed before message 1, and in each result" with scenarios {
   with_folders(() => {
     for link in ["clinic/link", "clinic/link.tmp"] { make_link("nothing", link) }
     both_skip("guides '*.tmp'")
     paragraph = "Left out (2 patterns):\n  *.tmp\n  guides\n"
-    [first, second, third, last] = transcript(_ => {}) else panic("it takes three messages")
+    [first, second, third, last] = whole_exchange() else panic("it takes three messages")
     expect first.stdout.starts_with("{paragraph}\nSend message 1 to the district:\n\n")
     expect second.stdout.starts_with("Send message 2")
     expect third.stdout.contains("weren't read (1 link):\n  link\n\n{paragraph}\nSend message 3")
@@ -1204,12 +1208,12 @@ test "a later skip is for the next exchange, and doesn't alter this one's result
   with_folders(() => {
     (earlier, later) = each(("guides", "--none"), ("--none", "guides"), ("guides", "forms"))
     both_skip(earlier)
-    [_, _, third, last] = transcript(_ => {}) else panic("it takes three messages")
+    [_, _, third, last] = whole_exchange() else panic("it takes three messages")
     both_skip(later)
     expect at(:clinic, "show") == third and at(:district, "show") == last
     expect at(:district, "reply", code_in(third)) == last
 
-    _ = transcript(_ => {})
+    _ = whole_exchange()
     list = at(:district, "show").stdout
     expect list.contains("  guides/malaria\n") == (later != "guides")
     expect list.contains("  forms/intake\n") == (later != "forms")
@@ -1218,7 +1222,7 @@ test "a later skip is for the next exchange, and doesn't alter this one's result
 
 test "a first code with other patterns costs no result, and no exchange" with scenarios {
   with_folders(() => {
-    _ = transcript(_ => {})
+    _ = whole_exchange()
     has_started = each(true, false)
     if has_started { _ = at(:district, "start", "--as district") }
     standing = at(:district, "show")
@@ -1271,7 +1275,7 @@ type Mishap = save(u8) | remove | link | deny | deny_subfolder
 
 // `number` gives a link a name of its own.
 fn Mishap.befall(self, path: Str, number: Int) {
-  main_host().edit_disk(disk => { disk.denied = [] })
+  deny_only([])
   write_file(path, "")
   match self {
     :save(contents) => write_file(path, "{contents}")
@@ -1284,39 +1288,33 @@ fn Mishap.befall(self, path: Str, number: Int) {
         path
       }
 
-      main_host().edit_disk(disk => { disk.denied = [denied] })
+      deny_only([denied])
     }
   }
 }
 
 type Mishaps = List<(Side, Spot, Mishap)> where it.size <= 4
 
+fn befall_all(mishaps: Mishaps, round: Int) {
+  for n, (side, spot, mishap) in mishaps { mishap.befall("{side.name}/{spot.path}", 4 * round + n) }
+}
+
 test "nothing that happens to a left-out path changes what's printed" (rounds: [Mishaps; 4])
     with scenarios {
   with_folders(() => {
     both_skip("filled '*.tmp' 'forms/old*'")
-    fresh = Side.all.map(side => read_file_bytes("{side.name}.state") else panic("it's saved"))
-    quiet = transcript(_ => {})
+    fresh = Side.all.map(side => state_of(side))
+    quiet = whole_exchange()
     for side in Side.all { write_file("{side.name}.state", fresh[Int(side)]) }
-    expect quiet == transcript(
-      round => for n, (side, spot, mishap) in rounds[round] {
-        mishap.befall("{side.name}/{spot.path}", 4 * round + n)
-      }
-    )
+
+    var round = 0
+    befall_all(rounds[round], round)
+    expect quiet == play(:clinic, at(:clinic, "start", "--as clinic"), (side, typed) => {
+      round += 1
+      befall_all(rounds[round], round)
+      at(side, "reply", typed)
+    })
   })
-}
-
-// Runs a command while a change is made every millisecond.
-fn during(change: concurrent fn(Int), command: concurrent fn() -> CommandResult) -> CommandResult {
-  (printed, _) = tasks.all(
-    command,
-    () => for n in 0..1000 {
-      change(n)
-      _ = tasks.sleep(1ms)
-    },
-  )
-
-  printed
 }
 
 test "left-out files that never stop coming and going don't stop an exchange" with scenarios {
@@ -1346,9 +1344,8 @@ test "with patterns, a file that never holds still still stops an exchange" with
 
 fn save(file: Str, side: Side = :district) -> CommandResult { at(side, "show", "--save {file}") }
 
-fn expect_no_list(refused: CommandResult) {
-  expect refused.exit_code == 1 and refused.stdout == ""
-  expect refused.stderr.contains("there's no courier's list here")
+fn expect_no_list(printed: CommandResult) {
+  expect_refused(printed, "there's no courier's list here")
 }
 
 fn not_saved(file: Str, why: Str) -> CommandResult {
@@ -1359,7 +1356,7 @@ fn not_saved(file: Str, why: Str) -> CommandResult {
 }
 
 test "the district saves the courier's list, once it has a result" with scenarios {
-  scenarios.run(main, autostart: false, () => {
+  with_empty_disk(() => {
     for path in ["intake", "referral", "guides/malaria care", "stock"] {
       write_file("district/{path}", "2027\n")
     }
@@ -1403,14 +1400,10 @@ test "the district saves the courier's list, once it has a result" with scenario
 const old_list = "an earlier list, which is longer than the new one\n"
 const new_list = "forms/intake\nguides/malaria\n"
 
-fn finish_exchange() {
-  _ = transcript(_ => {})
-}
-
 fn with_result(scene: fn()) {
   with_folders(() => {
     write_file("list", old_list)
-    finish_exchange()
+    _ = whole_exchange()
     scene()
   })
 }
@@ -1420,12 +1413,12 @@ test "a list replaces the whole file, even with one path or none" with scenarios
     expect save("list").exit_code == 0 and read_file("list") == new_list
 
     write_file("clinic/forms/intake", "2027")
-    finish_exchange()
+    _ = whole_exchange()
     expect save("list").stdout.ends_with(".\n\nSaved 1 path to list.\n")
     expect read_file("list") == "guides/malaria\n"
 
     both_skip(each("guides", "guides notes"))
-    finish_exchange()
+    _ = whole_exchange()
     expect save("list").stdout == at(:district, "show").stdout + "\nSaved 0 paths to list.\n"
     expect read_file("list") == ""
   })
@@ -1442,10 +1435,10 @@ test "a list's file is from the working folder, and is named like a listed path"
 
 test "a saved list has just the paths that are printed for the courier" (tree: Tree)
     with scenarios {
-  scenarios.run(main, autostart: false, () => {
+  with_empty_disk(() => {
     for side in Side.all { _ = plant(tree, side) }
     write_file("list", old_list)
-    finish_exchange()
+    _ = whole_exchange()
     shown = at(:district, "show").stdout
     lines = shown.split_text("\n\n")
       .filter(paragraph => paragraph.starts_with("For the courier"))
@@ -1469,7 +1462,7 @@ fn troubled_show() -> Text {
   var folder = "district"
   match each(0..6) {
     0 => write_file("district/added", "")
-    1 => main_host().edit_disk(disk => { disk.denied = ["district/guides/malaria"] })
+    1 => deny_only(["district/guides/malaria"])
     2 => { _ = at(:district, "reply", code_in(cancel_at(:clinic))) }
     3 => remove_file("district.state")
     4 => write_file("district.state", "damaged")
@@ -1513,7 +1506,7 @@ test "a stop or another refusal comes before a save, and is as without one" with
 test "a list isn't saved in the folder, or over the exchange" with scenarios {
   with_result(() => {
     both_skip("*.tmp")
-    finish_exchange()
+    _ = whole_exchange()
     shown = at(:district, "show")
     make_link("district/list", "to_file")
     make_link("district", "to_folder")
@@ -1550,7 +1543,7 @@ test "a save and another command at once act as if one ran after the other" with
 
 // Clinic A's folder matches the district's, and clinic B's doesn't.
 fn with_two_clinics(scene: fn()) {
-  scenarios.run(main, autostart: false, () => {
+  with_empty_disk(() => {
     for folder in ["district", "a", "b"] {
       for form in ["intake", "stock"] { write_file("{folder}/{form}", "2027\n") }
     }
@@ -1575,8 +1568,7 @@ test "one clinic's answer or stop isn't taken for another's" with scenarios {
 
     before = read_file_bytes("for-b")
     for (typed, why) in [(from_a, "another exchange"), (stop, "nothing here has changed")] {
-      refused = under("for-b", "reply", typed)
-      expect refused.exit_code == 1 and refused.stdout == "" and refused.stderr.contains(why)
+      expect_refused(under("for-b", "reply", typed), why)
       expect read_file_bytes("for-b") == before
     }
 
@@ -1679,7 +1671,7 @@ test "whatever a state file holds, and however it's named, no list replaces it" 
   set_time_limit(120s)
   with_result(() => {
     shown = at(:district, "show")
-    with_list = read_file_bytes("district.state") else panic("it has a result")
+    with_list = state_of(:district)
     for side in Side.all { remove_file("{side.name}.state") }
     var staff = Staff {}
     for step in steps { staff.take_step(step) }
@@ -1691,7 +1683,7 @@ test "whatever a state file holds, and however it's named, no list replaces it" 
     write_file("district.state", with_list)
     make_link("kept/other", "to_file")
     make_link("kept", "to_folder")
-    for state in states + [codec.from_hex(clinic_v1) else panic("it's hex")] {
+    for state in states + [from_hex(clinic_v1)] {
       write_file("kept/other", state)
       for file in ["kept/other", "to_file", "to_folder/other"] {
         expect save(file) == keeps_an_exchange(file) and read_file_bytes("kept/other") == state
@@ -1704,7 +1696,7 @@ test "whatever a state file holds, and however it's named, no list replaces it" 
 
 test "a list replaces what doesn't open as a state file, even an empty list" with scenarios {
   with_result(() => {
-    state = read_file_bytes("clinic.state") else panic("it has a result")
+    state = state_of(:clinic)
     write_file("list", state[..each(0, 1, state.size - 1)])
     expect save("list").exit_code == 0 and read_file("list") == new_list
   })
