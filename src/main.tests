@@ -1,4 +1,6 @@
-// These tests run the real main on a simulated machine, which has both sides' folders.
+// The scenario tests run the real main on a simulated machine, which has both sides' folders. This
+// file has the helpers that they share, and the tests of a whole exchange. The others are in
+// scenes/, by subject.
 import bytes
 import codec
 import file_details
@@ -9,6 +11,7 @@ import server/scenarios {
   CommandResult, check_all_or_nothing, check_concurrent, main_host, read_file, read_file_bytes,
   remove_file, run_command, write_file,
 }
+import ./scenes/trees { Place, Tree, plant }
 
 // A command runs in /here, unless it begins with PWD= and another working folder.
 fn main_in_working_folder() -> u8 {
@@ -16,7 +19,7 @@ fn main_in_working_folder() -> u8 {
   main()
 }
 
-fn with_folders(scene: fn()) {
+pub fn with_folders(scene: fn()) {
   scenarios.run(
     main_in_working_folder,
     autostart: false,
@@ -33,7 +36,7 @@ fn with_folders(scene: fn()) {
   )
 }
 
-fn with_empty_disk(scene: fn()) { scenarios.run(main, autostart: false, scene) }
+pub fn with_empty_disk(scene: fn()) { scenarios.run(main, autostart: false, scene) }
 
 // The folder that most of the recorded codes are about. The two sides' differ in `intake`.
 fn write_two_forms(side: Side) {
@@ -41,7 +44,7 @@ fn write_two_forms(side: Side) {
   write_file("{side.name}/referral", "2027\n")
 }
 
-fn make_link(target: Str, path: Str) {
+pub fn make_link(target: Str, path: Str) {
   main_host().edit_disk(disk => {
     with Fs, Disk, FileInfo, FileControl = edit disk {
       file_details.make_symlink(system.any_path(target), system.any_path(path))
@@ -59,7 +62,7 @@ fn state_of(side: Side) -> List<u8> {
 }
 
 // Runs a command at one end, whose folder and state file are named after it.
-fn at(side: Side, command: Str, rest: Str = "") -> CommandResult {
+pub fn at(side: Side, command: Str, rest: Str = "") -> CommandResult {
   run_command("--state {side.name}.state {command} {side.name} {rest}")
 }
 
@@ -78,22 +81,22 @@ fn during(change: concurrent fn(Int), command: concurrent fn() -> CommandResult)
   printed
 }
 
-fn code_in(printed: CommandResult) -> Text {
+pub fn code_in(printed: CommandResult) -> Text {
   printed.stdout.lines().first_where(line => code.try_read(line) is not none)
     else panic("no code in {printed}")
 }
 
-fn clinic_starts() -> Text { code_in(at(:clinic, "start", "--as clinic")) }
+pub fn clinic_starts() -> Text { code_in(at(:clinic, "start", "--as clinic")) }
 
 fn both_skip(patterns: Str) {
   for side in Side.all { expect at(side, "skip", patterns).exit_code == 0 }
 }
 
-fn reply_at(side: Side, typed: Str) -> CommandResult { at(side, "reply", typed) }
+pub fn reply_at(side: Side, typed: Str) -> CommandResult { at(side, "reply", typed) }
 
 // Passes codes back and forth until there's none to send, beginning with the one that `sender` has
 // just printed. Returns all that's printed, from `first` on.
-fn play(
+pub fn play(
   sender: Side,
   first: CommandResult,
   type_in: fn(Side, Str) -> CommandResult = reply_at,
@@ -187,125 +190,6 @@ test "slips cost an exchange nothing, and a cancel stops it at both ends" with s
     inside = run_command("--state clinic/kept start clinic --as clinic")
     expect_state_in_folder(inside)
     expect inside.stdout == "" and read_file_bytes("clinic/kept") is none
-  })
-}
-
-// These sort one way as whole paths, and another way folder by folder.
-table Place | path: Str    | printed: Str {
-  top       | "a.b"        | "a.b"
-  capital   | "Z"          | "Z"
-  hidden    | ".a"         | ".a"
-  inside    | "a/b"        | "a/b"
-  beside    | "a-/b"       | "a-/b"
-  deep      | "a/c/d/e"    | "a/c/d/e"
-  awkward   | "a/año\\\n1" | `a/año\\\x0a1`
-}
-
-type Entry = file | link_to_file | link_to_folder | link_to_nothing
-
-// What each place holds, at both ends or at the one that's given.
-type Tree = List<(Place, Entry, Side?)> where it.size <= 12
-
-// Makes that side's folder, which is itself a link. Returns the paragraph that should name its
-// links.
-fn plant(tree: Tree, side: Side) -> Text? {
-  var links = List<Place>()
-  for folder in ["a/c/d", "a-"] { write_file("disk/{side.name}/{folder}/form", "") }
-  make_link("disk/{side.name}", side.name)
-  for place in Place.all {
-    (_, entry, _) =
-      tree.first_where(((found, _, end)) => found == place and end != side.other()) else continue
-    path = "disk/{side.name}/{place.path}"
-    match entry {
-      :file => write_file(path, "")
-      :link_to_file => make_link("/here/disk/clinic/a-/form", path)
-      :link_to_folder => make_link("/here/disk", path)
-      :link_to_nothing => make_link("nothing", path)
-    }
-
-    if entry is not :file { links.push(place) }
-  }
-
-  if links.is_empty() { return none }
-  lines = links.sorted_by(place => place.path).map(place => "\n  {place.printed}")
-  count = if links.size == 1 { "1 link" } else { "{links.size} links" }
-  "Links here, whose targets weren't read ({count}):{lines.join("")}"
-}
-
-fn is_result(printed: CommandResult) -> Bool { printed.stdout.starts_with("The folders ") }
-
-// Runs a command, and expects that paragraph of links just if it gives a result.
-fn naming_links(side: Side, command: Str, rest: Str, links: Text?) -> CommandResult {
-  printed = at(side, command, rest)
-  expect printed.exit_code == 0 and at(side, "show") == printed
-  if is_result(printed) and links is some(paragraph) {
-    expect printed.stdout.cut_text("Send message").0.trim_end().ends_with("\n\n{paragraph}")
-  } else {
-    expect not printed.stdout.contains("Links here")
-  }
-
-  printed
-}
-
-test "every result ends by naming this side's links, and nothing else does" (
-  tree: Tree,
-  opener: Side,
-) with scenarios {
-  with_empty_disk(() => {
-    expected = Side.all.map(side => plant(tree, side))
-    first = naming_links(opener, "start", "--as {opener.name}", expected[Int(opener)])
-    printed =
-      play(opener, first, (side, typed) => naming_links(side, "reply", typed, expected[Int(side)]))
-    expect printed.count(is_result) == 2
-  })
-}
-
-test "a mistyped code changes nothing, and can be typed again" with scenarios {
-  with_folders(() => {
-    answer = code_in(at(:district, "reply", clinic_starts()))
-    before = read_file_bytes("clinic.state")
-    refused = at(:clinic, "reply", "{if answer[0] == '7' { 8 } else { 7 }}{answer[1..]}")
-    expect refused.exit_code == 1 and refused.stdout == ""
-    expect refused.stderr.starts_with("foldertext: that code is mistyped")
-    expect refused.stderr.contains("Check group 1 against the message")
-    expect read_file_bytes("clinic.state") == before
-
-    typed = answer.lower_ascii().replace(" ", "\n")
-    expect run_command("--state clinic.state reply clinic", input: typed).stdout.contains("differ")
-  })
-}
-
-test "a hyphen anywhere in a code is ignored, and one in place of a character is a slip"
-    with scenarios {
-  with_folders(() => {
-    printed = "4G384 ABQ03 EQNBP NAG00 6E9ES"
-    place = each(0..printed.size)
-    expect at(:district, "reply", "{printed[..place]}-{printed[place..]}").exit_code == 0
-    replaced = at(:district, "reply", "{printed[..place]}-{printed[place + 1..]}")
-    expect replaced.stderr.contains("that code is mistyped") == (printed[place] != ' ')
-  })
-}
-
-test "an option isn't taken for part of the code" with scenarios {
-  with_folders(() => {
-    opening = clinic_starts()
-    expect at(:district, "reply", "--limit 70 {opening}").exit_code == 2
-    expect run_command("reply district {opening} --state elsewhere").exit_code == 0
-    expect read_file_bytes("elsewhere") is not none
-  })
-}
-
-test "a refusal says what kind of slip it was, and where if it can" with scenarios {
-  with_folders(() => {
-    (typed, mistake, place) = each(
-      ("4G384 ABQ03 EQNBP NAGU0 6E9ES", "a character that's in no code", "group 4"),
-      ("4G384 ABQ3 EQNBP NAG00 6E9ES", "too few or too many", "group 2"),
-      ("4G384 ABQ03 NAG00 6E9ES", "a group is missing", "it"),
-    )
-
-    refused = at(:district, "reply", typed)
-    expect refused.exit_code == 1 and refused.stderr.contains(mistake)
-    expect refused.stderr.contains("Check {place} against the message")
   })
 }
 
@@ -795,12 +679,14 @@ const district_v1 = "82b36c838f829d4eb0704864697374726963744e2f686572652f6469737
   + "1c0209100f0f01100218190a05031a14100000c0e91501c0b0d5c0867e18a058209145b52788cb1de4b1fa95d8ff"
   + "6f967bdfcd3ede1dd1f6d46bcdec8f978ad38a"
 
-fn from_hex(digits: Str) -> List<u8> { codec.from_hex(digits) else panic("it's hex") }
+fn state_without_history(side: Side) -> List<u8> {
+  codec.from_hex(if side is :clinic { clinic_v1 } else { district_v1 }) else panic("it's hex")
+}
 
 test "an exchange that was saved without a history goes on, and is remembered" with scenarios {
   with_folders(() => {
-    write_file("clinic.state", from_hex(clinic_v1))
-    write_file("district.state", from_hex(district_v1))
+    write_file("clinic.state", state_without_history(:clinic))
+    write_file("district.state", state_without_history(:district))
     opening = "4G384 BX703 4FFEE 2MD4A R0000 KG1NB"
     answer = "WA0XH EW29G FF1G2 RSA53 TMG00 9RSM7"
     if each(true, false) { expect code_in(at(:district, "reply", opening)) == answer }
@@ -1683,7 +1569,7 @@ test "whatever a state file holds, and however it's named, no list replaces it" 
     write_file("district.state", with_list)
     make_link("kept/other", "to_file")
     make_link("kept", "to_folder")
-    for state in states + [from_hex(clinic_v1)] {
+    for state in states + [state_without_history(:clinic)] {
       write_file("kept/other", state)
       for file in ["kept/other", "to_file", "to_folder/other"] {
         expect save(file) == keeps_an_exchange(file) and read_file_bytes("kept/other") == state
