@@ -11,6 +11,7 @@ import server/scenarios {
   CommandResult, check_all_or_nothing, check_concurrent, main_host, read_file, read_file_bytes,
   remove_file, run_command, write_file,
 }
+import ./scenes/staff { Staff, Steps }
 import ./scenes/trees { Place, Tree, plant }
 
 // A command runs in /here, unless it begins with PWD= and another working folder.
@@ -66,7 +67,7 @@ pub fn at(side: Side, command: Str, rest: Str = "") -> CommandResult {
   run_command("--state {side.name}.state {command} {side.name} {rest}")
 }
 
-fn cancel_at(side: Side) -> CommandResult { run_command("--state {side.name}.state cancel") }
+pub fn cancel_at(side: Side) -> CommandResult { run_command("--state {side.name}.state cancel") }
 
 // Runs a command while a change is made every millisecond.
 fn during(change: concurrent fn(Int), command: concurrent fn() -> CommandResult) -> CommandResult {
@@ -120,7 +121,7 @@ fn expect_refused(printed: CommandResult, words: Str) {
   expect printed.exit_code == 1 and printed.stdout == "" and printed.stderr.contains(words)
 }
 
-fn expect_earlier(printed: CommandResult) { expect_refused(printed, "earlier") }
+pub fn expect_earlier(printed: CommandResult) { expect_refused(printed, "earlier") }
 
 fn expect_state_in_folder(refused: CommandResult) {
   expect refused.exit_code == 2 and refused.stderr.contains("can't be kept inside the folder")
@@ -270,16 +271,6 @@ test "both sides are told of a folder that never holds still" with scenarios {
       expect told.exit_code == 3
       expect told.stdout.starts_with("Stopped: the district's folder changed")
     }
-  })
-}
-
-test "canceling tells the other side, and makes way for a new exchange" with scenarios {
-  with_folders(() => {
-    _ = at(:district, "reply", clinic_starts())
-    expect at(:district, "start", "--as district").stderr.contains("already under way")
-    told = at(:clinic, "reply", code_in(cancel_at(:district)))
-    expect told.stdout.starts_with("Stopped: the district canceled the exchange.")
-    expect at(:district, "start", "--as district").exit_code == 0
   })
 }
 
@@ -556,24 +547,6 @@ test "a first code is refused however its exchange ended" with scenarios {
   })
 }
 
-test "the refusal's steps get an end that lost its exchange going again" with scenarios {
-  with_folders(() => {
-    lost = each(Side.all)
-    var staff = Staff {}
-    staff.compare(lost)
-    remove_file("{lost.name}.state")
-    again = code_in(at(lost, "start", "--as {lost.name}"))
-    refused = at(lost.other(), "reply", again)
-    expect_earlier(refused)
-    expect refused.stderr.contains("use `foldertext cancel` at both ends")
-    expect refused.stderr.contains("`foldertext start FOLDER --as {lost.other().name}` here")
-
-    // Each of these cancels at both ends, and starts at the one that's named.
-    staff.compare(lost.other())
-    staff.compare(lost)
-  })
-}
-
 test "a first code that this end sent in the wrong role doesn't cost it the list" with scenarios {
   with_folders(() => {
     own = code_in(at(:district, "start", "--as clinic"))
@@ -724,174 +697,6 @@ test "the codes are those that an earlier build printed" with scenarios {
   })
 }
 
-// What staff may do at either end, in any order.
-type Step =
-  | start(Side, Limit)
-  | start_in_wrong_role(Side)
-  | cancel(Side)
-  | edit_form(Side)
-  | lose_state(Side)
-  | skip(Side, Choice)
-  | type_in(Side, age: u8)  // any code in the phone's thread, counting back from the latest
-  | compare(opener: Side)   // a whole exchange
-
-table Choice | typed: Str {
-  nothing    | "--none"
-  notes      | "notes"
-  two        | "notes guides"
-}
-
-type Steps = List<Step> where it.size <= 16
-
-data Sms { code: Text, is_first: Bool }
-
-// What the staff at one end know. They forget what they typed only if the program has lost it too.
-type Desk {
-  thread: List<Sms> = [],
-  typed: List<Sms> = [],  // those that were taken, and every first code
-  taken: List<Sms> = [],
-  outdated: List<Sms> = [],  // typed in before the latest whole exchange
-  is_edited: Bool = false,
-  skipped: Choice = :nothing,
-}
-
-type Staff { desks: [Desk; 2] = [Desk {}, Desk {}], has_lost_state: Bool = false }
-
-fn Staff.send(edit self, from: Side, printed: CommandResult) {
-  if printed.stdout.contains("Send ") {
-    sms = Sms { code: code_in(printed), is_first: printed.stdout.contains("Send message 1 ") }
-    @desks[Int(from.other())].thread.push_unique(sms)
-  }
-}
-
-// A code has its effect once. After that it's refused, or prints where this side already stands.
-fn Staff.type_in(edit self, side: Side, sms: Sms) -> CommandResult {
-  edit desk = @desks[Int(side)]
-  is_old = desk.taken.has(sms) or desk.outdated.has(sms)
-  before: CommandResult? = if is_old { at(side, "show") } else { none }
-  saved = read_file_bytes("{side.name}.state")
-  printed = at(side, "reply", sms.code)
-  if before is some(standing) {
-    expect at(side, "show") == standing
-    expect printed == standing or (printed.exit_code == 1 and printed.stdout == "")
-  }
-
-  if desk.outdated.has(sms) {
-    if sms.is_first { expect_earlier(printed) } else { expect printed.exit_code != 0 }
-  }
-
-  // A stopped exchange ignores any reply. Once a state is lost, that one may really be sent again.
-  may_recur = @has_lost_state and read_file_bytes("{side.name}.state") == saved
-  is_taken = printed.exit_code != 1 and not may_recur
-  if is_taken { desk.taken.push_unique(sms) }
-  if is_taken or sms.is_first { desk.typed.push_unique(sms) }
-  @send(side, printed)
-  printed
-}
-
-// A later `skip` doesn't alter where this side stands.
-fn Staff.skip(edit self, side: Side, choice: Choice) {
-  standing = at(side, "show")
-  printed = at(side, "skip", choice.typed)
-  expect printed.exit_code == 0 or printed.stderr.contains("under way")
-  expect at(side, "show") == standing
-  if printed.exit_code == 0 { @desks[Int(side)].skipped = choice }
-}
-
-// Cancels at both ends and starts at one. Returns what the other end says to message 1, once it has
-// the same patterns.
-fn Staff.begin_afresh(edit self, opener: Side) -> CommandResult {
-  for side in Side.all { _ = cancel_at(side) }
-  started = at(opener, "start", "--as {opener.name}")
-  @send(opener, started)
-  opening = Sms { code: code_in(started), is_first: true }
-  printed = @type_in(opener.other(), opening)
-  theirs = @desks[Int(opener)].skipped
-  if @desks[Int(opener.other())].skipped == theirs { return printed }
-
-  expect printed.exit_code != 0
-  if not printed.stderr.contains("don't leave out the same things") { return printed }
-  @skip(opener.other(), theirs)
-  @type_in(opener.other(), opening)
-}
-
-// Takes the steps that the refusal at that end gives, and moves to the other end.
-fn Staff.follow_refusal(edit self, edit side: Side, refused: CommandResult) -> CommandResult {
-  if refused.exit_code == 3 {
-    // It was the latest code over again, so it gets the stop that has followed it.
-    expect refused.stdout.contains("begin again with `foldertext start`")
-  } else {
-    expect refused.stderr.contains("`foldertext start FOLDER --as {side.name}` here")
-  }
-
-  side = side.other()
-  @begin_afresh(side.other())
-}
-
-fn Staff.compare(edit self, opener: Side) {
-  typed_before = @desks.map(desk => desk.typed)
-  var side = opener.other(), printed = @begin_afresh(opener)
-
-  // A wrong role and a lost state may each cost one refusal.
-  if printed.stderr.contains("and this is the {opener.name}") {
-    printed = @follow_refusal(edit side, printed)
-  }
-
-  if @has_lost_state and printed.exit_code != 0 { printed = @follow_refusal(edit side, printed) }
-
-  _ = play(side, printed, (end, typed) => @type_in(end, Sms { code: typed, is_first: false }))
-  for end in Side.all {
-    list = at(end, "show").stdout
-    expect list.contains("  forms/intake\n")
-    expect list.contains("Left out") == (@desks[Int(end.other())].skipped != :nothing)
-    expect list.contains("  forms/referral\n") == (@desks[0].is_edited != @desks[1].is_edited)
-    @desks[Int(end)].outdated = typed_before[Int(end)]
-  }
-}
-
-fn Staff.take_step(edit self, step: Step) {
-  match step {
-    :start(side, limit) => @send(side, at(side, "start", "--as {side.name} --limit {limit}"))
-    :start_in_wrong_role(side) => @send(side, at(side, "start", "--as {side.other().name}"))
-    :cancel(side) => @send(side, cancel_at(side))
-    :edit_form(side) => {
-      edit desk = @desks[Int(side)]
-      desk.is_edited = not desk.is_edited
-      write_file("{side.name}/forms/referral", if desk.is_edited { "edited" } else { "same" })
-    }
-    :lose_state(side) => {
-      write_file("{side.name}.state", "")
-      @desks[Int(side)] = Desk {
-        ..@desks[Int(side)],
-        typed: [],
-        taken: [],
-        outdated: [],
-        skipped: :nothing,
-      }
-
-      @has_lost_state = true
-    }
-    :skip(side, choice) => @skip(side, choice)
-    :type_in(side, age) => {
-      thread = @desks[Int(side)].thread.reversed()
-      if not thread.is_empty() { _ = @type_in(side, thread[Int(age) % thread.size]) }
-    }
-    :compare(opener) => @compare(opener)
-  }
-}
-
-test "whatever came before, an exchange works and old codes don't" (steps: Steps, opener: Side)
-    with scenarios {
-  with_folders(() => {
-    var staff = Staff {}
-    for step in steps { staff.take_step(step) }
-    staff.compare(opener)
-    for side in Side.all {
-      for sms in copy staff.desks[Int(side)].outdated { _ = staff.type_in(side, sms) }
-    }
-  })
-}
-
 test "however late a stop comes, it warns against its exchange's list" (
   since: Steps,
   from: Side,
@@ -913,28 +718,6 @@ test "however late a stop comes, it warns against its exchange's list" (
 
     told = at(from.other(), "reply", stop)
     expect told.exit_code is 1 | 3 and (told.stdout + told.stderr).contains("don't use any list")
-  })
-}
-
-test "two ends that both lost their exchange can have the same one again" with scenarios {
-  with_folders(() => {
-    var staff = Staff {}
-    staff.compare(:district)
-    for side in Side.all { staff.take_step(:lose_state(side)) }
-    for step in [Step.start(:clinic, 160), :cancel(:clinic), :type_in(:clinic, 0)] {
-      staff.take_step(step)
-    }
-
-    staff.compare(:district)
-  })
-}
-
-test "an end that lost its exchange, and then took the wrong role, gets going" with scenarios {
-  with_folders(() => {
-    var staff = Staff {}
-    for _ in 0..2 { staff.compare(:clinic) }
-    for step in [Step.lose_state(:clinic), :start_in_wrong_role(:clinic)] { staff.take_step(step) }
-    staff.compare(:district)
   })
 }
 
