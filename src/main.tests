@@ -2,7 +2,6 @@
 // file has the helpers that they share, and the tests of a whole exchange. The others are in
 // scenes/, by subject.
 import bytes
-import codec
 import file_details
 import sim
 import system { Disks }
@@ -11,6 +10,7 @@ import server/scenarios {
   CommandResult, check_all_or_nothing, check_concurrent, main_host, read_file, read_file_bytes,
   remove_file, run_command, write_file,
 }
+import ./scenes/earlier_builds { state_without_history }
 import ./scenes/staff { Staff, Steps }
 import ./scenes/trees { Place, Tree, plant }
 
@@ -40,7 +40,7 @@ pub fn with_folders(scene: fn()) {
 pub fn with_empty_disk(scene: fn()) { scenarios.run(main, autostart: false, scene) }
 
 // The folder that most of the recorded codes are about. The two sides' differ in `intake`.
-fn write_two_forms(side: Side) {
+pub fn write_two_forms(side: Side) {
   write_file("{side.name}/intake", if side is :clinic { "2026\n" } else { "2027\n" })
   write_file("{side.name}/referral", "2027\n")
 }
@@ -54,7 +54,7 @@ pub fn make_link(target: Str, path: Str) {
 }
 
 // Denies access to those paths, and allows any that were denied before.
-fn deny_only(paths: List<Text>) {
+pub fn deny_only(paths: List<Text>) {
   main_host().edit_disk(disk => { disk.denied = paths })
 }
 
@@ -113,7 +113,7 @@ pub fn play(
 }
 
 // Plays an exchange that the clinic begins.
-fn whole_exchange(options: Str = "") -> List<CommandResult> {
+pub fn whole_exchange(options: Str = "") -> List<CommandResult> {
   play(:clinic, at(:clinic, "start", "--as clinic {options}"))
 }
 
@@ -395,40 +395,6 @@ test "answering a first code doesn't make a state file in the folder" with scena
   })
 }
 
-test "a lower limit holds for both sides" with scenarios {
-  with_folders(() => {
-    for n in 0..40 { write_file("district/form {n}", "") }
-    for n in 20..60 { write_file("clinic/form {n}", "") }
-    var printed = whole_exchange("--limit 60")
-    last = printed.pop() else panic("it has begun")
-    for sent in printed { expect code_in(sent).size <= 60 }
-    expect last.stdout.starts_with("The folders differ, with 21 files alike")
-    expect at(:clinic, "start", "--as clinic --limit {each(59, 161)}").exit_code == 2
-  })
-}
-
-test "if both start, the district's lower limit isn't dropped" with scenarios {
-  with_empty_disk(() => {
-    for side in Side.all { write_two_forms(side) }
-    (lower, higher) = ("N0007 13D38 MQE06 XFAQD 9MG00 V582R", "4G384 ABQ03 EQNBP NAG00 6E9ES")
-    expect code_in(at(:district, "start", "--as district --limit 70")) == lower
-    expect clinic_starts() == higher
-    expect at(:district, "reply", higher) == CommandResult {
-      exit_code: 1,
-      stderr: "foldertext: both sides have started, and the district's code goes first. Send it to"
-        + " the clinic, and wait for the answer. `foldertext show` prints it again.\n",
-    }
-
-    answer = code_in(at(:clinic, "reply", lower))
-    expect answer == "BBKFH 9EPGT WC70A NE8Y3 50000 GRTNZ"
-    list = at(:district, "reply", answer)
-    expect list.exit_code == 0 and list.stdout.contains("at the clinic (1 file):\n  intake\n")
-    expect code_in(list) == "ZJ48A TWC70 ANE8Y 35000 PHY1F"
-    expect_earlier(at(:district, "reply", higher))
-    expect at(:district, "show") == list
-  })
-}
-
 // A failing disk may make the folder unreadable, so there are three states that this can leave.
 test "whatever fails, a code is taken, can be typed again or stops the exchange" with scenarios {
   with_folders(() => {
@@ -472,38 +438,6 @@ test "two commands at once act as if one ran after the other" with scenarios {
   })
 }
 
-test "an old first code costs neither the list nor a new exchange" with scenarios {
-  with_empty_disk(() => {
-    write_two_forms(:district)
-    (first, second) = ("4G384 ABQ03 EQNBP NAG00 6E9ES", "4G584 ABQ03 EQHRP MT800 1BVA1")
-    first_end = "AKKBA TWC70 ANE8Y 35000 W28G1"
-    expect code_in(at(:district, "reply", first)) == "WTQ5H 9EPGT WC70A NE8Y3 50000 8Q8WS"
-    expect at(:district, "reply", first_end).stdout.ends_with("(1 file):\n  intake\n")
-    expect code_in(at(:district, "reply", second)) == "S32EH 9EQ1C AMASF 9AAJK 1C000 DKWVJ"
-    list = at(:district, "reply", "8R6MB CAMAS F9AAJ K1C00 FYPC1")
-    expect list == CommandResult {
-      stdout: """
-        The folders differ, with 1 file alike at both ends.
-
-        For the courier, different at the clinic (1 file):
-          referral
-
-        """,
-    }
-
-    before = read_file_bytes("district.state")
-    expect_earlier(at(:district, "reply", first))
-    expect at(:district, "reply", first_end).exit_code == 1
-    expect read_file_bytes("district.state") == before
-    expect at(:district, "show") == list
-
-    waiting = at(:district, "start", "--as district")
-    expect code_in(waiting) == "N0007 13EG8 MQE06 XFAQD 9MG00 2ZXSX"
-    expect_earlier(at(:district, "reply", second))
-    expect at(:district, "show") == waiting
-  })
-}
-
 test "a stop that's typed in after a new start withdraws the earlier list" with scenarios {
   with_empty_disk(() => {
     write_two_forms(:district)
@@ -520,180 +454,6 @@ test "a stop that's typed in after a new start withdraws the earlier list" with 
         + " from that one.\n"
     )
     expect read_file_bytes("district.state") == before
-  })
-}
-
-test "a first code is refused however its exchange ended" with scenarios {
-  with_folders(() => {
-    old_opening = clinic_starts()
-    ending = each("concluded", "canceled here", "canceled there", "changed", "unreadable")
-    if ending == "unreadable" { deny_only(["district"]) }
-
-    answer = code_in(at(:district, "reply", old_opening))
-    deny_only([])
-    if ending == "changed" { write_file("district/added", "") }
-    _ = match ending {
-      "canceled here" => at(:clinic, "reply", code_in(cancel_at(:district)))
-      "canceled there" => at(:district, "reply", code_in(cancel_at(:clinic)))
-      "changed" => at(:clinic, "reply", code_in(at(:district, "show")))
-      "unreadable" => at(:clinic, "reply", answer)
-      else => at(:district, "reply", code_in(at(:clinic, "reply", answer)))
-    }
-
-    under_way = at(:district, "reply", clinic_starts())
-    expect under_way.stdout.starts_with("Send message 2")
-    expect_earlier(at(:district, "reply", old_opening))
-    expect at(:district, "show") == under_way
-  })
-}
-
-test "a first code that this end sent in the wrong role doesn't cost it the list" with scenarios {
-  with_folders(() => {
-    own = code_in(at(:district, "start", "--as clinic"))
-    var staff = Staff {}
-    staff.compare(:district)
-    list = at(:district, "show")
-    expect_earlier(at(:district, "reply", own))
-    expect at(:district, "show") == list
-    staff.compare(:clinic)
-  })
-}
-
-test "a first code that was refused for its role doesn't cost a later list" with scenarios {
-  with_folders(() => {
-    _ = at(:district, "start", "--as clinic")
-    refused = clinic_starts()
-    expect at(:district, "reply", refused).stderr
-      .contains("from the clinic, and this is the clinic")
-    var staff = Staff {}
-    staff.compare(:district)
-    list = at(:district, "show")
-    expect_earlier(at(:district, "reply", refused))
-    expect at(:district, "show") == list
-  })
-}
-
-test "a first code that was refused for its role is answered once that's put right" with scenarios {
-  with_folders(() => {
-    _ = at(:district, "start", "--as clinic")
-    opening = clinic_starts()
-    expect at(:district, "reply", opening).exit_code == 1
-    _ = cancel_at(:district)
-    _ = at(:district, "start", "--as district")
-    expect at(:district, "reply", opening).stdout.starts_with("Send message 2")
-  })
-}
-
-test "the code that was dropped, when both started, doesn't cost the list" with scenarios {
-  with_folders(() => {
-    (first, limit) = each((Side.clinic, 160), (Side.clinic, 159), (Side.district, 159))
-    second = first.other()
-    dropped = code_in(at(second, "start", "--as {second.name}"))
-    opening = code_in(at(first, "start", "--as {first.name} --limit {limit}"))
-    expect at(first, "reply", dropped).stderr
-      .contains("both sides have started, and the {first.name}'s code goes first")
-    list = at(first, "reply", code_in(at(second, "reply", opening)))
-    expect_earlier(at(first, "reply", dropped))
-    expect at(first, "show") == list
-  })
-}
-
-test "a first code that came too soon is answered once the exchange has ended" with scenarios {
-  with_folders(() => {
-    last = code_in(at(:clinic, "reply", code_in(at(:district, "reply", clinic_starts()))))
-    next = clinic_starts()
-    expect at(:district, "reply", next).stderr.contains("already under way")
-    _ = if each(true, false) { at(:district, "reply", last) } else { cancel_at(:district) }
-    answer = at(:district, "reply", next)
-    expect answer.stdout.starts_with("Send message 2") and at(:district, "reply", next) == answer
-  })
-}
-
-test "a first code that came too soon doesn't cost a later exchange's list" with scenarios {
-  with_folders(() => {
-    _ = at(:district, "reply", clinic_starts())
-    _ = cancel_at(:clinic)
-    early = clinic_starts()
-    expect at(:district, "reply", early).stderr.contains("already under way")
-    var staff = Staff {}
-    staff.compare(each(Side.all))
-    list = at(:district, "show")
-    expect_earlier(at(:district, "reply", early))
-    expect at(:district, "show") == list
-  })
-}
-
-test "a first code that overtakes the stop before it is answered after that stop" with scenarios {
-  with_folders(() => {
-    _ = at(:district, "reply", clinic_starts())
-    stop = code_in(cancel_at(:district))
-    next = code_in(at(:district, "start", "--as district"))
-    expect at(:clinic, "reply", next).stderr.contains("both sides have started")
-    expect at(:clinic, "reply", stop).exit_code == 3
-    expect at(:clinic, "reply", next).stdout.starts_with("Send message 2")
-  })
-}
-
-test "a first code that's put off doesn't undo a command that runs with it" with scenarios {
-  with_folders(() => {
-    _ = clinic_starts()
-    dropped = code_in(at(:district, "start", "--as district"))
-    check_concurrent("--state clinic.state reply clinic {dropped}", "--state clinic.state cancel")
-  })
-}
-
-// Both ends' state files after message 2, as they were written before there was a history.
-const clinic_v1 = "82b36c838f829d4eb07046636c696e69634c2f686572652f636c696e6963874817e449766b617f78"
-  + "e8eeebf7fe61581904100308040b1d070003040f0f0e0e02140d040a1800000000c0b0d501c0b0d5c0867e18a058"
-  + "20a8d407a134a0f2cfded352ddbb825e5310b95b25f85f8f9448f73cb7416b981d"
-
-const district_v1 = "82b36c838f829d4eb0704864697374726963744e2f686572652f6469737472696374874817e449"
-  + "766b617f78e8eeebf7fe62581904100308040b1d070003040f0f0e0e02140d040a180000000058191c0a001d110e"
-  + "1c0209100f0f01100218190a05031a14100000c0e91501c0b0d5c0867e18a058209145b52788cb1de4b1fa95d8ff"
-  + "6f967bdfcd3ede1dd1f6d46bcdec8f978ad38a"
-
-fn state_without_history(side: Side) -> List<u8> {
-  codec.from_hex(if side is :clinic { clinic_v1 } else { district_v1 }) else panic("it's hex")
-}
-
-test "an exchange that was saved without a history goes on, and is remembered" with scenarios {
-  with_folders(() => {
-    write_file("clinic.state", state_without_history(:clinic))
-    write_file("district.state", state_without_history(:district))
-    opening = "4G384 BX703 4FFEE 2MD4A R0000 KG1NB"
-    answer = "WA0XH EW29G FF1G2 RSA53 TMG00 9RSM7"
-    if each(true, false) { expect code_in(at(:district, "reply", opening)) == answer }
-    list = at(:district, "reply", code_in(at(:clinic, "reply", answer)))
-    expect list.stdout.contains("different at the clinic (1 file):\n  forms/intake\n")
-
-    _ = at(:district, "start", "--as district")
-    expect_earlier(at(:district, "reply", opening))
-  })
-}
-
-// The two ends aren't updated together, so these mustn't change. They were printed by an earlier
-// build, and have divisions, lists, a pass over subfolders and a stop.
-const recorded_codes: List<Text> = [
-  "4G2F5 2G8QG 58938 AFVRB GJDF2 8MKSK 16TQS S1SQG 8TFW0 XNQ01",
-  "RXR3M T0Q05 5ANAN ANAR1 QEVTT CW400 ZW34Z",
-  "FXRB6 W222H SENJ6 MQ8Q4 5F0EQ W9DTC T0ZCG DN45T 39ZG0 GDA81",
-  "R0NH0 P0001 40TDJ X7EM0 AE038 00000 CAT8D",
-  "DP5V1 1080S 7X21V 3TJKM 00000 96WJ5",
-  "XWTV2 27S1N MGX64 1FZ30 XDXE6",
-  "982JB Y8DD4 79H0B ZRR00 61ZGV",
-  "0EW1R CHJGY",
-]
-
-test "the codes are those that an earlier build printed" with scenarios {
-  with_empty_disk(() => {
-    for folder in ["clinic/forms", "district/forms", "district/guides"] {
-      for n in 0..160 { write_file("{folder}/{n}", "{n}") }
-    }
-
-    write_file("district/forms/7", "new")
-    printed = whole_exchange("--limit 60")
-    codes = printed[..printed.size - 1].map(code_in)
-    expect codes + [code_in(cancel_at(:clinic))] == recorded_codes
   })
 }
 
@@ -718,27 +478,6 @@ test "however late a stop comes, it warns against its exchange's list" (
 
     told = at(from.other(), "reply", stop)
     expect told.exit_code is 1 | 3 and (told.stdout + told.stderr).contains("don't use any list")
-  })
-}
-
-test "an end with no exchange yet remembers a first code that it refused" with scenarios {
-  with_folders(() => {
-    var staff = Staff {}
-    staff.skip(:clinic, :notes)
-    opening = clinic_starts()
-    refused = at(:district, "reply", opening)
-    expect refused.exit_code == 1 and refused.stdout == ""
-    expect refused.stderr.starts_with("foldertext: the two ends don't leave out the same things")
-    expect refused.stderr.contains("At this end:\n\nNothing is left out.\n\n")
-    for printed in [at(:district, "show"), cancel_at(:district)] {
-      expect printed.exit_code == 1 and printed.stderr.contains("no exchange has begun")
-    }
-
-    staff.skip(:district, :notes)
-    staff.compare(each(Side.all))
-    list = at(:district, "show")
-    expect_earlier(at(:district, "reply", opening))
-    expect at(:district, "show") == list
   })
 }
 
