@@ -58,7 +58,7 @@ pub fn deny_only(paths: List<Text>) {
   main_host().edit_disk(disk => { disk.denied = paths })
 }
 
-fn state_of(side: Side) -> List<u8> {
+pub fn state_of(side: Side) -> List<u8> {
   read_file_bytes("{side.name}.state") else panic("that side has a state file")
 }
 
@@ -126,7 +126,7 @@ fn expect_refused(printed: CommandResult, words: Str) {
 
 pub fn expect_earlier(printed: CommandResult) { expect_refused(printed, "earlier") }
 
-fn expect_state_in_folder(refused: CommandResult) {
+pub fn expect_state_in_folder(refused: CommandResult) {
   expect refused.exit_code == 2 and refused.stderr.contains("can't be kept inside the folder")
 }
 
@@ -194,159 +194,6 @@ test "slips cost an exchange nothing, and a cancel stops it at both ends" with s
     inside = run_command("--state clinic/kept start clinic --as clinic")
     expect_state_in_folder(inside)
     expect inside.stdout == "" and read_file_bytes("clinic/kept") is none
-  })
-}
-
-test "naming the wrong folder doesn't end the exchange" with scenarios {
-  with_folders(() => {
-    opening = clinic_starts()
-    wrong = run_command("--state clinic.state show {each("clnic", "district")}")
-    expect wrong.exit_code == 1 and wrong.stderr.contains(`about the folder "/here/clinic"`)
-    expect code_in(run_command("--state clinic.state show ./clinic/")) == opening
-  })
-}
-
-// A working folder below /here, a name that's typed in it, and where that name leads.
-data Naming { within: Text, name: Text, place: Text }
-
-const namings: List<Naming> = [
-  Naming { within: "", name: "clinic/forms", place: "clinic/forms" },
-  Naming { within: "clinic", name: "forms", place: "clinic/forms" },
-  Naming { within: "clinic", name: "./forms/", place: "clinic/forms" },
-  Naming { within: "clinic/forms", name: ".", place: "clinic/forms" },
-  Naming { within: "clinic/forms", name: "../forms", place: "clinic/forms" },
-  Naming { within: "district", name: "/here/clinic/forms", place: "clinic/forms" },
-  Naming { within: "district", name: "forms", place: "district/forms" },
-  Naming { within: "district/forms", name: ".", place: "district/forms" },
-  Naming { within: "district/guides", name: "../forms", place: "district/forms" },
-]
-
-fn Naming.run(self, command: Str, rest: Str = "") -> CommandResult {
-  run_command("PWD=/here/{@within} --state /here/state {command} {@name} {rest}")
-}
-
-test "a folder is known by where it is, however and wherever it's named" with scenarios {
-  with_folders(() => {
-    first = each(namings)
-    later = each(namings + [Naming { within: "", name: "forms", place: "nowhere" }])
-    begun = first.run("start", "--as clinic")
-    answer = code_in(at(:district, "reply", code_in(begun)))
-    (command, rest) = each(("show", ""), ("start", "--as clinic"), ("reply", answer[..]))
-    printed = later.run(command, rest)
-    if later.place == first.place {
-      expect printed.exit_code == 0
-    } else {
-      expect printed.exit_code == 1 and first.run("show") == begun
-      expect printed.stderr.contains("about the folder \"/here/{first.place}\"")
-    }
-  })
-}
-
-test "a folder that's out of reach is known by the name that a refusal gives" with scenarios {
-  with_folders(() => {
-    first = each(namings)
-    _ = first.run("start", "--as clinic")
-    deny_only(["clinic", "district"])
-    expect run_command("--state state show /here/{first.place}").exit_code == 3
-  })
-}
-
-test "a folder that's out of reach is still known by the name that it began with" with scenarios {
-  with_folders(() => {
-    _ = run_command("start clinic/forms --as clinic")
-    expect run_command("show ./clinic/forms/").exit_code == 0
-    deny_only(["clinic"])
-    expect run_command("show clinic/forms").exit_code == 3
-  })
-}
-
-test "the exchange is kept under HOME, never in the folder or over another file" with scenarios {
-  with_folders(() => {
-    expect run_command("start clinic --as clinic").stdout == run_command("show clinic").stdout
-    expect read_file_bytes("home/.local/state/foldertext/exchange") is not none
-    expect run_command("start home --as clinic").exit_code == 2
-
-    expect run_command("--state clinic/state start clinic --as clinic").exit_code == 2
-    expect read_file_bytes("clinic/state") is none
-
-    refused = run_command("--state clinic/notes start district --as district")
-    expect refused.exit_code == 2 and refused.stderr.contains(`"clinic/notes" is damaged`)
-    expect read_file("clinic/notes") == "local"
-  })
-}
-
-test "a missing folder isn't made, to keep the exchange in" with scenarios {
-  with_folders(() => {
-    expect_state_in_folder(run_command("start {each("home", "home/.local")} --as clinic"))
-    expect run_command("--state trial start home --as clinic").stdout.contains("no such file")
-  })
-}
-
-test "no command writes a state file that has been moved into its folder" with scenarios {
-  with_folders(() => {
-    answer = code_in(at(:district, "reply", clinic_starts()))
-    saved = state_of(:clinic)
-    write_file("clinic/forms/state", saved)
-    command = each(
-      "reply clinic {answer}",
-      "show clinic",
-      "start clinic --as clinic",
-      "cancel",
-      "skip clinic state",
-    )
-    expect_state_in_folder(run_command("--state clinic/forms/state {command}"))
-    expect read_file_bytes("clinic/forms/state") == saved
-  })
-}
-
-test "an exchange keeps its folder, though another is named as it stops or after" with scenarios {
-  with_folders(() => {
-    _ = at(:district, "reply", clinic_starts())
-    stop = code_in(cancel_at(:district))
-    if each(true, false) { _ = cancel_at(:clinic) }
-    _ = run_command("--state clinic.state {each("show district", "reply clnic {stop}")}")
-    write_file("clinic/forms/state", state_of(:clinic))
-    expect_state_in_folder(run_command("--state clinic/forms/state cancel"))
-  })
-}
-
-test "answering a first code doesn't make a state file in the folder" with scenarios {
-  with_folders(() => {
-    expect_state_in_folder(run_command("--state district/state reply district {clinic_starts()}"))
-    expect_state_in_folder(run_command("--state district/state show district"))
-    expect read_file_bytes("district/state") is none
-  })
-}
-
-// A failing disk may make the folder unreadable, so there are three states that this can leave.
-test "whatever fails, a code is taken, can be typed again or stops the exchange" with scenarios {
-  with_folders(() => {
-    _ = run_command("--state trial start clinic --as clinic")
-    answer = code_in(at(:district, "reply", clinic_starts()))
-    before = at(:clinic, "show")
-    after = run_command("--state trial reply clinic {answer}")
-    printed = simulate(() => at(:clinic, "reply", answer))
-    now = at(:clinic, "show")
-    expect now == before
-      or now == after
-      or now.stdout.starts_with("Stopped: the clinic's folder can't be fully read.")
-
-    // A code that was shown is the one that was saved.
-    if printed.exit_code is 0 | 3 { expect code_in(printed) == code_in(now) }
-  })
-}
-
-test "whatever fails, the state file is the old one or the new one" with scenarios {
-  with_folders(() => {
-    _ = clinic_starts()
-    check_all_or_nothing("--state clinic.state cancel")
-  })
-}
-
-test "two commands at once act as if one ran after the other" with scenarios {
-  with_folders(() => {
-    reply = "--state clinic.state reply clinic {code_in(at(:district, "reply", clinic_starts()))}"
-    check_concurrent(reply, each(reply, "--state clinic.state cancel"))
   })
 }
 
