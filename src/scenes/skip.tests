@@ -8,11 +8,12 @@ import server/scenarios {
 import /src/exchange
 import /src/main {
   at, both_skip, cancel_at, clinic_starts, code_in, deny_only, during, expect_refused, make_link,
-  play, save, state_of, whole_exchange, with_empty_disk, with_folders, write_two_forms,
+  play, state_of, whole_exchange, with_empty_disk, with_folders, write_two_forms,
 }
 import /src/message { Side }
 import /src/patterns
 import /src/state_file
+import ./save { save }
 
 test "skip prints the patterns and what they match, and keeps them" with scenarios {
   with_empty_disk(() => {
