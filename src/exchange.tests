@@ -18,6 +18,14 @@ fn one_form(name: Str) -> Survey {
   :complete(Inventory.of([File { path: name.bytes, digest: [0; 32] }]))
 }
 
+// A folder of 600 forms, of which 30 are this side's own version. So codes fill their limit.
+fn much_edited(side: Side) -> Survey {
+  :complete(Inventory.of(List.filled_by(600, n => File {
+    path: "form {n}".bytes,
+    digest: [if n < 30 { u8(Int(side)) } else { 0 }; 32],
+  })))
+}
+
 fn End.settle(edit self, take exchange: Exchange) -> Status {
   status = exchange.advance(@survey)
   @saved = exchange
@@ -32,6 +40,8 @@ fn End.enter(edit self, text: Str) -> Status {
   @settle(receive(@saved, @setup, code.read(text), @survey))
 }
 
+fn End.show(edit self) -> Status { @settle(copy @saved else panic("it has begun")) }
+
 fn End.cancel(edit self) {
   edit exchange = @saved else panic("it has begun")
   exchange.stop(exchange.side, :canceled)
@@ -43,6 +53,27 @@ fn code_in(status: Status) -> Text {
     :stopped_here(_, text) => text
     else => panic("there's no code to send")
   }
+}
+
+// Passes codes back and forth until there's none to send, beginning with the one that `sender` has
+// just given, and expects each to be within the limit. Returns the last status.
+fn play_on(edit ends: [End], sender: Side, given: Status, limit: Int) -> Status {
+  var side = sender, status = copy given
+  while status is :waiting(sent) | :concluded(_, some(sent)) {
+    expect sent.code.size <= limit
+    side = side.other()
+    status = ends[Int(side)].enter(sent.code)
+  }
+
+  status
+}
+
+// Plays a whole exchange between folders that differ in their one file.
+fn finish(edit opener: End, edit other: End, side: Side) {
+  answer = code_in(other.enter(code_in(opener.begin(side))))
+  expect opener.enter(answer) is :concluded(_, some(last))
+    and other.enter(last.code) is :concluded(found, none)
+    and found.only_here.size == 1
 }
 
 // The clinic and the district, and the codes that have been printed.
@@ -142,14 +173,6 @@ test "if both sides start with the same limit, the clinic's code goes first" {
   expect both.ends[0].enter(code_in(both.ends[1].enter(both.sent[0]))) is :waiting(_)
 }
 
-// A folder of 600 forms, of which 30 are this side's own version. So codes fill their limit.
-fn much_edited(side: Side) -> Survey {
-  :complete(Inventory.of(List.filled_by(600, n => File {
-    path: "form {n}".bytes,
-    digest: [if n < 30 { u8(Int(side)) } else { 0 }; 32],
-  })))
-}
-
 test "if both start, one gives way and they finish within both limits" (limits: [Limit; 2]) {
   var ends = Side.all.map(side => End { survey: much_edited(side) })
   openings = Side.all.map(side => code_in(ends[Int(side)].begin(side, limits[Int(side)])))
@@ -162,17 +185,11 @@ test "if both start, one gives way and they finish within both limits" (limits: 
   }
 
   expect answers.size == 1
-  var side = answers[0].0, status = copy answers[0].1
+  (side, status) = answers[0]
   expect (side == :clinic) == (limits[1] < limits[0])
-  while status is :waiting(sent) | :concluded(_, some(sent)) {
-    expect limits.all(limit => sent.code.size <= limit)
-    side = side.other()
-    status = ends[Int(side)].enter(sent.code)
-  }
-
+  _ = play_on(edit ends, side, status, min(limits[0], limits[1]))
   for edit end in ends {
-    expect end.settle(copy end.saved else panic("it has begun")) is :concluded(found, _)
-      and found.changed.size == 30
+    expect end.show() is :concluded(found, _) and found.changed.size == 30
   }
 }
 
@@ -204,12 +221,9 @@ test "an exchange goes on as it began, though this build would have compared sub
   expect code_in(district.enter(opening)) != earlier_answer
   if edit district.saved is some(saved) { saved.codes[1] = code.read(earlier_answer) }
 
-  var ends = [clinic, district], status = ends[1].enter(opening)
-  while status is :waiting(sent) | :concluded(_, some(sent)) {
-    status = ends[sent.number % 2].enter(sent.code)
-  }
-
-  expect status is :concluded(found, none)
+  var ends = [clinic, district]
+  status = ends[1].enter(opening)
+  expect play_on(edit ends, :district, status, 60) is :concluded(found, none)
     and found.identical == 20
     and found.only_here.size + found.only_there == 60
 }
@@ -269,12 +283,10 @@ test "an exchange goes on from an earlier build's codes, whenever the ends are u
     expect code_in(ends[at % 2].enter(began.codes[at - 1])) == began.codes[at]
   }
 
-  var status = ends[count % 2].enter(began.codes[count - 1])
-  while status is :waiting(sent) | :concluded(_, some(sent)) {
-    status = ends[sent.number % 2].enter(sent.code)
-  }
-
-  expect status is :concluded(found, none) and found.identical == 1000 and found.changed.is_empty()
+  status = ends[count % 2].enter(began.codes[count - 1])
+  expect play_on(edit ends, Side.all[count % 2], status, 60) is :concluded(found, none)
+    and found.identical == 1000
+    and found.changed.is_empty()
 }
 
 type CodeNumber = Int where 1 <= it <= 4
@@ -305,14 +317,6 @@ test "a side doesn't repeat a first code after the other has lost count" {
   _ = both.ends[1].enter(code_in(reinstalled.begin(:clinic)))
   both.ends[1].cancel()
   expect code_in(both.ends[1].begin(:district)) != own
-}
-
-// Plays a whole exchange between folders that differ in their one file.
-fn finish(edit opener: End, edit other: End, side: Side) {
-  answer = code_in(other.enter(code_in(opener.begin(side))))
-  expect opener.enter(answer) is :concluded(_, some(last))
-    and other.enter(last.code) is :concluded(found, none)
-    and found.only_here.size == 1
 }
 
 test "hundreds of exchanges about the same folders don't use up the first codes" {
@@ -440,7 +444,7 @@ test "with any number of patterns, every code fits" (limit: Limit, number: u32) 
   var ends = Side.all.map(side => leaving_out(typed.map(text => text[..]), much_edited(side)))
   fingerprint = fingerprint_of(ends[0].survey)
   patterns = ends[0].setup.patterns
-  var status = ends[0].settle(Exchange {
+  status = ends[0].settle(Exchange {
     side: :clinic,
     opened_by: :clinic,
     number,
@@ -449,12 +453,8 @@ test "with any number of patterns, every code fits" (limit: Limit, number: u32) 
     patterns,
   })
 
-  while status is :waiting(sent) | :concluded(_, some(sent)) {
-    expect sent.code.size <= limit
-    status = ends[sent.number % 2].enter(sent.code)
-  }
-
-  expect status is :concluded(found, none) and found.changed.size == 30
+  expect play_on(edit ends, :clinic, status, limit) is :concluded(found, none)
+    and found.changed.size == 30
 }
 
 // Two patterns that the first exchange's message 1 doesn't tell apart.
@@ -478,8 +478,7 @@ test "other patterns that get past message 1 are refused at message 2, and in th
   expect clinic.enter(code_in(answer)) fails :out_of_turn
 
   clinic.cancel()
-  expect district.enter(code_in(clinic.settle(copy clinic.saved else panic("it has begun"))))
-    == :stopped_there(:canceled)
+  expect district.enter(code_in(clinic.show())) == :stopped_there(:canceled)
   expect district.enter(code_in(clinic.begin(:clinic))) fails :other_patterns(..)
 }
 
