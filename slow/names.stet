@@ -3,22 +3,14 @@
 // A short checksum agrees by one chance in 256, so these names meet that at every step on the way.
 // They're too many for the gate, so use `stet run slow/names.stet`.
 import cores
-import sha256
 import /src/code { Limit }
 import /src/comparison { Comparison }
-import /src/inventory { File, Inventory }
+import /src/inventory { Inventory }
 import /src/message
+import /test/training { Change }
 
 const most_messages = 12
 const limits: List<Limit> = [60, 70, 160]
-
-// Each holds its own number, to which a survey adds the "f".
-fn numbered(count: Int, subfolder_of: fn(Int) -> Text) -> List<File> {
-  List.filled_by(count, n => File {
-    path: "{subfolder_of(n)}/f{n}".bytes,
-    digest: sha256.sha256("f{n}"),
-  })
-}
 
 fn is_quick(
   opener: Inventory,
@@ -38,15 +30,14 @@ fn is_quick(
 }
 
 fn slow_exchanges(name: Int) -> List<Text> {
-  forms = numbered(1000, n => "forms/{n / 100}")
-  district = Inventory.of(forms + numbered(500, _ => "training-{name}"))
+  district = training.district_folder(name)
   var slow = List<Text>()
-  for (change, at_clinic) in [("new", 0), ("renamed", 500)] {
-    clinic = Inventory.of(copy forms + numbered(at_clinic, _ => "training"))
+  for change in Change.all {
+    clinic = training.clinic_folder(change)
     for limit in limits {
       for has_patterns in [false, true] {
         patterns: u16? = if has_patterns { 0 } else { none }
-        case = "training-{name}, {change}, limit {limit}, patterns {has_patterns}"
+        case = "training-{name}, {change.name}, limit {limit}, patterns {has_patterns}"
         if not is_quick(clinic, district, limit, 1, patterns) {
           slow.push("{case}, from the clinic")
         }

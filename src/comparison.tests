@@ -1,3 +1,4 @@
+import /test/training { Change, numbered }
 import ./code { Limit }
 import ./patterns { patterns_of }
 
@@ -158,24 +159,8 @@ test "a large new subfolder takes a few messages in a folder of any size, at eit
   expect average_messages(cases, is_sorted: true) <= 5.5
 }
 
-// Each holds its own number, to which a survey adds the "f".
-fn numbered(count: Int, subfolder_of: fn(Int) -> Text) -> List<File> {
-  List.filled_by(count, n => file("{subfolder_of(n)}/f{n}", "f{n}"))
-}
-
-fn forms() -> List<File> { numbered(1000, n => "forms/{n / 100}") }
-
-type Change = renamed | added
-
-// Both sides have the same 1,000 forms, and the second has 500 files in a subfolder of its own.
 fn with_training(change: Change, name: Int) -> Pair {
-  alike = forms()
-  Pair {
-    first: Inventory.of(
-      alike + numbered(if change is :renamed { 500 } else { 0 }, _ => "training")
-    ),
-    second: Inventory.of(alike + numbered(500, _ => "training-{name}")),
-  }
+  Pair { first: training.clinic_folder(change), second: training.district_folder(name) }
 }
 
 test "a renamed subfolder takes a few messages, though a group's checksum agrees by chance" {
@@ -184,7 +169,7 @@ test "a renamed subfolder takes a few messages, though a group's checksum agrees
 }
 
 test "a new subfolder takes a few messages, though the subfolders' checksum agrees by chance" {
-  pair = with_training(:added, each(30, 31))
+  pair = with_training(:new, each(30, 31))
   expect play(pair).messages <= 5
   expect play(pair, 70).messages <= 6
 }

@@ -1,3 +1,4 @@
+import /test/training
 import ./inventory { File }
 import ./patterns { patterns_of }
 
@@ -228,20 +229,6 @@ test "an exchange goes on as it began, though this build would have compared sub
     and found.only_here.size + found.only_there == 60
 }
 
-// 1,000 forms, and 500 more files if they have a subfolder. Each holds its own number.
-fn with_training(subfolder: Str?) -> Survey {
-  var files = List<File>()
-  for n in 0..1000 {
-    digest = sha256.sha256("f{n}")
-    files.push(File { path: "forms/{n / 100}/f{n}".bytes, digest })
-    if n < 500 and subfolder is some(name) {
-      files.push(File { path: "{name}/f{n}".bytes, digest })
-    }
-  }
-
-  :complete(Inventory.of(files))
-}
-
 // How an earlier build began, with these subfolders at the clinic and the district.
 data Recorded { subfolders: [Str?; 2], codes: [Str; 3] }
 
@@ -275,7 +262,8 @@ const recorded: List<Recorded> = [
 test "an exchange goes on from an earlier build's codes, whenever the ends are updated" {
   set_time_limit(120s)
   (began, count) = (each(recorded), each(1..=3))
-  var ends = began.subfolders.map(subfolder => End { survey: with_training(subfolder) })
+  var ends =
+    began.subfolders.map(subfolder => End { survey: :complete(training.forms_with(subfolder)) })
   expect code_in(ends[0].begin(:clinic, 60)) == began.codes[0]
   for at in 1..count {
     _ = ends[at % 2].enter(began.codes[at - 1])
