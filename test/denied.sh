@@ -2,6 +2,7 @@
 # Denies the built program, $PROGRAM, a file or a folder on a real disk, and sees that both sides
 # are told.
 set -eu
+. "$(dirname "$0")/helpers.sh"
 
 # Root reads a file whatever its mode, unless it gives up these two capabilities.
 bound_by_modes() {
@@ -20,21 +21,7 @@ if ! bound_by_modes sh -c '! cat probe' 2> /dev/null; then
   exit 0
 fi
 
-fail() { echo "with mode $mode on $path: $1, but got:"; cat "$side.out"; exit 1; }
-
-# Runs a command at one end, and expects that exit code.
-at() {
-  side=$1 expected=$2 command=$3
-  shift 3
-  status=0
-  bound_by_modes "$PROGRAM" --state "$side.state" "$command" "$side/forms" "$@" > "$side.out" \
-    || status=$?
-  [ $status = "$expected" ] || fail "expected exit code $expected and not $status from the $side"
-}
-
-code_from() { grep -E '^[0-9A-Z]{5}( [0-9A-Z]{5})+$' "$1.out"; }
-
-expect_line() { grep -qxF -- "$1" "$side.out" || fail "expected '$1' from the $side"; }
+runner=bound_by_modes subfolder=forms
 
 stopped="Stopped: the district's folder can't be fully read."
 matched="The folders match (2 files). There's nothing for the courier."
@@ -44,20 +31,21 @@ expect_both_told() {
   chmod "$mode" "$path"
   at district 3 "$@"
   chmod 700 "$path"
-  expect_line "$stopped"
-  expect_line "  \"$named\": access is denied"
+  expect_line district "$stopped"
+  expect_line district "  \"$named\": access is denied"
   at clinic 3 reply $(code_from district)
-  expect_line "$stopped"
+  expect_line clinic "$stopped"
 
   # The stop is kept, though all can be read again.
   for end in clinic district; do
     at $end 3 show
-    expect_line "$stopped"
+    expect_line $end "$stopped"
   done
 }
 
 deny() {
   mode=$1 path=$2 named=$3
+  context="with mode $mode on $path"
 
   # Before the district's first survey.
   at clinic 0 start --as clinic
@@ -67,7 +55,7 @@ deny() {
   at clinic 0 start --as clinic
   at district 0 reply $(code_from clinic)
   at clinic 0 reply $(code_from district)
-  expect_line "$matched"
+  expect_line clinic "$matched"
   expect_both_told reply $(code_from clinic)
 }
 
@@ -89,25 +77,27 @@ deny 000 district district/forms
 # What's left out may be denied, but `skip` has to be able to list the rest.
 for mode in 000 100 400; do
   path=district/forms/guides
+  context="with mode $mode on $path"
   mkdir -p $path/old
   chmod $mode $path
-  at district 1 skip intake 2> refusal
+  at district 1 skip intake
   for end in clinic district; do at $end 0 skip guides; done
-  expect_line "  guides/"
+  expect_line district "  guides/"
   at clinic 0 start --as clinic
   at district 0 reply $(code_from clinic)
   at clinic 0 reply $(code_from district)
   at district 0 reply $(code_from clinic)
-  expect_line "The folders match (1 file). There's nothing for the courier."
+  expect_line district "The folders match (1 file). There's nothing for the courier."
   chmod 700 $path
 done
 
 # A FILE that could be written, but can't be read to tell what it is, isn't replaced.
-mode=200 path=unknown
+mode=200 path=unknown context=
 cp clinic.state $path
 chmod $mode $path
-at district 2 show --save $path 2> refusal
-grep -qF "\"$path\": access is denied" refusal && [ ! -s district.out ] || fail "expected a refusal"
+at district 2 show --save $path
+expect_error "\"$path\": access is denied"
+[ ! -s out ] || fail "expected just a refusal"
 chmod 600 $path
 cmp clinic.state $path
 at district 0 show
@@ -115,7 +105,7 @@ at district 0 show
 # One that's in a denied folder isn't itself called a folder.
 mode=000 path=locked
 mkdir -m $mode $path
-at district 2 show --save $path/list 2> refusal
-grep -qF "\"$path/list\": access is denied" refusal || fail "expected a refusal"
+at district 2 show --save $path/list
+expect_error "\"$path/list\": access is denied"
 rmdir $path
 at district 0 show

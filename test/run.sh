@@ -1,34 +1,7 @@
 #!/bin/sh
 # Runs the built program, $PROGRAM, on real folders, for what a simulated disk can't show.
 set -eu
-
-at() {
-  side=$1 command=$2
-  shift 2
-  "$PROGRAM" --state "$side.state" "$command" "$side" "$@" > "$side.out"
-}
-
-code_from() { grep -E '^[0-9A-Z]{5}( [0-9A-Z]{5})+$' "$1.out"; }
-
-expect_line() {
-  grep -qxF -- "$2" "$1.out" || { echo "expected '$2' from the $1, but got:"; cat "$1.out"; exit 1; }
-}
-
-expect_stop() {
-  status=0
-  at "$@" || status=$?
-  [ "$status" = 3 ] || { echo "$*: expected exit code 3, but got $status"; exit 1; }
-}
-
-# Passes codes back and forth until there's none to send.
-exchange() {
-  at clinic start --as clinic
-  from=clinic to=district
-  while code=$(code_from $from); do
-    at $to reply $code
-    was=$from from=$to to=$was
-  done
-}
+. "$(dirname "$0")/helpers.sh"
 
 # The same files, made in opposite orders, with other times and modes, give the same code.
 mkdir clinic district
@@ -37,19 +10,20 @@ for n in $(seq 200 -1 1); do echo "$n" > "district/form $n"; done
 touch -t 199901010000 district/*
 chmod 700 district/*
 for side in clinic district; do
-  "$PROGRAM" --state "$side.trial" start $side --as clinic > $side.out
+  run 0 --state "$side.trial" start $side --as clinic
+  cp out $side.out
 done
 cmp clinic.out district.out
 
 # Nothing in either folder is written, even by way of a link to a state file that isn't there yet.
-listing() { find clinic district -printf '%p %y %m %s %T@ %C@\n' | sort; }
-listing > before
+listing clinic district > before
 exchange
 expect_line district "The folders match (200 files). There's nothing for the courier."
-"$PROGRAM" --state clinic.trial cancel > clinic.out || [ $? = 3 ]
+run 3 --state clinic.trial cancel
 ln -s clinic/state linked.state
-"$PROGRAM" --state linked.state start clinic --as clinic 2>&1 | grep -q "inside the folder"
-listing | cmp before
+run 2 --state linked.state start clinic --as clinic
+expect_error "inside the folder"
+listing clinic district | cmp before
 
 # Awkward names, links, a path that's too long to open by name, and contents that keep their size
 # and time.
@@ -68,36 +42,37 @@ expect_line district "  form 7"
 expect_line clinic "  link"
 
 # Touching a file between rounds is no change, but a pipe can't be read, and isn't waited for.
-at clinic start --as clinic
-at district reply $(code_from clinic)
+at clinic 0 start --as clinic
+at district 0 reply $(code_from clinic)
 touch clinic/form*
-at clinic show
+at clinic 0 show
 mkfifo clinic/pipe
-expect_stop clinic reply $(code_from district)
-expect_stop district reply $(code_from clinic)
+runner="timeout 20"
+at clinic 3 reply $(code_from district)
+at district 3 reply $(code_from clinic)
 expect_line district "Stopped: the clinic's folder can't be fully read."
 mv clinic/pipe pipe.state
-timeout 20 "$PROGRAM" --state pipe.state cancel 2>&1 | grep -q "it's a pipe"
+run 2 --state pipe.state cancel
+expect_error "it's a pipe"
 
 # A folder that has gone, as on a drive that was pulled out, isn't taken for an empty one.
-at clinic start --as clinic
-at district reply $(code_from clinic)
+at clinic 0 start --as clinic
+at district 0 reply $(code_from clinic)
 mv clinic elsewhere
-expect_stop clinic reply $(code_from district)
-expect_stop district reply $(code_from clinic)
+at clinic 3 reply $(code_from district)
+at district 3 reply $(code_from clinic)
 expect_line district "Stopped: the clinic's folder can't be fully read."
 
 # A copy with the same name, in another working folder, doesn't hide a change to the real one.
 mv elsewhere clinic
 mkdir backup
 cp -RP clinic backup
-at clinic start --as clinic
-at district reply $(code_from clinic)
+at clinic 0 start --as clinic
+at district 0 reply $(code_from clinic)
 echo edited > "clinic/form 1"
 answer=$(code_from district)
-(cd backup; "$PROGRAM" --state ../clinic.state reply clinic $answer) > clinic.out 2>&1 || true
-grep -q "is about the folder" clinic.out || { echo "the copy was taken:"; cat clinic.out; exit 1; }
-expect_stop clinic reply $answer
+(cd backup; run 1 --state ../clinic.state reply clinic $answer; expect_error "is about the folder")
+at clinic 3 reply $answer
 
 # Links that are alike match, whatever is behind them, so the result names them.
 rm -r clinic district clinic.state district.state
@@ -108,7 +83,7 @@ for side in clinic district; do
   ln -s $side.disk/forms $side
 done
 exchange
-at district show
+at district 0 show
 cmp - district.out <<END
 The folders match (1 file). There's nothing for the courier.
 
@@ -118,5 +93,5 @@ END
 expect_line clinic "  guides"
 
 # Naming them changes no code. An earlier build printed this one.
-"$PROGRAM" --state links.state start clinic --as clinic > clinic.out
-expect_line clinic "4G384 6QE02 JCER0 C9VW0"
+run 0 --state links.state start clinic --as clinic
+[ "$(code_in out)" = "4G384 6QE02 JCER0 C9VW0" ] || fail "expected the earlier code"

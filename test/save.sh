@@ -1,6 +1,7 @@
 #!/bin/sh
 # Saves the courier's list on a real disk, where the limits of the built program, $PROGRAM, apply.
 set -eu
+. "$(dirname "$0")/helpers.sh"
 
 mkdir work usb clinic district
 echo 2026 > clinic/intake
@@ -11,35 +12,26 @@ printf '%s\n' "$awkward" intake > expected
 cd work
 ln -s ../clinic ../district .
 
-"$PROGRAM" --state clinic.state start clinic --as clinic > out
-side=district other=clinic
-while code=$(grep -E '^[0-9A-Z]{5}( [0-9A-Z]{5})+$' out); do
-  "$PROGRAM" --state $side.state reply $side "$code" > out
-  was=$side side=$other other=$was
-done
+exchange
 
-fail() { echo "--save $file: $1, but got exit code $status, and:"; cat out errors; exit 1; }
+runner="timeout 20" state=district.state folder=district
 
-state=district.state folder=district
-save() {
-  file=$1 status=0
-  timeout 20 "$PROGRAM" --state $state show $folder --save "$file" > out 2> errors || status=$?
-}
+# save EXIT_CODE FILE
+save() { run "$1" --state $state show $folder --save "$2"; }
 
 expect_saved() {
-  save "$1"
-  [ $status = 0 ] && [ ! -s errors ] && cmp ../expected "$file" \
-    && [ "$(tail -n 1 out)" = "Saved 2 paths to ${2:-$file}." ] || fail "expected the list"
+  save 0 "$1"
+  [ ! -s errors ] && cmp ../expected "$1" \
+    && [ "$(tail -n 1 out)" = "Saved 2 paths to ${2:-$1}." ] || fail "expected the list"
 }
 
 expect_refused() {
-  save "$1"
-  [ $status = 2 ] && [ ! -s out ] && grep -qF "can't be saved to \"$file\": $2" errors \
-    || fail "expected '$2'"
+  save 2 "$1"
+  expect_error "can't be saved to \"$1\": $2"
+  [ ! -s out ] || fail "expected just a refusal"
 }
 
-listing() { find ../district -printf '%p %y %m %s %T@ %C@\n' | sort; }
-listing > before
+listing ../district > before
 
 expect_saved ../usb/list
 expect_saved "$awkward" 'a\\b\xff'
@@ -74,13 +66,13 @@ mv district.state ..
 ln -s ../district.state .
 folder=../district
 expect_refused . "it's a folder"
-listing | cmp before
+listing ../district | cmp before
 
 # A compared file keeps its contents, though another name for it is replaced. Stet says so on
 # standard error.
 ln district/intake hard
-save hard
-[ $status = 0 ] && cmp ../expected hard || fail "expected the list"
+save 0 hard
+cmp ../expected hard || fail "expected the list"
 [ "$(cat district/intake)" = 2027 ]
 
 # A folder that's named by a link inside it doesn't cost the result either.
@@ -92,9 +84,8 @@ cd home/Desktop
 ln -s .. Home
 ln -s ../docs/forms forms
 state=$top/home.state
-code() { grep -E '^[0-9A-Z]{5}( [0-9A-Z]{5})+$'; }
-"$PROGRAM" --state $state start forms --as district | code \
-  | "$PROGRAM" --state "$top/far.state" reply "$top/clinic" | code \
+"$PROGRAM" --state $state start forms --as district | code_in \
+  | "$PROGRAM" --state "$top/far.state" reply "$top/clinic" | code_in \
   | "$PROGRAM" --state $state reply forms > result
 grep -q "^For the courier" result
 

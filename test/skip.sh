@@ -1,26 +1,13 @@
 #!/bin/sh
 # Has the built program, $PROGRAM, leave things out of real folders, while they're being written.
 set -eu
+. "$(dirname "$0")/helpers.sh"
 
-at() {
-  side=$1 command=$2
-  shift 2
-  "$PROGRAM" --state "$side.state" "$command" "$side" "$@" > "$side.out" \
-    || { echo "$command at the $side gave exit code $?, and:"; cat "$side.out"; exit 1; }
-}
-
-# Plays a first exchange with the patterns that are given, and prints all that's printed.
-exchange() {
+# Plays a first exchange with the patterns that are given.
+exchange_without() {
   rm -f clinic.state district.state
-  for end in clinic district; do at $end skip "$@"; done
-  at clinic start --as clinic
-  cat clinic.out
-  from=clinic to=district
-  while code=$(grep -E '^[0-9A-Z]{5}( [0-9A-Z]{5})+$' $from.out); do
-    at $to reply $code
-    cat $to.out
-    was=$from from=$to to=$was
-  done
+  for end in clinic district; do at $end 0 skip "$@"; done
+  exchange
 }
 
 # 600 shared files with 5 edits take 5 messages. One more is deeper than a walk keeps open.
@@ -32,8 +19,9 @@ for end in clinic district; do
   (cd $end/forms; for _ in $(seq 1 100); do mkdir $long; cd -P $long; done; echo x > deep)
 done
 for n in 007 123 300 456 599; do echo new > district/forms/x$n; done
-exchange filled '*.tmp' > quiet
-[ "$(grep -c '^Send message' quiet)" -le 5 ] || { cat quiet; exit 1; }
+exchange_without filled '*.tmp'
+expect_messages_within 5
+cp transcript quiet
 grep -qxF "The folders differ, with 596 files alike at both ends." quiet
 grep -qxF "For the courier, different at the clinic (5 files):" quiet
 
@@ -49,13 +37,16 @@ timeout 60 sh -c 'while :; do
 done' &
 writer=$!
 trap 'kill $writer' EXIT
-for _ in 1 2 3 4 5; do exchange filled '*.tmp' | cmp quiet -; done
+for _ in 1 2 3 4 5; do
+  exchange_without filled '*.tmp'
+  cmp quiet transcript
+done
 
 # An empty subfolder is named, a link to one has no slash, and a pattern needn't be UTF-8. A pipe
 # that isn't left out can be listed.
 : > "district/$(printf 'a\377\\b')"
 mkfifo district/pipe
-at district skip filled 'link*' "$(printf '*\377*')"
+at district 0 skip filled 'link*' "$(printf '*\377*')"
 cmp - district.out <<'END'
 Left out (3 patterns):
   *\xff*

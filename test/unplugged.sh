@@ -2,6 +2,7 @@
 # Names a folder on a drive that isn't there. The built program, $PROGRAM, may read all that's below
 # its working folder, so the drive is outside that.
 set -eu
+. "$(dirname "$0")/helpers.sh"
 
 top=$PWD
 mkdir media work
@@ -13,10 +14,8 @@ cd work
 
 # Expects the stop, and nothing on standard error.
 expect_stop() {
-  status=0
-  "$PROGRAM" "$@" > out 2> errors || status=$?
-  [ $status = 3 ] && [ ! -s errors ] && grep -q "^Stopped: .* can't be fully read" out \
-    || { echo "$*: expected just a stop, but got exit code $status, and:"; cat out errors; exit 1; }
+  run 3 "$@"
+  [ ! -s errors ] && grep -q "^Stopped: .* can't be fully read" out || fail "expected just a stop"
 }
 
 afresh() { rm -rf "$HOME" state; mkdir "$HOME"; }
@@ -39,7 +38,7 @@ done
 for home in "$HOME" ../alias; do
   for below in .local .local/state/ .local/./state .local/state/foldertext; do
     afresh
-    "$PROGRAM" start "$home/$below" --as clinic 2> errors || [ $? = 2 ]
+    run 2 start "$home/$below" --as clinic
     grep -q "^foldertext: the exchange can't be kept inside the folder" errors
     [ "$(wc -l < errors)" = 1 ]
     [ ! -e "$HOME/.local" ]
