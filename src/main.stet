@@ -110,34 +110,27 @@ fn main() -> u8 {
   options = cli.read<Options>("foldertext") catch e { return cli.report(e) }
   output = run(options) catch e {
     return match e {
-      Mistyped(slip) => complain(exit_refused, report.describe_typo(slip.typo, slip.group))
-      Refusal(refusal) if refusal is :other_patterns(..) => refuse(report.describe_refusal(refusal))
-      Refusal(refusal) => complain(exit_refused, report.describe_refusal(refusal))
-      Unlisted(unlisted) => refuse(report.describe_unlisted(unlisted.problems))
-      NoList(reason) => complain(exit_refused, report.describe_no_list(reason))
-      NotSaved(file) => complain(exit_trouble, report.describe_not_saved(file.name, file.problem))
-      OtherFolder(other) => complain(
-        exit_refused,
-        "this exchange is about the folder \"{other.expected}\". Name that one, or use --state for"
-          + " a second exchange.",
-      )
-      StateInFolder(_) => complain(
-        exit_trouble,
-        "the exchange can't be kept inside the folder. Name a file outside it with --state.",
-      )
-      NotAStateFile(file) => complain(
-        exit_trouble,
-        "\"{file.name}\" is damaged, or isn't a saved exchange. Remove it, or name another file"
-          + " with --state.",
-      )
-      settings.Invalid(invalid) => complain(exit_trouble, "{invalid}")
-      io.Error(failure) => complain(exit_trouble, "{failure}")
+      Mistyped(slip) => one_line_error(exit_refused, report.describe_typo(slip.typo, slip.group))
+      Refusal(refusal) if refusal is :other_patterns(..) =>
+        multiline_error(exit_refused, report.describe_refusal(refusal))
+      Refusal(refusal) => one_line_error(exit_refused, report.describe_refusal(refusal))
+      Unlisted(unlisted) =>
+        multiline_error(exit_refused, report.describe_unlisted(unlisted.problems))
+      NoList(reason) => one_line_error(exit_refused, report.describe_no_list(reason))
+      OtherFolder(other) =>
+        one_line_error(exit_refused, report.describe_other_folder(other.expected))
+      NotSaved(file) =>
+        one_line_error(exit_trouble, report.describe_not_saved(file.name, file.problem))
+      StateInFolder(_) => one_line_error(exit_trouble, report.state_in_folder)
+      NotAStateFile(file) => one_line_error(exit_trouble, report.describe_damaged_state(file.name))
+      settings.Invalid(invalid) => one_line_error(exit_trouble, "{invalid}")
+      io.Error(failure) => one_line_error(exit_trouble, "{failure}")
     }
   }
 
   io.write_stdout(output.text) catch e {
     again = if options.command is :skip(..) { "skip FOLDER" } else { "show" }
-    return complain(exit_trouble, "{e}. `foldertext {again}` prints the output again.")
+    return one_line_error(exit_trouble, "{e}. `foldertext {again}` prints the output again.")
   }
 
   output.exit_code
@@ -289,12 +282,13 @@ fn ask_for_code() -> List<u8> {
   io.read_stdin_line(system.no_limit) else []
 }
 
-fn complain(exit_code: u8, message: Str) -> u8 {
+// Any line break is escaped, so a name in the message can't add a line. Returns the exit code.
+fn one_line_error(exit_code: u8, message: Str) -> u8 {
   io.report(exit_code, "foldertext: {system.unquoted_line(message)}")
 }
 
-// For a refusal that has several lines.
-fn refuse(message: Str) -> u8 {
+// The message's line breaks are kept. Returns the exit code.
+fn multiline_error(exit_code: u8, message: Str) -> u8 {
   io.print_error("foldertext: {message}")
-  exit_refused
+  exit_code
 }

@@ -66,6 +66,18 @@ pub fn describe_unlisted(problems: [Text]) -> Text {
   with_problems("the folder can't be fully listed, so nothing here has changed.", problems)
 }
 
+pub fn describe_other_folder(expected: Str) -> Text {
+  "this exchange is about the folder \"{expected}\". Name that one, or use --state for a second"
+    + " exchange."
+}
+
+pub const state_in_folder =
+  "the exchange can't be kept inside the folder. Name a file outside it with --state."
+
+pub fn describe_damaged_state(file: Str) -> Text {
+  "\"{file}\" is damaged, or isn't a saved exchange. Remove it, or name another file with --state."
+}
+
 pub fn describe_saved(file: [u8], count: Size) -> Text {
   paragraphs(["Saved {count.with_noun("path", "paths")} to {printable(file)}."])
 }
