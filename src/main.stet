@@ -11,8 +11,9 @@ import ./courier { NoList }
 import ./exchange { Exchange, Refusal }
 import ./message { Side }
 import ./patterns { Patterns }
+import ./places { StateInFolder }
 import ./report { SaveProblem }
-import ./state_file { FolderName, IsAStateFile, NotAStateFile }
+import ./state_file { IsAStateFile, NotAStateFile }
 import ./survey { Unlisted }
 
 // Finds where a clinic's folder differs from the district's, by codes that fit in text messages.
@@ -60,9 +61,6 @@ Skip is cli.Cli { patterns as "PATTERN", clears as "--none" }
 
 data Output { text: Text, exit_code: u8 = 0 }
 
-// Saving the exchange would change the folder that it's about.
-data StateInFolder {}
-
 // The courier's list couldn't be saved in the file that was typed as `name`.
 data NotSaved { name: List<u8>, problem: SaveProblem }
 
@@ -73,11 +71,13 @@ const exit_stopped = 3
 // Only the state file, its folders and the courier's list are ever written, and only once that file
 // has been found to be outside the folder that's compared.
 claim never uses files except [files.read, io.update, io.make_folders, io.save]
-claim before io.save(path, _, _) { is_compared(path, _) returned false }
-claim before io.update(path, _, _, _) { is_compared(path, _) returned false }
+claim before io.save(path, _, _) { places.is_compared(path, _) returned false }
+claim before io.update(path, _, _, _) { places.is_compared(path, _) returned false }
 
 claim before io.make_folders(path, _) {
-  is_compared returned false and last state_file.default_folder returned home and home == path
+  places.is_compared returned false
+    and last state_file.default_folder returned home
+    and home == path
 }
 
 // What's saved is the whole list, from the result that this run has put into words.
@@ -151,11 +151,11 @@ fn run(options: Options) -> Output {
     fail NotSaved { name: system.raw_name_bytes(file.text()), problem: :failed(:is_folder) }
   }
 
-  state = prepare_state(options)
+  state = places.prepare_state(options.state, options.command.folder())
   outcome = match options.command {
     :start(folder, start) => {
       mark = options.state.map(file => state_file.mark_of(system.raw_name_bytes(file.text())))
-      commands.start(state, folder.path(), name_of(folder), start.side, start.limit, mark)
+      commands.start(state, folder.path(), places.name_of(folder), start.side, start.limit, mark)
     }
     :reply(folder, words) => {
       typed = if words.is_empty() {
@@ -164,9 +164,9 @@ fn run(options: Options) -> Output {
         copy words.map(word => word.text()).join(" ").bytes
       }
 
-      commands.reply(state, folder.path(), name_of(folder), typed)
+      commands.reply(state, folder.path(), places.name_of(folder), typed)
     }
-    :show(folder, _) => commands.show(state, folder.path(), name_of(folder))
+    :show(folder, _) => commands.show(state, folder.path(), places.name_of(folder))
     :cancel => commands.cancel(state)
     :skip(folder, skip) => {
       left_out = commands.skip(state, folder.path(), skip.replacement())
@@ -198,7 +198,7 @@ fn run(options: Options) -> Output {
 }
 
 fn save_list(file: Path, paths: [List<u8>], state: Path, command: Command) {
-  if is_compared(file, command) { fail SaveProblem.in_folder }
+  if places.is_compared(file, command.folder()) { fail SaveProblem.in_folder }
   if io.is_same_file(file, state) { fail SaveProblem.is_state_file }
 
   // A name such as /dev/fd/3 would be written in place, and could be left with part of the list.
@@ -212,11 +212,11 @@ fn Skip.replacement(self) -> Patterns? {
   read_patterns(@patterns) else panic("the command line has been checked")
 }
 
-fn prepare_state(options: Options) -> Path {
-  state: Path = options.state?.path() else "{state_file.default_folder()}/exchange"
-  if is_compared(state, options.command) { fail StateInFolder {} }
-  if options.state is none { io.make_folders(state_file.default_folder()) }
-  state
+fn Command.folder(self) -> cli.File? {
+  match self {
+    :start(folder, _) | :reply(folder, _) | :show(folder, _) | :skip(folder, _) => folder
+    :cancel => none
+  }
 }
 
 // The limits follow no link inside a folder that this run may edit, and `--save` makes its FILE
@@ -229,50 +229,6 @@ fn is_folder(save: Path) -> Bool {
   }
 
   found?.kind is some(:folder)
-}
-
-// Whether saving the file would write in the folder that's compared. Neither has to exist yet.
-fn is_compared(file: Path, command: Command) -> Bool {
-  (:start(folder, _) | :reply(folder, _) | :show(folder, _) | :skip(folder, _)) =
-    command else return state_file.is_in_own_folder(file)
-  written = file_details.resolve_link(file)
-  if is_missing_elsewhere(folder, written) { return false }
-  io.is_within(written, folder.path()) catch e {
-    // Nothing can be written in a folder that's out of reach, and the survey will report that.
-    if name_of(folder).resolved is none { false } else { fail e }
-  }
-}
-
-// Whether the folder is in a missing one, as on an unplugged drive, that isn't on the way to the
-// state file. `io.is_within` would look at that one, which the limits deny with a line of their
-// own.
-fn is_missing_elsewhere(folder: cli.File, state: Path) -> Bool {
-  if not is_parent_missing(folder.path()) { return false }
-  if not is_parent_missing(state) { return true }
-
-  // Missing names are compared as they're written, so both of these would be in the state's path.
-  names = folder.text().split('/').filter(name => name is not "" | ".")
-  not names.last_items(2).all(name => state.display().split('/').has(name))
-}
-
-// Unlike a look at the parent itself, this needs no more access than the path has.
-fn is_parent_missing(path: Path) -> Bool { FileInfo.open_parent(path, :read) is :failed(:missing) }
-
-// A folder that can't be found isn't an error here. The survey finds it unreadable, and the other
-// side is told.
-fn name_of(folder: cli.File) -> FolderName {
-  FolderName {
-    given: from_root(folder.text()),
-    resolved: io.real_path(folder.path()) catch _ { none },
-  }
-}
-
-// The same name means another folder in another working folder. If that has gone, the name leads
-// nowhere, and is left as it is.
-fn from_root(name: Str) -> Text {
-  if name.starts_with("/") { return name }
-  working_folder = io.real_path(".") catch _ { return name }
-  "{working_folder.trim_suffix("/")}/{name}"
 }
 
 // A person ends the code with Enter. A file or a pipe may break it over several lines.
