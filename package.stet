@@ -5,4 +5,4 @@ stet 55 sha384:26ddffcae810c9e652173bd82c143449b901fbec22662ef3d37be99e9c436ea6b
 limits src/main.stet
   may read args, .
   may edit $--state, $--save, $HOME/.local/state/foldertext, $XDG_STATE_HOME/foldertext
-  only src/main, src/places, src/state_file, src/survey may use files
+  only src/list_file, src/places, src/state_file, src/survey may use files

@@ -1,19 +1,18 @@
 // foldertext: finds where two distant folders differ, by codes that fit in text messages.
 import cli
-import file_details
 import io
 import settings
 import system
-import unix { FileInfo }
 import ./code { Limit }
 import ./commands { Mistyped, OtherFolder, Outcome }
 import ./courier { NoList }
 import ./exchange { Exchange, Refusal }
+import ./list_file { ListFile, NotSaved }
 import ./message { Side }
 import ./patterns { Patterns }
 import ./places { StateInFolder }
-import ./report { SaveProblem }
-import ./state_file { IsAStateFile, NotAStateFile }
+import ./report
+import ./state_file { NotAStateFile }
 import ./survey { Unlisted }
 
 // Finds where a clinic's folder differs from the district's, by codes that fit in text messages.
@@ -61,9 +60,6 @@ Skip is cli.Cli { patterns as "PATTERN", clears as "--none" }
 
 data Output { text: Text, exit_code: u8 = 0 }
 
-// The courier's list couldn't be saved in the file that was typed as `name`.
-data NotSaved { name: List<u8>, problem: SaveProblem }
-
 const exit_refused = 1
 const exit_trouble = 2
 const exit_stopped = 3
@@ -81,7 +77,7 @@ claim before io.make_folders(path, _) {
 }
 
 // What's saved is the whole list, from the result that this run has put into words.
-claim before state_file.save_unless_state(_, contents) {
+claim before ListFile.replace_unless_state(_, contents) {
   last report.describe(status, side, _, _, _) returned _
     and last courier.paths_to_send(status, side) returned paths
     and last courier.as_lines(paths) returned lines
@@ -89,8 +85,8 @@ claim before state_file.save_unless_state(_, contents) {
 }
 
 // It's never saved over the exchange that it came from.
-claim before state_file.save_unless_state(file, _) {
-  last commands.show(state, _, _) returned _ and io.is_same_file(file, state) returned false
+claim before ListFile.replace_unless_state(file, _) {
+  last commands.show(state, _, _) returned _ and io.is_same_file(file.path, state) returned false
 }
 
 // Or over any other, since there's no other way to write a file.
@@ -98,7 +94,7 @@ claim never uses files except [
   files.read,
   state_file.update,
   io.make_folders,
-  state_file.save_unless_state,
+  ListFile.replace_unless_state,
 ]
 
 // An exchange only goes on with a survey that was made with its own patterns.
@@ -119,8 +115,7 @@ fn main() -> u8 {
       NoList(reason) => one_line_error(exit_refused, report.describe_no_list(reason))
       OtherFolder(other) =>
         one_line_error(exit_refused, report.describe_other_folder(other.expected))
-      NotSaved(file) =>
-        one_line_error(exit_trouble, report.describe_not_saved(file.name, file.problem))
+      NotSaved(file) => one_line_error(exit_trouble, report.describe_not_saved(file))
       StateInFolder(_) => one_line_error(exit_trouble, report.state_in_folder)
       NotAStateFile(file) => one_line_error(exit_trouble, report.describe_damaged_state(file.name))
       settings.Invalid(invalid) => one_line_error(exit_trouble, "{invalid}")
@@ -138,17 +133,16 @@ fn main() -> u8 {
 
 fn run(options: Options) -> Output {
   // A FILE that's found to be a folder is refused as one, with nothing surveyed or written.
-  claim if is_folder returned true {
-    fails NotSaved { problem: :failed(:is_folder), .. }
+  claim if list_file.is_folder returned true {
+    fails NotSaved { reason: :is_folder, .. }
       and survey.survey never called
       and io.update never called
       and io.make_folders never called
       and io.save never called
   }
 
-  // This comes first, since the limits may then deny FOLDER, and a survey would stop the exchange.
-  if options.command is :show(_, Show { save: some(file) }) and is_folder(file.path()) {
-    fail NotSaved { name: system.raw_name_bytes(file.text()), problem: :failed(:is_folder) }
+  if options.command is :show(folder, Show { save: some(file) }) {
+    return show_and_save(options.state, folder, ListFile.of(file))
   }
 
   state = places.prepare_state(options.state, options.command.folder())
@@ -174,37 +168,26 @@ fn run(options: Options) -> Output {
     }
   }
 
-  text =
-    report.describe(outcome.status, outcome.side, outcome.problems, outcome.links, outcome.patterns)
-
-  if outcome.status is :stopped_here(..) | :stopped_there(_) {
-    return Output { text, exit_code: exit_stopped }
-  }
-
-  :show(_, Show { save: some(file) }) = options.command else return Output { text }
-  paths = courier.paths_to_send(outcome.status, outcome.side)
-  name = system.raw_name_bytes(file.text())
-  save_list(file.path(), paths, state, options.command) catch e {
-    problem = match e {
-      SaveProblem(found) => found
-      IsAStateFile(_) => SaveProblem.is_other_state_file
-      io.Error(failure) => SaveProblem.failed(failure.reason)
-    }
-
-    fail NotSaved { name, problem }
-  }
-
-  Output { text: "{text}\n{report.describe_saved(name, paths.size)}" }
+  output_of(outcome)
 }
 
-fn save_list(file: Path, paths: [List<u8>], state: Path, command: Command) {
-  if places.is_compared(file, command.folder()) { fail SaveProblem.in_folder }
-  if io.is_same_file(file, state) { fail SaveProblem.is_state_file }
+fn show_and_save(named_state: cli.File?, folder: cli.File, file: ListFile) -> Output {
+  file.refuse_if_folder()
+  state = places.prepare_state(named_state, folder)
+  outcome = commands.show(state, folder.path(), places.name_of(folder))
+  shown = output_of(outcome)
+  if shown.exit_code == exit_stopped { return shown }
 
-  // A name such as /dev/fd/3 would be written in place, and could be left with part of the list.
-  replaced = file_details.metadata(file_details.resolve_link(file), follow: false)
-  if replaced?.kind is not none | some(:file) { fail io.error(file, :not_file) }
-  state_file.save_unless_state(file, courier.as_lines(paths))
+  paths = courier.paths_to_send(outcome.status, outcome.side)
+  file.save(courier.as_lines(paths), folder, state)
+  Output { text: "{shown.text}\n{report.describe_saved(file.name, paths.size)}" }
+}
+
+fn output_of(outcome: Outcome) -> Output {
+  text =
+    report.describe(outcome.status, outcome.side, outcome.problems, outcome.links, outcome.patterns)
+  has_stopped = outcome.status is :stopped_here(..) | :stopped_there(_)
+  Output { text, exit_code: if has_stopped { exit_stopped } else { 0 } }
 }
 
 fn Skip.replacement(self) -> Patterns? {
@@ -217,18 +200,6 @@ fn Command.folder(self) -> cli.File? {
     :start(folder, _) | :reply(folder, _) | :show(folder, _) | :skip(folder, _) => folder
     :cancel => none
   }
-}
-
-// The limits follow no link inside a folder that this run may edit, and `--save` makes its FILE
-// one. So if they deny a look at FILE, which they list, it's a folder with a link on the way to
-// itself. If the system denies that, saving says why.
-fn is_folder(save: Path) -> Bool {
-  FileInfo.forget_causes()
-  found = io.stat(save) catch e {
-    return e.reason is :denied and FileInfo.take_cause(e.reason) is none
-  }
-
-  found?.kind is some(:folder)
 }
 
 // A person ends the code with Enter. A file or a pipe may break it over several lines.

@@ -1,10 +1,11 @@
 // The words that staff read. A code always has a line to itself, and a path is always indented, so
 // that no file's name can pass for a code.
-import system
+import system { FsError }
 import ./code { Typo }
 import ./comparison { Differences }
 import ./courier { NoList }
 import ./exchange { Outgoing, Refusal, Status }
+import ./list_file { NotSaved }
 import ./message { Side, StopReason }
 import ./patterns { Patterns, no_patterns }
 
@@ -91,17 +92,17 @@ pub fn describe_no_list(reason: NoList) -> Text {
   }
 }
 
-pub type SaveProblem = in_folder | is_state_file | is_other_state_file | failed(system.FsError)
-
-pub fn describe_not_saved(file: [u8], problem: SaveProblem) -> Text {
-  why = match problem {
-    :in_folder => "it's inside the folder that's compared"
+pub fn describe_not_saved(file: NotSaved) -> Text {
+  why = match file.reason {
+    :is_folder => "{FsError.is_folder}"
+    :in_compared_folder => "it's inside the folder that's compared"
     :is_state_file => "that file keeps the exchange"
+    :not_ordinary => "{FsError.not_file}"
     :is_other_state_file => "it's another exchange's state file"
     :failed(reason) => "{reason}"
   }
 
-  "the list can't be saved to \"{printable(file)}\": {why}."
+  "the list can't be saved to \"{printable(file.name)}\": {why}."
 }
 
 fn with_problems(heading: Text, problems: [Text]) -> Text {

@@ -65,39 +65,11 @@ pub fn update<T: Owned, E>(path: Path, change: pure fn(Saved) -> (Saved, T) fail
   answer else panic("an update that succeeds has called its closure")
 }
 
-// The file keeps an exchange or patterns, and is left as it is.
-pub data IsAStateFile {}
-
-// Replaces a file with something else, unless it opens as a state file or can't be read to tell.
-pub fn save_unless_state(path: Path, contents: [u8]) {
-  claim never uses files except [files.read, io.save, io.update]
-  claim before io.save(file, saved, _) {
-    file == path and saved == contents and is_plainly_other(path) returned true
-  }
-
-  claim before io.update(file, _, _, _) { file == path }
-
-  // An update takes turns with any run that's making a state file there, but reads the whole file.
-  if is_plainly_other(path) { return io.save(path, contents) }
-  io.update(path, found => in_place_of(found else [], contents))
-}
-
 // Whether the first byte rules out a state file. That's a record, as `stet doc BYTES.binary` has
 // it.
-fn is_plainly_other(path: Path) -> Bool {
+pub fn is_plainly_other(path: Path) -> Bool {
   file = io.open(path) catch io.Error { reason: :missing, .. } { return false }
   file.read_exact(0, 1) is some([first]) and first is not 128..=159
-}
-
-fn in_place_of(found: [u8], contents: [u8]) -> List<u8> {
-  claim every saved: Saved {
-    if found == bytes.encode(saved) { fails }
-  }
-
-  claim if bytes.try_decode<Saved>(found) is none { succeeds and result == contents } else { fails }
-
-  if bytes.try_decode<Saved>(found) is not none { fail IsAStateFile {} }
-  contents
 }
 
 fn decode(path: Path, contents: [u8]) -> Saved {
