@@ -7,6 +7,7 @@ import /src/code { Limit }
 import /src/comparison { Comparison }
 import /src/inventory { Inventory }
 import /src/message
+import /src/plan
 import /test/training { Change }
 
 const most_messages = 12
@@ -19,7 +20,8 @@ fn is_quick(
   number: u32,
   patterns: u16?,
 ) -> Bool {
-  var sides = [Comparison.new(opener, number: number), Comparison.new(other, number: number)]
+  lost = plan.groups_lost_to(number)
+  var sides = [Comparison.new(opener, lost_groups: lost), Comparison.new(other, lost_groups: lost)]
   var turn = sides[0].open(message.opening_room(limit, number, patterns))
   for sent in 1..most_messages {
     :continues(next) = sides[sent % 2].respond(turn, message.reply_room(limit)) else return true

@@ -15,7 +15,7 @@ import ./message { Answer, Census, Question, Questions, Subject, Summary, Tag, T
 import ./pass { Group, Item, Pass, empty_checksum, every_path, look_up }
 import ./patterns { Patterns, no_patterns }
 import ./plan
-import ./subfolders { Choice, Opened, Subfolders }
+import ./subfolder_choice { Choice, Opened, Subfolders }
 
 part rules/lists
 
@@ -32,7 +32,7 @@ pub type Comparison {
   patterns: Patterns,  // what was left out of the files
   subject: Subject = :files,
   pass: Pass,
-  subfolders: List<List<Size>> = [],  // the files behind each item of a pass over subfolders
+  members: List<List<Size>> = [],  // the files behind each item of a pass over subfolders
   failed_passes: Size = 0,
   queue: Deque<Group> = Deque(),
   asked: List<Asked> = [],
@@ -40,7 +40,7 @@ pub type Comparison {
   turns_taken: Size = 0,
   their_census: Census? = none,
   sent: List<Turn>,
-  number: u32,  // the exchange's
+  lost_groups: Size,
 }
   claim @marks.size == @files.size
 
@@ -55,12 +55,13 @@ pub data Differences {
 pub type Progress = continues(Turn) | concluded(Differences, last_turn: Turn?)
 
 // `sent` has the turns that this side has already sent. What they chose stands, even if that was by
-// a build that weighed things differently.
+// a build that weighed things differently. `lost_groups` is how many the opening lost to a long
+// exchange number, which only matters to the choice of whether to compare subfolders.
 pub fn Comparison.new(
   inventory: Inventory,
   sent: [Turn] = [],
   patterns: Patterns = no_patterns,
-  number: u32 = 1,
+  lost_groups: Size = 0,
 ) -> Comparison {
   claim result.patterns == patterns
   claim result.files == inventory.files and every mark in result.marks { mark is :unmarked }
@@ -72,7 +73,7 @@ pub fn Comparison.new(
     patterns,
     pass: Pass.of([]),
     sent,
-    number,
+    lost_groups,
   }
 
   comparison.begin_pass(:files)
@@ -135,10 +136,10 @@ fn Comparison.begin_pass(edit self, subject: Subject) {
       items.push(Item.of(id, @failed_passes, @files[id].path, @compared_contents(id)))
     }
     :subfolders => {
-      @subfolders = []
+      @members = []
       for name, ids in @by_subfolder(@remaining()) {
-        items.push(Item.of(@subfolders.size, @failed_passes, name, []))
-        @subfolders.push(ids)
+        items.push(Item.of(@members.size, @failed_passes, name, []))
+        @members.push(ids)
       }
     }
   }
@@ -233,7 +234,7 @@ fn Comparison.mark(edit self, id: Size, answer: Answer) {
   match @subject {
     :files => @marks[id] = if answer is :differs { :changed } else { :only_here }
     // A subfolder's tag depends on its name alone, so it can only differ by being absent.
-    :subfolders => for member in @subfolders[id] { @marks[member] = :only_here }
+    :subfolders => for member in @members[id] { @marks[member] = :only_here }
   }
 }
 
@@ -318,13 +319,15 @@ fn Comparison.take_turn(edit self, preferred: Choice, answers: [Answer], room: I
 fn Comparison.choose(self, answered: Turn, answers: [Answer]) -> Choice {
   theirs = answered.census else return Choice {}
   ours = @all_subfolders()
-  lost_groups = message.extra_number_bits(@number) / plan.first_checksum_width
   has_files_to_find = @subject is :files and not @queue.is_empty()
   match (@turns_taken, has_files_to_find) {
-    (0, true) => ours.first_look(theirs, Opened { answers, lost_groups })
+    (0, true) => ours.first_look(theirs, Opened { answers, lost_groups: @lost_groups })
     (0, false) => Choice { census: ours.census() }
-    (_, true) =>
-      ours.second_look(theirs, Opened { answers: answered.answers, lost_groups }, answers)
+    (_, true) => ours.second_look(
+      theirs,
+      Opened { answers: answered.answers, lost_groups: @lost_groups },
+      answers,
+    )
     (_, false) => Choice {}
   }
 }

@@ -46,7 +46,8 @@ data Played { messages: Int, failed_passes: Int }
 fn play(pair: Pair, limit: Limit = 160, has_patterns: Bool = false, number: u32 = 1) -> Played {
   room = message.reply_room(limit)
   opening_room = message.opening_room(limit, number, if has_patterns { 0 } else { none })
-  var sides = [pair.first, pair.second].map(folder => Comparison.new(folder, number: number))
+  lost = plan.groups_lost_to(number)
+  var sides = [pair.first, pair.second].map(folder => Comparison.new(folder, lost_groups: lost))
   expected = [
     plain_differences(pair.first, pair.second),
     plain_differences(pair.second, pair.first),

@@ -13,6 +13,7 @@ import ./message {
   is_stop,
 }
 import ./patterns { Patterns, no_patterns }
+import ./plan
 import ./survey { Survey }
 
 part rules/agreement, rules/beginning, rules/both_start, rules/old_codes, rules/replies, rules/stops
@@ -424,7 +425,8 @@ fn Exchange.replay(self, inventory: Inventory) -> Played {
     }
   }
 
-  var comparison = Comparison.new(inventory, @sent_turns(), @patterns, @number), played = Played {}
+  var comparison = Comparison.new(inventory, @sent_turns(), @patterns, plan.groups_lost_to(@number))
+  var played = Played {}
   if @opened_by == @side {
     patterns = @patterns.checksum(@number)
     turn = comparison.open(message.opening_room(@limit, @number, patterns))

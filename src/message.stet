@@ -37,7 +37,7 @@ pub type Link = Int where 0 <= it < (1 << link_bits)
 pub data Turn { census: Census? = none, answers: List<Answer> = [], move: Move }
 
 // `subfolders` is a checksum of the names of the subfolders that have files. A reply may have a
-// second checksum of them in its place, as src/subfolders.stet explains.
+// second checksum of them in its place, as src/subfolder_choice.stet explains.
 pub data Census { files: FileCount, subfolders: u8 }
 pub type FileCount = Int where 0 <= it < (1 << 31)
 

@@ -21,7 +21,15 @@ const thriftiest_parts = 4
 const largest_cheap_list = 3
 const smallest_useful_part = 2
 
-pub const first_checksum_width = 8
+const first_checksum_width = 8
+
+// Subfolders get longer checksums, up to this many groups and this many subfolders in all. With 50
+// subfolders, the longer ones cost up to three more messages.
+const most_long_groups = 4
+const most_long_subfolders = 32
+
+// All of a subfolder's tag comes from its name, so the other part can be as short as is allowed.
+const long_widths = Widths { checksum: 20, name: 8 }
 
 // Short checksums let a message cover more groups, and the summary catches what they miss. Each
 // pass that's needed after the first uses longer ones. A name has to stand out among the files of
@@ -39,10 +47,13 @@ pub fn widths_for(failed_passes: Size, sizes: [Size], their_size: Size) -> Width
 // more than a message or so.
 pub fn widths_for_subfolders(sizes: [Size], usual: Widths, room: Int) -> Widths {
   can_list = fitting(sizes, usual, room, _ => :list).size == sizes.size
-  if can_list or sizes.size > 4 or sizes.sum() > 32 { return usual }
+  are_many = sizes.size > most_long_groups or sizes.sum() > most_long_subfolders
+  if can_list or are_many { usual } else { long_widths }
+}
 
-  // All of a subfolder's tag comes from its name, so the other part can be short.
-  Widths { checksum: 20, name: 8 }
+// How many fewer groups message 1 has room for with that exchange number than with a short one.
+pub fn groups_lost_to(number: u32) -> Size {
+  message.extra_number_bits(number) / first_checksum_width
 }
 
 // Returns steps for the first of the groups, in which this side has `sizes` files.

@@ -30,10 +30,11 @@ pub data Choice { census: Census? = none, compares_subfolders: Bool = false }
 pub data Opened { answers: List<Answer>, lost_groups: Size }
 
 // These were chosen by counting the messages of many exchanges.
-const large_subfolder = 50
-const large_folder = 150
-const many_groups = 20
+const large_subfolder = 50  // files
+const large_folder = 150    // files
+const many_groups = 20      // of the opening's that differ
 const few_subfolders = 20
+const answers_per_same = 6  // with at most one `same` in this many, nearly all differ
 
 // The choice for message 2.
 pub fn Subfolders.first_look(self, theirs: Census, opened: Opened) -> Choice {
@@ -51,7 +52,7 @@ pub fn Subfolders.first_look(self, theirs: Census, opened: Opened) -> Choice {
 pub fn Subfolders.second_look(self, theirs: Census, opened: Opened, to_reply: [Answer]) -> Choice {
   if theirs.subfolders == @checksum or theirs.subfolders == @second_checksum { return Choice {} }
   answers = opened.answers + to_reply
-  nearly_all_differ = 6 * answers.count(answer => answer is :same) <= answers.size
+  nearly_all_differ = answers_per_same * answers.count(answer => answer is :same) <= answers.size
   Choice {
     compares_subfolders: @much_differs(theirs, opened)
       or (nearly_all_differ and @are_both_large(theirs)),
@@ -61,10 +62,14 @@ pub fn Subfolders.second_look(self, theirs: Census, opened: Opened, to_reply: [A
 fn Subfolders.much_differs(self, theirs: Census, opened: Opened) -> Bool {
   if (@sizes.sum() - theirs.files).abs() >= large_subfolder { return true }
 
+  // A long exchange number leaves the opening fewer groups, so the same renamed subfolder makes
+  // fewer of them differ. What counts as many shrinks in proportion, or it would be missed.
+  groups = opened.answers.size
+  many = many_groups * groups / (groups + opened.lost_groups)
+
   // One group may agree by chance. With many subfolders, it costs too much to be wrong about that.
   excused = if @sizes.size <= few_subfolders { 1 } else { 0 }
-  groups = opened.answers.size
-  needed = min(many_groups * groups / (groups + opened.lost_groups), groups - excused)
+  needed = min(many, groups - excused)
   opened.answers.count(answer => answer is :differs) >= needed and @are_both_large(theirs)
 }
 
