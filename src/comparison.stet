@@ -279,42 +279,6 @@ fn Comparison.answer_list(edit self, group: Group, theirs: [Tag], widths: Widths
   theirs.map(tag => look_up(tag, ours))
 }
 
-fn choice_in(turn: Turn) -> Choice {
-  Choice {
-    census: turn.census,
-    compares_subfolders: turn.move is :ask(Questions { about: :subfolders, .. }),
-  }
-}
-
-fn Comparison.take_turn(edit self, preferred: Choice, answers: [Answer], room: Int) -> Turn {
-  claim result.move is :ask(_) or (result.move is :propose(ours) and @has_summary(ours))
-
-  earlier = copy @sent.get(@turns_taken)
-  @turns_taken += 1
-  Choice { census, compares_subfolders } = (earlier.map(choice_in) else preferred)
-  if compares_subfolders and @subject is :files { @begin_pass(:subfolders) }
-  if @queue.is_empty() and @subject is :subfolders { @begin_pass(:files) }
-  if @queue.is_empty() {
-    @has_proposed = true
-    return Turn { census, answers, move: :propose(@summary()) }
-  }
-
-  considered = min(@queue.size, plan.most_steps)
-  sizes: List<Size> = List.filled_by(considered, at => @pass.items_in(@queue[at]).size)
-  their_files = if @subject is :files { @their_census?.files else 0 } else { 0 }
-  var widths = plan.widths_for(@failed_passes, sizes, @queue[0].share_of(their_files))
-  used = Turn { census, answers, move: :ask(Questions { widths }) }.bit_size()
-  if @subject is :subfolders {
-    widths = plan.widths_for_subfolders(sizes, widths, room - used)
-  }
-
-  if earlier?.move is some(:ask(asked)) { widths = asked.widths }
-
-  var questions = Questions { about: @subject, widths }
-  for step in plan.plan(sizes, widths, room - used) { questions.items.push(@ask(step, widths)) }
-  Turn { census, answers, move: :ask(questions) }
-}
-
 // Only the turn that answers a census, which is message 2 or 3, may turn to the subfolders.
 fn Comparison.choose(self, answered: Turn, answers: [Answer]) -> Choice {
   theirs = answered.census else return Choice {}
@@ -329,6 +293,57 @@ fn Comparison.choose(self, answered: Turn, answers: [Answer]) -> Choice {
       answers,
     )
     (_, false) => Choice {}
+  }
+}
+
+// What this side chose for its next turn, if that has already been sent.
+fn Comparison.sent_choice(self) -> Choice? {
+  turn = try @sent.get(@turns_taken)
+  :ask(questions) = turn.move else return Choice { census: turn.census }
+  Choice {
+    census: turn.census,
+    compares_subfolders: questions.about is :subfolders,
+    widths: questions.widths,
+  }
+}
+
+fn Comparison.take_turn(edit self, preferred: Choice, answers: [Answer], room: Int) -> Turn {
+  claim result.move is :ask(_) or (result.move is :propose(ours) and @has_summary(ours))
+
+  Choice { census, compares_subfolders, widths } = (@sent_choice() else preferred)
+  @turns_taken += 1
+  @settle_subject(compares_subfolders)
+  if @queue.is_empty() {
+    @has_proposed = true
+    return Turn { census, answers, move: :propose(@summary()) }
+  }
+
+  questions = @next_questions(widths, room - message.size_before_questions(census, answers))
+  Turn { census, answers, move: :ask(questions) }
+}
+
+// A pass over subfolders interrupts the one over files, which begins again when that's over.
+fn Comparison.settle_subject(edit self, compares_subfolders: Bool) {
+  if compares_subfolders and @subject is :files { @begin_pass(:subfolders) }
+  if @queue.is_empty() and @subject is :subfolders { @begin_pass(:files) }
+}
+
+// Asks about as many groups from the front of the queue as there's room for.
+fn Comparison.next_questions(edit self, chosen: Widths?, room: Int) -> Questions {
+  considered = min(@queue.size, plan.most_steps)
+  sizes: List<Size> = List.filled_by(considered, at => @pass.items_in(@queue[at]).size)
+  widths = chosen else @planned_widths(sizes, room)
+  var questions = Questions { about: @subject, widths }
+  for step in plan.plan(sizes, widths, room) { questions.items.push(@ask(step, widths)) }
+  questions
+}
+
+fn Comparison.planned_widths(self, sizes: [Size], room: Int) -> Widths {
+  match @subject {
+    :files =>
+      plan.widths_for(@failed_passes, sizes, @queue[0].share_of(@their_census?.files else 0))
+    :subfolders =>
+      plan.widths_for_subfolders(sizes, plan.widths_for(@failed_passes, sizes, 0), room)
   }
 }
 

@@ -127,6 +127,12 @@ pub fn Turn.bit_size(self) -> Int {
   out.size()
 }
 
+// The number of bits in a turn that asks, apart from its questions. Any widths take the same room.
+pub fn size_before_questions(census: Census?, answers: [Answer]) -> Int {
+  widths = Widths { checksum: 8, name: 8 }
+  Turn { census, answers, move: :ask(Questions { widths }) }.bit_size()
+}
+
 // The number of bits that a turn may take in a code of this length.
 pub fn opening_room(limit: Limit, number: u32, patterns: u16? = none) -> Int {
   bit_capacity(limit) - opening_header_bits(version_for(number, patterns))

@@ -5,7 +5,7 @@
 // The signs of that come from short checksums, which may agree by chance. So if the side that
 // answers the opening decides against it, the opener looks again, with what message 2 adds.
 import sha256
-import ./message { Answer, Census }
+import ./message { Answer, Census, Widths }
 
 // One side's subfolders that have files, and how many each has.
 pub type Subfolders { sizes: List<Size>, checksum: u8, second_checksum: u8 }
@@ -23,8 +23,12 @@ pub fn Subfolders.of(members: Map<List<u8>, List<Size>>) -> Subfolders {
 
 pub fn Subfolders.census(self) -> Census { Census { files: @sizes.sum(), subfolders: @checksum } }
 
-// What a turn says and does about subfolders.
-pub data Choice { census: Census? = none, compares_subfolders: Bool = false }
+// All that a turn leaves to its sender's judgment.
+pub data Choice {
+  census: Census? = none,
+  compares_subfolders: Bool = false,
+  widths: Widths? = none,  // none until the turn has been sent, since they depend on what it asks
+}
 
 // The answers to the opening, and how many more groups it would have had with a short number.
 pub data Opened { answers: List<Answer>, lost_groups: Size }
