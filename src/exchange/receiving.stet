@@ -1,0 +1,148 @@
+// What a code from the other side does to an exchange, or why it's refused.
+part of exchange
+
+// Returns the exchange with the other side's code added, or a new one if that's an opening. A code
+// that's typed in twice running is only added once.
+pub fn receive(current: Exchange?, setup: Setup, payload: [Symbol], survey: Survey) -> Exchange {
+  // This side's own codes are refused.
+  claim if current is some(known) and is_from(payload, known.side) { fails }
+
+  // Until an exchange has ended, no code can raise this side's limit.
+  claim if succeeds and current is some(known) and known.phase is :under_way {
+    result.limit <= known.limit
+  }
+
+  // A new opening begins an exchange, unless another is in the way or the patterns differ.
+  claim if message.decode(payload) returns typed and typed.body is :opening(opening) {
+    if is_ready_for(current, payload, opening.limit)
+        and opening.patterns == setup.patterns.checksum(opening.number) {
+      succeeds
+        and result.codes == [payload]
+        and result.number == opening.number
+        and result.is_new(typed.from.other(), typed.from, opening.limit, survey)
+        and result.patterns == setup.patterns
+    }
+  }
+
+  // A new reply to the latest code is taken, if it's written as this program would write it.
+  claim if current is some(known) and message.decode(payload) returns typed {
+    if typed.symbols() returns written {
+      if written == payload and known.awaits(typed) and not known.knows(payload) {
+        succeeds and result.codes == known.codes + [payload]
+      }
+    }
+  }
+
+  // A remembered opening or reply never begins an exchange, adds to one or ends one.
+  claim if succeeds and current is some(known) and known.is_old_opening(payload) {
+    identical(result, known)
+  }
+
+  claim if succeeds and current is some(known) and known.history.has_reply(payload) {
+    if message.decode(payload).body is :reply(_) { identical(result, known) }
+  }
+
+  // An opening that's answered is remembered, and nothing is forgotten.
+  claim if succeeds and message.decode(payload).body is :opening(_) {
+    result.is_old_opening(payload) or (current is some(known) and identical(result, known))
+  }
+
+  claim if succeeds and current is some(known) { remembers(result, known) }
+  claim if succeeds and current is none { remembers_put_off(result, setup) }
+
+  // A new opening that's refused is put off, whatever the reason, so that it's remembered too.
+  claim if fails refusal and not (current is some(known) and known.knows(payload)) {
+    if message.decode(payload) returns typed and typed.body is :opening(_) { refusal.puts_off() }
+  }
+
+  // A stop is never remembered or put off.
+  claim if succeeds and holds_no_stop(current) and setup.holds_no_stop() { holds_no_stop(result) }
+  claim if fails refusal and refusal.puts_off() { is_opening(payload) }
+
+  received = message.decode(payload) catch Malformed {} { fail Refusal.not_understood }
+  if current is some(known) {
+    is_theirs = received.from != known.side
+    if is_theirs and known.is_repeat(payload) { return known }
+    if known.is_old_opening(payload) { fail Refusal.earlier_opening(received.from) }
+    if not is_theirs {
+      is_from_elsewhere = received.body is :opening(_) and not known.has_sent_opening(payload)
+      fail if is_from_elsewhere {
+        Refusal.same_role(known.side)
+      } else {
+        Refusal.from_this_side(known.side)
+      }
+    }
+
+    if known.history.has_own_opening(payload) { fail Refusal.earlier_opening(received.from) }
+    if known.codes.any(earlier => earlier == payload) { fail Refusal.out_of_turn }
+  }
+
+  match received.body {
+    :opening(opening) => {
+      if current is some(known) and known.opening_refusal(opening) is some(refusal) { fail refusal }
+      if opening.patterns != setup.patterns.checksum(opening.number) {
+        has_started = current?.phase is some(:under_way)
+        fail Refusal.other_patterns(received.from, setup.patterns, has_started)
+      }
+
+      var history = history_after(current, setup)
+      history.close_put_off()
+      Exchange {
+        side: received.from.other(),
+        opened_by: received.from,
+        number: opening.number,
+        limit: opening.limit,
+        fingerprint: fingerprint_of(survey),
+        codes: [copy payload],
+        history,
+        patterns: setup.patterns,
+      }
+    }
+    :reply(reply) => {
+      known = current else fail Refusal.no_exchange
+      prove identical(received, Message { from: known.side.other(), body: :reply(reply) })
+      known.with_reply(reply, payload)
+    }
+    :stop(stop) => {
+      unknown = Refusal.unknown_stop(received.from, stop.reason)
+      var known = current else fail unknown
+      if stop.exchange != known.id() { fail unknown }
+      known.stop(received.from, stop.reason)
+      known
+    }
+  }
+}
+
+// Whether this is their latest code. An opening that they've since stopped isn't.
+fn Exchange.is_repeat(self, payload: [Symbol]) -> Bool {
+  if @phase is :stopped(by, _) and by != @side and @is_old_opening(payload) { return false }
+  @codes.last_items(2).any(latest => latest == payload)
+}
+
+// If both sides start at once, the opening with the lower limit goes first, or on a tie the
+// clinic's.
+fn Exchange.opening_refusal(self, theirs: Opening) -> Refusal? {
+  if @phase is not :under_way { return none }
+  if not @is_unanswered() { return :under_way }
+  goes_first = if @limit == theirs.limit { @side is :clinic } else { @limit < theirs.limit }
+  if goes_first { :both_started(@side) } else { none }
+}
+
+fn Exchange.with_reply(self, reply: Reply, payload: [Symbol]) -> Exchange {
+  spec typed = Message { from: @side.other(), body: :reply(reply) }
+  claim if typed.symbols() returns written {
+    if written == payload and @awaits(typed) and not @history.has_reply(payload) { succeeds }
+  }
+
+  claim if succeeds and @history.has_reply(payload) { identical(result, self) }
+
+  if @phase is :stopped(..) { return self }  // The reply crossed the stop, which still stands.
+
+  is_next = @phase is :under_way
+    and @codes.last() is some(sent)
+    and payload == @reply_from(@side.other(), sent, reply.turn)
+  if not is_next { fail Refusal.out_of_turn }
+  var next = Exchange { ..self, codes: @codes + [copy payload] }
+  if @is_unanswered() { next.history.close_put_off() }
+  next
+}
