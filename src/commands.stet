@@ -51,23 +51,17 @@ pub fn reply(state: Path, folder: Path, name: FolderName, typed: [u8]) -> Outcom
     name,
     (saved, survey) => exchange.receive(saved.exchange, saved.setup, payload, survey),
   ) catch Refusal(refusal) {
-    if refusal.puts_off() { put_off(state, payload) }
+    if refusal.puts_off() { save_as_put_off(state, payload) }
     fail refusal
   }
 }
 
-// Notes an opening that couldn't be answered now, so that it isn't taken for a new one later.
-fn put_off(state: Path, opening: [Symbol]) {
+fn save_as_put_off(state: Path, opening: [Symbol]) {
   proved require message.is_opening(opening)
 
   state_file.update(state, found => {
     var saved = copy found
-    if edit saved.exchange is some(known) {
-      known.history.put_off.push_unique(copy opening)
-    } else {
-      saved.setup.put_off.push_unique(copy opening)
-    }
-
+    exchange.put_off(edit saved.exchange, edit saved.setup, opening)
     (saved, ())
   })
 }

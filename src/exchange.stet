@@ -34,8 +34,7 @@ pub data Exchange {
 // What an end keeps apart from its exchange.
 pub data Setup {
   patterns: Patterns = no_patterns,  // for each exchange that begins from now on
-  // openings from before the first exchange, which takes them over
-  put_off: List<List<Symbol>> = [],
+  put_off: List<List<Symbol>> = [],  // see exchange/memory.stet
 }
 
 pub type Phase = under_way | concluded | stopped(by: Side, reason: StopReason)

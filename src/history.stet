@@ -3,11 +3,22 @@
 import ./code { Symbol }
 
 pub data History {
-  openings: List<List<Symbol>> = [],  // the other side's, which mustn't be answered from now on
-  put_off: List<List<Symbol>> = [],  // openings that were typed in while an exchange was under way
-  replies: List<List<Symbol>> = [],  // both sides', which mustn't be sent or taken again
-  highest_number: u32 = 0,  // a new exchange takes the next, so no opening is sent twice
-  own_openings: List<List<Symbol>> = [],  // which would pass for theirs if the roles were swapped
+  // The other side's openings, which mustn't be answered from now on.
+  openings: List<List<Symbol>> = [],
+
+  // Openings that were refused for now, and may yet be answered. An exchange was under way, both
+  // sides had started, or they had this side's role or other patterns.
+  put_off: List<List<Symbol>> = [],
+
+  // Both sides' replies, which mustn't be sent or taken again.
+  replies: List<List<Symbol>> = [],
+
+  // An exchange that this side starts is numbered above this, so no opening is sent twice. A
+  // district may skip many numbers, to reach one with its state file's mark.
+  highest_number: u32 = 0,
+
+  // This end's openings, which would pass for theirs if the roles were swapped.
+  own_openings: List<List<Symbol>> = [],
 }
 
 pub fn History.has_opening(self, payload: [Symbol]) -> Bool {

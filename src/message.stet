@@ -17,8 +17,9 @@ pub data Message { from: Side, body: Body }
 
 pub type Body = opening(Opening) | reply(Reply) | stop(Stop)
 
-// `number` counts the exchanges, so that last month's codes don't fit this month's. `patterns` is a
-// checksum of the sender's, and is none if it leaves nothing out.
+// `number` is above any that the sender has started with, so that last month's codes don't fit this
+// month's. A district's also tells its clinics apart. `patterns` is a checksum of the sender's, and
+// is none if it leaves nothing out.
 pub data Opening { number: u32, limit: Limit, patterns: u16? = none, turn: Turn }
 
 // `follows` comes from a hash of the code that this one answers.

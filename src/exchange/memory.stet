@@ -1,5 +1,17 @@
 // How an end comes to remember codes, from one exchange to the next.
+//
+// The history is saved inside the exchange. So until an end has had one, the openings that it puts
+// off are saved in its setup, and its first exchange takes them over. Only this file has to know.
 part of exchange
+
+// Notes an opening that couldn't be answered now, so that it isn't taken for a new one later.
+pub fn put_off(edit current: Exchange?, edit setup: Setup, opening: [Symbol]) {
+  if edit current is some(known) {
+    known.history.put_off.push_unique(copy opening)
+  } else {
+    setup.put_off.push_unique(copy opening)
+  }
+}
 
 // Only a faulty program sends a higher number, and following it could use up this side's numbers.
 const highest_followed = 1 << 31
