@@ -59,57 +59,35 @@ pub fn receive(current: Exchange?, setup: Setup, payload: [Symbol], survey: Surv
   claim if succeeds and holds_no_stop(current) and setup.holds_no_stop() { holds_no_stop(result) }
   claim if fails refusal and refusal.puts_off() { is_opening(payload) }
 
+  match take effect_of(current, setup, payload) {
+    :goes_on(next) => next
+    :begins(from, opening) =>
+      begun_by(from, opening, payload, history_after(current, setup), setup.patterns, survey)
+  }
+}
+
+// A code that isn't refused either belongs to the present exchange, or begins another.
+pub type Effect = goes_on(Exchange) | begins(from: Side, Opening)
+
+// What a code does, or why it's refused. Neither depends on the folder.
+pub fn effect_of(current: Exchange?, setup: Setup, payload: [Symbol]) -> Effect {
   received = message.decode(payload) catch Malformed {} { fail Refusal.not_understood }
   if current is some(known) {
-    is_theirs = received.from != known.side
-    if is_theirs and known.is_repeat(payload) { return known }
-    if known.is_old_opening(payload) { fail Refusal.earlier_opening(received.from) }
-    if not is_theirs {
-      is_from_elsewhere = received.body is :opening(_) and not known.has_sent_opening(payload)
-      fail if is_from_elsewhere {
-        Refusal.same_role(known.side)
-      } else {
-        Refusal.from_this_side(known.side)
-      }
-    }
-
-    if known.history.has_own_opening(payload) { fail Refusal.earlier_opening(received.from) }
-    if known.codes.any(earlier => earlier == payload) { fail Refusal.out_of_turn }
+    if received.from != known.side and known.is_repeat(payload) { return :goes_on(known) }
+    known.refuse_own_or_old(received, payload)
   }
 
   match received.body {
     :opening(opening) => {
-      if current is some(known) and known.opening_refusal(opening) is some(refusal) { fail refusal }
-      if opening.patterns != setup.patterns.checksum(opening.number) {
-        has_started = current?.phase is some(:under_way)
-        fail Refusal.other_patterns(received.from, setup.patterns, has_started)
-      }
-
-      var history = history_after(current, setup)
-      history.close_put_off()
-      Exchange {
-        side: received.from.other(),
-        opened_by: received.from,
-        number: opening.number,
-        limit: opening.limit,
-        fingerprint: fingerprint_of(survey),
-        codes: [copy payload],
-        history,
-        patterns: setup.patterns,
-      }
+      refuse_unanswerable(current, setup, received.from, opening)
+      :begins(received.from, opening)
     }
     :reply(reply) => {
       known = current else fail Refusal.no_exchange
       prove identical(received, Message { from: known.side.other(), body: :reply(reply) })
-      known.with_reply(reply, payload)
+      :goes_on(known.with_reply(reply, payload))
     }
-    :stop(stop) => {
-      unknown = Refusal.unknown_stop(received.from, stop.reason)
-      var known = current else fail unknown
-      if stop.exchange != known.id() { fail unknown }
-      known.stop(received.from, stop.reason)
-      known
-    }
+    :stop(stop) => :goes_on(with_stop(current, received.from, stop))
   }
 }
 
@@ -119,6 +97,26 @@ fn Exchange.is_repeat(self, payload: [Symbol]) -> Bool {
   @codes.last_items(2).any(latest => latest == payload)
 }
 
+fn Exchange.refuse_own_or_old(self, received: Message, payload: [Symbol]) {
+  if @is_old_opening(payload) { fail Refusal.earlier_opening(received.from) }
+  if received.from == @side {
+    is_from_elsewhere = received.body is :opening(_) and not @has_sent_opening(payload)
+    fail if is_from_elsewhere { Refusal.same_role(@side) } else { Refusal.from_this_side(@side) }
+  }
+
+  if @history.has_own_opening(payload) { fail Refusal.earlier_opening(received.from) }
+  if @codes.any(earlier => earlier == payload) { fail Refusal.out_of_turn }
+}
+
+// A new opening has to wait if an exchange is in its way, or the patterns differ.
+fn refuse_unanswerable(current: Exchange?, setup: Setup, from: Side, opening: Opening) {
+  if current is some(known) and known.opening_refusal(opening) is some(refusal) { fail refusal }
+  if opening.patterns != setup.patterns.checksum(opening.number) {
+    has_started = current?.phase is some(:under_way)
+    fail Refusal.other_patterns(from, setup.patterns, has_started)
+  }
+}
+
 // If both sides start at once, the opening with the lower limit goes first, or on a tie the
 // clinic's.
 fn Exchange.opening_refusal(self, theirs: Opening) -> Refusal? {
@@ -126,6 +124,28 @@ fn Exchange.opening_refusal(self, theirs: Opening) -> Refusal? {
   if not @is_unanswered() { return :under_way }
   goes_first = if @limit == theirs.limit { @side is :clinic } else { @limit < theirs.limit }
   if goes_first { :both_started(@side) } else { none }
+}
+
+// The exchange that the other side's opening begins here.
+fn begun_by(
+  from: Side,
+  opening: Opening,
+  payload: [Symbol],
+  take history: History,
+  patterns: Patterns,
+  survey: Survey,
+) -> Exchange {
+  history.close_put_off()
+  Exchange {
+    side: from.other(),
+    opened_by: from,
+    number: opening.number,
+    limit: opening.limit,
+    fingerprint: fingerprint_of(survey),
+    codes: [copy payload],
+    history,
+    patterns,
+  }
 }
 
 fn Exchange.with_reply(self, reply: Reply, payload: [Symbol]) -> Exchange {
@@ -145,4 +165,12 @@ fn Exchange.with_reply(self, reply: Reply, payload: [Symbol]) -> Exchange {
   var next = Exchange { ..self, codes: @codes + [copy payload] }
   if @is_unanswered() { next.history.close_put_off() }
   next
+}
+
+fn with_stop(current: Exchange?, from: Side, stop: Stop) -> Exchange {
+  unknown = Refusal.unknown_stop(from, stop.reason)
+  var known = current else fail unknown
+  if stop.exchange != known.id() { fail unknown }
+  known.stop(from, stop.reason)
+  known
 }
