@@ -5,14 +5,16 @@ import ./code { Limit, Symbol, Typo }
 import ./exchange { Exchange, Refusal, Status }
 import ./message { Side }
 import ./patterns { Patterns, no_patterns }
+import ./places { Folder }
 import ./state_file { FolderName, Saved }
 import ./survey { Survey }
 
+// Where a command has left the exchange, and what else staff are told with that.
 pub data Outcome {
   side: Side,
   status: Status,
-  problems: List<Text> = [],
-  links: List<List<u8>> = [],
+  problems: List<Text> = [],         // what couldn't be read in this run
+  links: List<List<u8>> = [],        // the folder's
   patterns: Patterns = no_patterns,  // the exchange's
 }
 
@@ -24,23 +26,15 @@ pub data Mistyped { typo: Typo, group: Int? }
 // The command named another folder than the exchange's. That's a slip, and not a reason to stop.
 pub data OtherFolder { expected: Text }
 
-pub fn start(
-  state: Path,
-  folder: Path,
-  name: FolderName,
-  side: Side,
-  limit: Limit,
-  mark: u16?,
-) -> Outcome {
+pub fn start(state: Path, folder: Folder, side: Side, limit: Limit, mark: u16?) -> Outcome {
   advance(
     state,
     folder,
-    name,
     (saved, survey) => exchange.start(saved.exchange, saved.setup, side, limit, survey, mark),
   )
 }
 
-pub fn reply(state: Path, folder: Path, name: FolderName, typed: [u8]) -> Outcome {
+pub fn reply(state: Path, folder: Folder, typed: [u8]) -> Outcome {
   // A mistyped code is refused as one, and the saved exchange isn't touched.
   claim if code.read(typed) fails _ { fails Mistyped and io.update never called }
 
@@ -48,7 +42,6 @@ pub fn reply(state: Path, folder: Path, name: FolderName, typed: [u8]) -> Outcom
   advance(
     state,
     folder,
-    name,
     (saved, survey) => exchange.receive(saved.exchange, saved.setup, payload, survey),
   ) catch Refusal(refusal) {
     if refusal.puts_off() { save_as_put_off(state, payload) }
@@ -66,8 +59,8 @@ fn save_as_put_off(state: Path, opening: [Symbol]) {
   })
 }
 
-pub fn show(state: Path, folder: Path, name: FolderName) -> Outcome {
-  advance(state, folder, name, (saved, _) => saved.exchange else fail Refusal.no_exchange)
+pub fn show(state: Path, folder: Folder) -> Outcome {
+  advance(state, folder, (saved, _) => saved.exchange else fail Refusal.no_exchange)
 }
 
 pub fn cancel(state: Path) -> Outcome {
@@ -111,13 +104,12 @@ fn with_patterns(saved: Saved, patterns: Patterns) -> Saved {
 // `choose` gives the exchange to go on with, which may be the saved one or a new one.
 fn advance(
   state: Path,
-  folder: Path,
-  name: FolderName,
+  folder: Folder,
   choose: pure fn(Saved, Survey) -> Exchange fails Refusal,
 ) -> Outcome {
   var patterns = expected_patterns(state, choose)
   loop {
-    return advance_with(state, folder, name, patterns, choose) catch Resurvey(again) {
+    return advance_with(state, folder, patterns, choose) catch Resurvey(again) {
       patterns = again.patterns
       continue
     }
@@ -142,17 +134,16 @@ data Resurvey { patterns: Patterns }
 
 fn advance_with(
   state: Path,
-  folder: Path,
-  name: FolderName,
+  folder: Folder,
   patterns: Patterns,
   choose: pure fn(Saved, Survey) -> Exchange fails Refusal,
 ) -> Outcome {
-  found = survey.survey(folder, patterns)
+  found = survey.survey(folder.path, patterns)
   problems = if found is :unreadable(listed) { listed } else { [] }
   links = if found is :complete(inventory) { inventory.links() } else { [] }
   state_file.update(state, saved => {
     var next = choose(saved, found)
-    next_folder = folder_of(next, saved, name)
+    next_folder = folder_of(next, saved, folder.name)
     if next.patterns != patterns { fail Resurvey { patterns: next.patterns } }
     status = next.advance(found)
     outcome = Outcome { side: next.side, status, problems, links, patterns }

@@ -10,7 +10,7 @@ import ./exchange { Exchange, Refusal }
 import ./list_file { ListFile, NotSaved }
 import ./message { Side }
 import ./patterns { Patterns }
-import ./places { StateInFolder }
+import ./places { Folder, StateInFolder }
 import ./report
 import ./state_file { NotAStateFile }
 import ./survey { Unlisted }
@@ -78,15 +78,15 @@ claim before io.make_folders(path, _) {
 
 // What's saved is the whole list, from the result that this run has put into words.
 claim before ListFile.replace_unless_state(_, contents) {
-  last report.describe(status, side, _, _, _) returned _
-    and last courier.paths_to_send(status, side) returned paths
+  last report.describe(outcome) returned _
+    and last courier.paths_to_send(outcome.status, outcome.side) returned paths
     and last courier.as_lines(paths) returned lines
     and contents == lines
 }
 
 // It's never saved over the exchange that it came from.
 claim before ListFile.replace_unless_state(file, _) {
-  last commands.show(state, _, _) returned _ and io.is_same_file(file.path, state) returned false
+  last commands.show(state, _) returned _ and io.is_same_file(file.path, state) returned false
 }
 
 // Or over any other, since there's no other way to write a file.
@@ -149,7 +149,7 @@ fn run(options: Options) -> Output {
   outcome = match options.command {
     :start(folder, start) => {
       mark = options.state.map(file => state_file.mark_of(system.raw_name_bytes(file.text())))
-      commands.start(state, folder.path(), places.name_of(folder), start.side, start.limit, mark)
+      commands.start(state, Folder.of(folder), start.side, start.limit, mark)
     }
     :reply(folder, words) => {
       typed = if words.is_empty() {
@@ -158,9 +158,9 @@ fn run(options: Options) -> Output {
         copy words.map(word => word.text()).join(" ").bytes
       }
 
-      commands.reply(state, folder.path(), places.name_of(folder), typed)
+      commands.reply(state, Folder.of(folder), typed)
     }
-    :show(folder, _) => commands.show(state, folder.path(), places.name_of(folder))
+    :show(folder, _) => commands.show(state, Folder.of(folder))
     :cancel => commands.cancel(state)
     :skip(folder, skip) => {
       left_out = commands.skip(state, folder.path(), skip.replacement())
@@ -174,7 +174,7 @@ fn run(options: Options) -> Output {
 fn show_and_save(named_state: cli.File?, folder: cli.File, file: ListFile) -> Output {
   file.refuse_if_folder()
   state = places.prepare_state(named_state, folder)
-  outcome = commands.show(state, folder.path(), places.name_of(folder))
+  outcome = commands.show(state, Folder.of(folder))
   shown = output_of(outcome)
   if shown.exit_code == exit_stopped { return shown }
 
@@ -184,10 +184,8 @@ fn show_and_save(named_state: cli.File?, folder: cli.File, file: ListFile) -> Ou
 }
 
 fn output_of(outcome: Outcome) -> Output {
-  text =
-    report.describe(outcome.status, outcome.side, outcome.problems, outcome.links, outcome.patterns)
   has_stopped = outcome.status is :stopped_here(..) | :stopped_there(_)
-  Output { text, exit_code: if has_stopped { exit_stopped } else { 0 } }
+  Output { text: report.describe(outcome), exit_code: if has_stopped { exit_stopped } else { 0 } }
 }
 
 fn Skip.replacement(self) -> Patterns? {

@@ -6,6 +6,11 @@ import io
 import unix { FileInfo }
 import ./state_file { FolderName }
 
+// The folder that a command names: where to read it, and how to know it in a later run.
+pub data Folder { path: Path, name: FolderName }
+
+pub fn Folder.of(typed: cli.File) -> Folder { Folder { path: typed.path(), name: name_of(typed) } }
+
 // Saving the exchange would change the folder that it's about.
 pub data StateInFolder {}
 
@@ -46,7 +51,7 @@ fn is_parent_missing(path: Path) -> Bool { FileInfo.open_parent(path, :read) is 
 
 // A folder that can't be found isn't an error here. The survey finds it unreadable, and the other
 // side is told.
-pub fn name_of(folder: cli.File) -> FolderName {
+fn name_of(folder: cli.File) -> FolderName {
   FolderName {
     given: from_root(folder.text()),
     resolved: io.real_path(folder.path()) catch _ { none },

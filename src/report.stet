@@ -2,22 +2,16 @@
 // that no file's name can pass for a code.
 import system { FsError }
 import ./code { Typo }
+import ./commands { Outcome }
 import ./comparison { Differences }
 import ./courier { NoList }
-import ./exchange { Outgoing, Refusal, Status }
+import ./exchange { Outgoing, Refusal }
 import ./list_file { NotSaved }
 import ./message { Side, StopReason }
-import ./patterns { Patterns, no_patterns }
+import ./patterns { Patterns }
 
-// `problems` says what couldn't be read in this run, `links` has the folder's links, and
-// `patterns` are the exchange's.
-pub fn describe(
-  status: Status,
-  side: Side,
-  problems: [Text],
-  links: [List<u8>],
-  patterns: Patterns = no_patterns,
-) -> Text {
+pub fn describe(outcome: Outcome) -> Text {
+  Outcome { side, status, problems, links, patterns } = outcome
   other = side.other().name
   match status {
     :waiting(outgoing) => {

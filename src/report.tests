@@ -1,3 +1,5 @@
+import ./exchange { Status }
+
 fn paths(names: [Str]) -> List<List<u8>> { names.map(name => copy name.bytes) }
 
 fn some_of_each() -> Status {
@@ -12,7 +14,7 @@ fn some_of_each() -> Status {
 }
 
 test "the district's list is the courier's" {
-  expect describe(some_of_each(), :district, [], []) == """
+  expect describe(Outcome { side: :district, status: some_of_each() }) == """
     The folders differ, with 40 files alike at both ends.
 
     For the courier, missing at the clinic (2 files):
@@ -28,7 +30,7 @@ test "the district's list is the courier's" {
 }
 
 test "the clinic's list says what to expect, and what's left over" {
-  expect describe(some_of_each(), :clinic, [], []) == """
+  expect describe(Outcome { side: :clinic, status: some_of_each() }) == """
     The folders differ, with 40 files alike at both ends.
 
     Coming by courier, missing here: 3 files, named in the district's list.
@@ -44,7 +46,8 @@ test "the clinic's list says what to expect, and what's left over" {
 }
 
 test "links are named after the lists and counts, even one that's in a list" {
-  expect describe(some_of_each(), :district, [], paths(["a", "guides"])).ends_with("""
+  outcome = Outcome { side: :district, status: some_of_each(), links: paths(["a", "guides"]) }
+  expect describe(outcome).ends_with("""
     Only at the clinic: 3 files, named in the clinic's list.
 
     Links here, whose targets weren't read (2 links):
@@ -56,14 +59,16 @@ test "links are named after the lists and counts, even one that's in a list" {
 
 test "the folders only match if nothing differs" (found: Differences, side: Side) {
   differing = found.changed.size + found.only_here.size + i128(found.only_there)
-  expect describe(:concluded(found, none), side, [], []).starts_with("The folders match")
+  expect describe(Outcome { side, status: :concluded(found, none) })
+      .starts_with("The folders match")
     == (differing == 0)
 }
 
 test "a stop names whose folder it was, and what couldn't be read" {
-  expect describe(:stopped_here(:unreadable, "CODE"), :clinic, ["a: denied"], [])
+  status = Status.stopped_here(:unreadable, "CODE")
+  expect describe(Outcome { side: :clinic, status, problems: ["a: denied"] })
     .starts_with("Stopped: the clinic's folder can't be fully read.\n  a: denied\n\nSend this")
-  expect describe(:stopped_there(:changed), :clinic, [], [])
+  expect describe(Outcome { side: :clinic, status: :stopped_there(:changed) })
     .starts_with("Stopped: the district's folder changed during the exchange.\n")
 }
 
