@@ -27,11 +27,7 @@ pub data Mistyped { typo: Typo, group: Int? }
 pub data OtherFolder { expected: Text }
 
 pub fn start(state: Path, folder: Folder, side: Side, limit: Limit, mark: u16?) -> Outcome {
-  advance(
-    state,
-    folder,
-    (saved, survey) => exchange.start(saved.exchange, saved.setup, side, limit, survey, mark),
-  )
+  carry_out(:start(side, limit, mark), state, folder)
 }
 
 pub fn reply(state: Path, folder: Folder, typed: [u8]) -> Outcome {
@@ -39,11 +35,7 @@ pub fn reply(state: Path, folder: Folder, typed: [u8]) -> Outcome {
   claim if code.read(typed) fails _ { fails Mistyped and io.update never called }
 
   payload = code.read(typed) catch typo { fail Mistyped { typo, group: code.suspect_group(typed) } }
-  advance(
-    state,
-    folder,
-    (saved, survey) => exchange.receive(saved.exchange, saved.setup, payload, survey),
-  ) catch Refusal(refusal) {
+  carry_out(:reply(payload), state, folder) catch Refusal(refusal) {
     if refusal.puts_off() { save_as_put_off(state, payload) }
     fail refusal
   }
@@ -59,9 +51,7 @@ fn save_as_put_off(state: Path, opening: [Symbol]) {
   })
 }
 
-pub fn show(state: Path, folder: Folder) -> Outcome {
-  advance(state, folder, (saved, _) => saved.exchange else fail Refusal.no_exchange)
-}
+pub fn show(state: Path, folder: Folder) -> Outcome { carry_out(:show, state, folder) }
 
 pub fn cancel(state: Path) -> Outcome {
   state_file.update(state, saved => {
@@ -101,53 +91,70 @@ fn with_patterns(saved: Saved, patterns: Patterns) -> Saved {
   next
 }
 
-// `choose` gives the exchange to go on with, which may be the saved one or a new one.
-fn advance(
-  state: Path,
-  folder: Folder,
-  choose: pure fn(Saved, Survey) -> Exchange fails Refusal,
-) -> Outcome {
-  var patterns = expected_patterns(state, choose)
+// What a command asks of the saved exchange.
+type Request = start(Side, Limit, mark: u16?) | reply(payload: List<Symbol>) | show
+
+// The exchange to go on with, which may be the saved one or a new one.
+fn Request.choose_exchange(self, saved: Saved, found: Survey) -> Exchange {
+  match self {
+    :start(side, limit, mark) =>
+      exchange.start(saved.exchange, saved.setup, side, limit, found, mark)
+    :reply(payload) => exchange.receive(saved.exchange, saved.setup, payload, found)
+    :show => saved.exchange else fail Refusal.no_exchange
+  }
+}
+
+// The patterns of the exchange that would be chosen now. One that has ended keeps those that it
+// began with. A new one has this end's, and so has one that's under way.
+fn Request.expected_patterns(self, state: Path) -> Patterns {
+  claim io.update never called
+
+  saved = state_file.read(state) catch _ { return no_patterns }  // The update will report this.
+  ours = saved.setup.patterns
+  match self {
+    :start(..) => ours
+    :reply(payload) => {
+      effect = exchange.effect_of(saved.exchange, saved.setup, payload) catch _ { return ours }
+      if effect is :goes_on(known) { known.patterns } else { ours }
+    }
+    :show => saved.exchange?.patterns else ours
+  }
+}
+
+// A survey is slow, so it's made before this run takes its turn with the state file. If another run
+// changes the patterns meanwhile, it has to be made again.
+fn carry_out(request: Request, state: Path, folder: Folder) -> Outcome {
+  // The only code that's ever put off is an opening.
+  claim if request is :reply(payload) and fails Refusal(refusal) and refusal.puts_off() {
+    message.is_opening(payload)
+  }
+
+  var patterns = request.expected_patterns(state)
   loop {
-    return advance_with(state, folder, patterns, choose) catch Resurvey(again) {
-      patterns = again.patterns
-      continue
+    match take survey_and_save(request, state, folder, patterns) {
+      :done(outcome) => return outcome
+      :needs_patterns(needed) => patterns = needed
     }
   }
 }
 
-// A survey is slow, so it's made before this run takes its turn with the state file. Which exchange
-// is chosen doesn't depend on the folder, so an early look tells what to leave out. The update has
-// the last word, and reports any trouble with the file.
-fn expected_patterns(
-  state: Path,
-  choose: pure fn(Saved, Survey) -> Exchange fails Refusal,
-) -> Patterns {
-  claim io.update never called
+type Attempt = done(Outcome) | needs_patterns(Patterns)
 
-  saved = state_file.read(state) catch _ { return no_patterns }
-  choose(saved, :still_changing).patterns catch _ { saved.setup.patterns }
-}
+fn survey_and_save(request: Request, state: Path, folder: Folder, patterns: Patterns) -> Attempt {
+  claim if request is :reply(payload) and fails Refusal(refusal) and refusal.puts_off() {
+    message.is_opening(payload)
+  }
 
-// The chosen exchange has these patterns, and the survey had others.
-data Resurvey { patterns: Patterns }
-
-fn advance_with(
-  state: Path,
-  folder: Folder,
-  patterns: Patterns,
-  choose: pure fn(Saved, Survey) -> Exchange fails Refusal,
-) -> Outcome {
   found = survey.survey(folder.path, patterns)
   problems = if found is :unreadable(listed) { listed } else { [] }
   links = if found is :complete(inventory) { inventory.links() } else { [] }
   state_file.update(state, saved => {
-    var next = choose(saved, found)
+    var next = request.choose_exchange(saved, found)
     next_folder = folder_of(next, saved, folder.name)
-    if next.patterns != patterns { fail Resurvey { patterns: next.patterns } }
+    if next.patterns != patterns { return (saved, Attempt.needs_patterns(next.patterns)) }
     status = next.advance(found)
     outcome = Outcome { side: next.side, status, problems, links, patterns }
-    (Saved { ..saved, folder: next_folder, exchange: next }, outcome)
+    (Saved { ..saved, folder: next_folder, exchange: next }, Attempt.done(outcome))
   })
 }
 
