@@ -84,6 +84,8 @@ pub fn effect_of(current: Exchange?, setup: Setup, payload: [Symbol]) -> Effect 
     }
     :reply(reply) => {
       known = current else fail Refusal.no_exchange
+
+      // The claims of `receive` need those of `with_reply`, which are about this message.
       prove identical(received, Message { from: known.side.other(), body: :reply(reply) })
       :goes_on(known.with_reply(reply, payload))
     }

@@ -48,7 +48,7 @@ proof fn zeros_give_width(value: Int, zeros: Int, rest: [Bool]) {
   zero_has_no_ones(width)
   zero_has_no_ones(zeros)
   prove count_bits(value)[width]
-  prove zeros == width
+  prove zeros == width  // Each is the place of the first one.
 }
 
 pub proof fn first_bits(symbols: [Symbol]) {

@@ -86,5 +86,6 @@ pub proof fn a_stop_reaches_the_other_side(
   claim receive(there, setup, payload, survey).phase
     == if there.phase is :stopped(..) { there.phase } else { :stopped(here.side, reason) }
 
+  // Both sides know the exchange by a hash of its message 1.
   prove here.id() == there.id()
 }
